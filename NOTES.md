@@ -1,0 +1,19 @@
+# Notes
+
+## Open questions about the spec
+- **What if someone comes down on the roof too early?** It could end the night as a loss. Here the
+  roof takes nobody until every ledge holds its owner, and a flyer just passes in front of it.
+- **Does time run out?** The spec says that a miss costs time, and names no deadline. Here time is
+  the score, and a night can't be lost.
+
+## Rules that must always hold
+1. Nobody is lost or doubled. During play one gargoyle is airborne, and each ledge holds one.
+2. When I come down on a ledge I land on it, and its occupant is the one that I steer next.
+3. A launch follows from the arrival speed and the two weights alone. Arriving faster or heavier
+   never launches anyone slower.
+4. I get only a few wingbeats a flight, so a heavy gargoyle can't climb on its wings alone.
+5. A miss puts the same gargoyle at the lowest ledge's takeoff point, costs time, and moves nobody
+   else.
+6. A night begins with nobody at home, and I win only by perching on the roof with everyone else
+   at home.
+7. However badly I've flown, the night can still be won.
