@@ -2,18 +2,22 @@
 
 pub type Weight = Int where 1 <= it <= 9
 
-// No two weigh the same, so the screen can use a gargoyle's weight as its number.
-pub table Gargoyle | title: Str | weight: Weight {
-  pip              | "Pip"      | 1
-  wisp             | "Wisp"     | 2
-  fenn             | "Fenn"     | 3
-  moss             | "Moss"     | 4
-  clink            | "Clink"    | 5
-  husk             | "Husk"     | 6
-  drum             | "Drum"     | 7
-  ogg              | "Ogg"      | 8
-  brute            | "Brute"    | 9
+// No two weigh the same, so the screen can use a gargoyle's weight as its number. `lift` is the
+// height that one upward wingbeat adds to a leap, where a storey is 10,000.
+pub table Gargoyle | title: Str | weight: Weight | lift: Int {
+  pip              | "Pip"      | 1              | 3600
+  wisp             | "Wisp"     | 2              | 3300
+  fenn             | "Fenn"     | 3              | 3000
+  moss             | "Moss"     | 4              | 2800
+  clink            | "Clink"    | 5              | 2600
+  husk             | "Husk"     | 6              | 2400
+  drum             | "Drum"     | 7              | 1400
+  ogg              | "Ogg"      | 8              | 1200
+  brute            | "Brute"    | 9              | 1000
 }
+
+// A heavy gargoyle can't climb a storey without a good launch. flight.stet proves it.
+pub fn Gargoyle.is_heavy(self) -> Bool { @weight >= 7 }
 
 // The chain never breaks: the softest landing still leaves the next flyer time to steer.
 pub const min_launch = 400

@@ -1,0 +1,122 @@
+// One gargoyle's leap through the air. It knows nothing about ledges.
+//
+// Everything is in whole numbers and ticks, so the same keys always give the same flight.
+import ./gargoyle { Gargoyle, LaunchSpeed, min_launch }
+
+pub const tick_time = 40ms
+
+pub const storey_height = 10_000
+pub const bay_count = 8
+pub const bay_width = 1200
+pub const circumference = bay_count * bay_width
+
+pub const beats_per_flight = 4
+
+const gravity = 20
+const glide_speed = 80
+
+// A new flyer hangs at its takeoff point for this long, so that the player can see who it is.
+pub const windup_ticks = 10
+
+// How far round the tower something is, to the right of the middle of bay 0.
+pub type Bearing = Int where 0 <= it < circumference
+
+pub type Beats = Int where 0 <= it <= beats_per_flight
+
+// The shorter way round from one bearing to another, which is positive to the right.
+pub fn turn(from: Bearing, to: Bearing) -> Int {
+  claim -circumference / 2 <= result < circumference / 2
+  claim (from + result).floor_mod(circumference) == to
+
+  (to - from + circumference / 2).floor_mod(circumference) - circumference / 2
+}
+
+pub table Glide | speed: Int {
+  left          | -glide_speed
+  still         | 0
+  right         | glide_speed
+}
+
+pub type Steer = left | right | up | down
+
+pub type Flight {
+  pub readonly flyer: Gargoyle,
+  pub readonly bearing: Bearing,
+  pub readonly height: Int,
+  pub readonly climb: Int,  // The upward speed, which is negative in a fall.
+  pub readonly glide: Glide = :still,
+  pub readonly beats: Beats = beats_per_flight,
+  pub readonly windup: Size = windup_ticks,
+}
+
+pub fn Flight.new(flyer: Gargoyle, bearing: Bearing, height: Int, speed: LaunchSpeed) -> Flight {
+  Flight { flyer, bearing, height, climb: speed }
+}
+
+// The greatest height that the flyer can still get to, by spending every wingbeat on lift.
+pub fn Flight.reach(self) -> Int {
+  claim result >= @height
+
+  rising = max(@climb, 0)
+  @height + rising * rising / (2 * gravity) + @beats * @flyer.lift
+}
+
+pub proof fn a_heavy_gargoyle_needs_a_launch(flyer: Gargoyle, bearing: Bearing, height: Int) {
+  require flyer.is_heavy()
+  claim Flight.new(flyer, bearing, height, min_launch).reach() < height + storey_height
+}
+
+pub fn Flight.steer(edit self, steer: Steer) {
+  claim @flyer == old @flyer and @bearing == old @bearing and @height == old @height
+  claim @reach() <= (old self).reach()
+
+  // Going faster upward, or setting off round the tower, always costs one wingbeat.
+  claim @beats <= old @beats
+  claim if @climb > old @climb or (@glide != old @glide and @glide != :still) {
+    @beats == old @beats - 1
+  }
+
+  match steer {
+    :left => @beat_sideways(:left)
+    :right => @beat_sideways(:right)
+    :up => @beat_upward()
+    :down => @fold_wings()
+  }
+}
+
+// A held key repeats, so asking for the glide that's under way is free.
+fn Flight.beat_sideways(edit self, glide: Glide) {
+  if @beats == 0 or @glide == glide { return }
+  @beats -= 1
+  @glide = glide
+}
+
+// A beat adds the same height wherever in the climb it comes, and it stops a fall.
+fn Flight.beat_upward(edit self) {
+  if @beats == 0 { return }
+  @beats -= 1
+  rising = max(@climb, 0)
+  @climb = (rising * rising + 2 * gravity * @flyer.lift).isqrt()
+}
+
+// Stops a glide, or else cuts the climb short. During the windup, the key was probably meant for
+// the gargoyle that has just landed, so it doesn't throw the launch away.
+fn Flight.fold_wings(edit self) {
+  if @glide != :still { @glide = :still } else if @windup == 0 { @climb = min(@climb, 0) }
+}
+
+pub fn Flight.tick(edit self) {
+  claim @flyer == old @flyer and @beats == old @beats
+  claim @reach() <= (old self).reach()
+
+  if @windup > 0 {
+    @windup -= 1
+    return
+  }
+
+  @bearing = (@bearing + @glide.speed).floor_mod(circumference)
+
+  // Moving by the tick's mean speed keeps the flyer on an exact parabola.
+  @height += @climb - gravity / 2
+  @climb -= gravity
+}
