@@ -1,0 +1,104 @@
+// One night's play: the chain of leaps, from dusk until the last gargoyle perches on the roof.
+import ./flight { Flight, Steer, tick_time }
+import ./gargoyle { Gargoyle, launch_speed, min_launch }
+import ./tower { Ledge, Tower, homes, places, roof_owner }
+
+pub const miss_penalty = 5s
+
+// How a flight ended. A bump has the ledge's position in the tower's list.
+pub type Landing = bumped(Size) | missed | perched
+
+pub type Game {
+  pub readonly tower: Tower,
+  pub readonly sitters: List<Gargoyle>,  // Who is on each of the tower's ledges.
+  pub readonly flight: Flight,
+  pub readonly time: Duration = 0s,
+  pub readonly misses: Size = 0,
+  pub readonly is_won: Bool = false,
+}
+  // Each ledge holds one gargoyle, and each of the tower's gargoyles is in exactly one place.
+  claim @sitters.size == @tower.ledges.size
+  claim every gargoyle: Gargoyle {
+    places(@sitters, @flight.flyer, gargoyle) == homes(@tower.ledges, gargoyle)
+  }
+
+  claim if @is_won { is_settled(@tower.ledges, @sitters) }
+
+spec fn is_settled(ledges: [Ledge], sitters: [Gargoyle]) -> Bool {
+  sitters.size == ledges.size and every i in 0..ledges.size { sitters[i] == ledges[i].owner }
+}
+
+pub fn Game.new(tower: Tower) -> Game {
+  claim not result.is_won and result.tower == tower
+  claim every i in 0..tower.ledges.size { result.sitters[i] != tower.ledges[i].owner }
+
+  Game { tower, sitters: tower.sitters_at_dusk, flight: lowest_takeoff(tower, tower.first_flyer) }
+}
+
+fn lowest_takeoff(tower: Tower, flyer: Gargoyle) -> Flight {
+  lowest = tower.ledges[0]
+  Flight.new(flyer, lowest.bearing(), lowest.height(), min_launch)
+}
+
+pub fn Game.is_home(self, ledge: Size) -> Bool { @sitters[ledge] == @tower.ledges[ledge].owner }
+
+pub fn Game.is_roof_open(self) -> Bool {
+  claim result == is_settled(@tower.ledges, @sitters)
+
+  for ledge in 0..@sitters.size {
+    if not @is_home(ledge) { return false }
+  }
+
+  true
+}
+
+pub fn Game.steer(edit self, steer: Steer) {
+  if not @is_won { @flight.steer(steer) }
+}
+
+// Moves time on by one tick, and says how the flight ended if it did.
+pub fn Game.tick(edit self) -> Landing? {
+  if @is_won { return none }
+  from_height = @flight.height
+  @flight.tick()
+  @time += tick_time
+
+  landing = try @landing(from_height)
+  match landing {
+    :bumped(ledge) => @bump(ledge)
+    :missed => @miss()
+    :perched => @is_won = true
+  }
+
+  landing
+}
+
+// What the flyer has come down on since it was at `from_height`. On the way up it passes in front
+// of everything.
+fn Game.landing(self, from_height: Int) -> Landing? {
+  if @flight.height < @tower.roof_height() <= from_height and @is_roof_open() { return :perched }
+  for index, ledge in @tower.ledges {
+    if @flight.height < ledge.height() <= from_height and ledge.spans(@flight.bearing) {
+      return :bumped(index)
+    }
+  }
+
+  if @flight.height <= 0 { :missed } else { none }
+}
+
+fn Game.bump(edit self, index: Size) {
+  require not @is_won
+
+  ledge = @tower.ledges[index]
+  lander = @flight.flyer
+  sitter = @sitters[index]
+  speed = launch_speed(@flight.climb.abs(), lander.weight, sitter.weight)
+  @sitters[index] = lander
+  @flight = Flight.new(sitter, ledge.bearing(), ledge.height(), speed)
+}
+
+fn Game.miss(edit self) {
+  @flight = lowest_takeoff(@tower, @flight.flyer)
+  @time += miss_penalty
+  @misses += 1
+}
