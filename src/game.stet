@@ -28,6 +28,16 @@ spec fn is_settled(ledges: [Ledge], sitters: [Gargoyle]) -> Bool {
   sitters.size == ledges.size and every i in 0..ledges.size { sitters[i] == ledges[i].owner }
 }
 
+spec fn comes_down_on(ledge: Ledge, before: Flight, after: Flight) -> Bool {
+  after.height < ledge.storey * flight.storey_height <= before.height and ledge.spans(after.bearing)
+}
+
+spec fn one_tick_later(flight: Flight) -> Flight {
+  var later = flight
+  later.tick()
+  later
+}
+
 pub fn Game.new(tower: Tower) -> Game {
   claim not result.is_won and result.tower == tower
   claim every i in 0..tower.ledges.size { result.sitters[i] != tower.ledges[i].owner }
@@ -53,11 +63,62 @@ pub fn Game.is_roof_open(self) -> Bool {
 }
 
 pub fn Game.steer(edit self, steer: Steer) {
+  claim @sitters == old @sitters and @flight.flyer == old @flight.flyer
+  claim @is_won == old @is_won and @time == old @time
+
   if not @is_won { @flight.steer(steer) }
 }
 
 // Moves time on by one tick, and says how the flight ended if it did.
 pub fn Game.tick(edit self) -> Landing? {
+  spec before = old @flight
+  spec after = one_tick_later(before)
+  spec ledges = (old @tower).ledges
+  spec is_playing = not old @is_won
+  claim @tower == old @tower
+
+  // Nobody falls through a ledge, or lands on one that they didn't come down on.
+  claim every i in 0..ledges.size {
+    if is_playing and comes_down_on(ledges[i], before, after) {
+      result is some(:bumped(_) | :perched)
+    }
+  }
+
+  claim if result is some(:bumped(i)) {
+    i < ledges.size
+      and comes_down_on(ledges[i], before, after)
+      and @sitters[i] == before.flyer
+      and @flight == Flight.new(
+        (old @sitters)[i],
+        ledges[i].bearing(),
+        ledges[i].height(),
+        launch_speed(after.climb.abs(), before.flyer.weight, (old @sitters)[i].weight),
+      )
+  }
+
+  // Only the ledge that's landed on changes hands.
+  claim every i in 0..ledges.size {
+    result == some(:bumped(i)) or @sitters[i] == (old @sitters)[i]
+  }
+
+  // A flight goes on until it lands, and never underground.
+  claim if is_playing and result is none { @flight == after and after.height > 0 }
+
+  claim if result is some(:missed) {
+    after.height <= 0
+      and @flight == Flight.new(before.flyer, ledges[0].bearing(), ledges[0].height(), min_launch)
+      and every ledge in ledges { @flight.height <= ledge.height() }
+  }
+
+  claim if is_playing {
+    @time == old @time + tick_time + if result is some(:missed) { 5s } else { 0s }
+  }
+
+  claim if is_playing {
+    @is_won
+      == (is_settled(ledges, old @sitters) and after.height < @tower.roof_height() <= before.height)
+  }
+
   if @is_won { return none }
   from_height = @flight.height
   @flight.tick()
