@@ -1,0 +1,48 @@
+// An autopilot for tests. It has only the four keys that a player has.
+import ./flight { Steer, turn }
+import ./game { Game, Landing }
+
+// A leap to a ledge, by its position in the tower's list, with or without using beats to climb.
+pub data Leap { ledge: Size, climbs: Bool }
+
+// The keys to press before the next tick.
+pub fn keys_for(game: Game, leap: Leap) -> List<Steer> {
+  to_go = turn(game.flight.bearing, game.tower.ledges[leap.ledge].bearing())
+  var keys = List<Steer>()
+  if to_go != 0 {
+    keys.push(if to_go > 0 { :right } else { :left })
+  } else if game.flight.glide != :still {
+    keys.push(:down)
+  }
+
+  if leap.climbs { keys.grow_by(game.flight.beats, :up) }
+  keys
+}
+
+pub fn fly(edit game: Game, leap: Leap) -> Landing {
+  require not game.is_won
+
+  loop {
+    for key in keys_for(game, leap) { game.steer(key) }
+    if game.tick() is some(landing) { return landing }
+  }
+}
+
+// Reads a route such as "2 4^", which goes to Wisp's ledge, and then climbs on the way to Moss's.
+pub fn read_route(game: Game, route: Str) -> List<Leap> {
+  route.words().map(word => Leap {
+    ledge: game.tower.ledges.find_where(ledge => word.starts_with("{ledge.owner.weight}"))
+      else panic("nobody on this tower is {word}"),
+    climbs: word.ends_with("^"),
+  })
+}
+
+// A quick way through each night. The last leap of each passes over the roof.
+pub const routes: List<Text> = [
+  "2 4 3^ 3^",
+  "5^ 3 6^ 2^ 9 9^",
+  "5^ 3 6 2 6 5 4^ 4^",
+  "2 4 3^ 8^ 6 4^ 6^ 6^ 8^ 8^",
+  "3 7^ 2 5^ 4^ 2^ 4^ 9 7 5^ 5^ 9^ 9^",
+  "3^ 6^ 4^ 2^ 7^ 9^ 5^ 7^ 7^ 7^ 9^ 2^ 8^ 6^ 6 4^ 4^",
+]
