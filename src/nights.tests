@@ -1,6 +1,8 @@
-import ./flight
+import random
+import ./flight { Steer }
 import ./game { Game }
-import ./pilot { fly, read_route, routes }
+import ./patient_player { play_to_the_end }
+import ./pilot { Leap, fly, read_route, routes }
 
 test "each night can be won without a miss" {
   night = each(0..nights.size)
@@ -19,4 +21,32 @@ test "on the second night, Brute's fall alone takes Pip from the lowest ledge to
   expect game.flight.flyer == :pip and game.flight.height == flight.storey_height
   while game.tick() is none {}
   expect game.is_won
+}
+
+test "a night can still be won after any keys" (keys: List<(Steer, u8)>) {
+  for night in nights {
+    var game = Game.new(night.tower)
+    for (key, wait) in keys {
+      game.steer(key)
+      for _ in 0..wait { _ = game.tick() }
+    }
+
+    play_to_the_end(edit game)
+    expect game.is_won
+  }
+}
+
+// Random keys mostly miss, and leave the upper ledges alone. These leaps shuffle the whole tower.
+test "a night can still be won after a long muddle" (seed: u64) {
+  var rng = random.new(seed)
+  for night in nights {
+    var game = Game.new(night.tower)
+    for _ in 0..100 {
+      if game.is_won { break }
+      _ = fly(edit game, Leap { ledge: rng.below(game.sitters.size), climbs: true })
+    }
+
+    play_to_the_end(edit game)
+    expect game.is_won
+  }
 }
