@@ -52,6 +52,10 @@ fn lowest_takeoff(tower: Tower, flyer: Gargoyle) -> Flight {
 
 pub fn Game.is_home(self, ledge: Size) -> Bool { @sitters[ledge] == @tower.ledges[ledge].owner }
 
+pub fn Game.home_count(self) -> Size {
+  List.filled_by(@sitters.size, ledge => @is_home(ledge)).count(is_home => is_home)
+}
+
 pub fn Game.is_roof_open(self) -> Bool {
   claim result == is_settled(@tower.ledges, @sitters)
 
