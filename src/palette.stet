@@ -10,6 +10,19 @@ pub fn rgb(hex: u32) -> Rgb {
 
 pub fn Rgb.color(self) -> Color { :rgb(@red, @green, @blue) }
 
+// The color that's `amount` of the way to `other`, from 0 to 1.
+pub fn Rgb.mix(self, other: Rgb, amount: F64) -> Rgb {
+  Rgb {
+    red: mix_channel(@red, other.red, amount),
+    green: mix_channel(@green, other.green, amount),
+    blue: mix_channel(@blue, other.blue, amount),
+  }
+}
+
+fn mix_channel(from: u8, to: u8, amount: F64) -> u8 {
+  u8((F64(from) + (F64(to) - F64(from)) * amount).round().to_int_clamped(0, 255))
+}
+
 pub const panel = rgb(0x12121c)
 pub const bright = rgb(0xeeeae0)
 pub const plain = rgb(0xb4b0c0)
