@@ -1,4 +1,5 @@
 // The state of the interface, and what the player can do to it. It knows nothing about the screen.
+import ./camera { Camera }
 import ./flight { Steer }
 import ./game { Game }
 import ./nights { Night, nights }
@@ -11,11 +12,13 @@ pub type Mode = paused | flying | won
 pub type App {
   pub readonly night_number: NightNumber,
   pub readonly game: Game,
+  pub readonly camera: Camera,
   pub readonly mode: Mode = :paused,
 }
 
 pub fn App.new(night_number: NightNumber = 0) -> App {
-  App { night_number, game: Game.new(nights[night_number].tower) }
+  game = Game.new(nights[night_number].tower)
+  App { night_number, camera: Camera.on(game.flight), game }
 }
 
 pub fn App.night(self) -> read Night { nights[@night_number] }
@@ -38,4 +41,5 @@ pub fn App.steer(edit self, steer: Steer) {
 
 pub fn App.tick(edit self) {
   if @mode == :flying and @game.tick() == :perched { @mode = :won }
+  @camera.follow(@game.flight)
 }

@@ -5,6 +5,7 @@ import ./app { App }
 import ./flight { tick_time }
 import ./palette { blank_panel, bright, gold, ink, plain }
 import ./panel { draw_panel, panel_columns }
+import ./scene { draw_scene }
 
 const min_columns = 72
 const min_rows = 23
@@ -36,6 +37,7 @@ fn handle_keys(edit app: App) {
 fn draw(edit frame: Frame, app: App, columns: Size, rows: Size) {
   frame.put_frame(0, 0, blank_panel(columns, rows))
   draw_heading(edit frame, app)
+  frame.put_frame(0, 1, draw_scene(app.game, app.camera, columns - panel_columns, rows - 2))
   frame.put_frame(columns - panel_columns, 1, draw_panel(app, rows - 2))
   frame.put(1, rows - 1, key_help(app), ink(plain))
 }
