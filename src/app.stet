@@ -1,7 +1,7 @@
 // The state of the interface, and what the player can do to it. It knows nothing about the screen.
 import ./camera { Camera }
 import ./flight { Steer }
-import ./game { Game }
+import ./game { Game, Landing }
 import ./nights { Night, nights }
 
 pub type NightNumber = Int where 0 <= it < nights.size
@@ -14,6 +14,7 @@ pub type App {
   pub readonly game: Game,
   pub readonly camera: Camera,
   pub readonly mode: Mode = :paused,
+  pub readonly last_landing: Landing? = none,
 }
 
 pub fn App.new(night_number: NightNumber = 0) -> App {
@@ -40,6 +41,10 @@ pub fn App.steer(edit self, steer: Steer) {
 }
 
 pub fn App.tick(edit self) {
-  if @mode == :flying and @game.tick() == :perched { @mode = :won }
+  if @mode == :flying and @game.tick() is some(landing) {
+    @last_landing = landing
+    if landing == :perched { @mode = :won }
+  }
+
   @camera.follow(@game.flight)
 }

@@ -2,8 +2,9 @@
 // number, and a ledge by its owner's.
 import extra/tui { Frame }
 import ./flight { Bearing, bay_count, bay_width, circumference, storey_height }
+import ./forecast { Forecast, forecast }
 import ./game { Game }
-import ./palette { badge, blank_panel, color_of, faint, ink, plain }
+import ./palette { alarm, badge, blank_panel, color_of, faint, ink, plain }
 import ./tower { roof_owner }
 
 const margin = 2
@@ -16,6 +17,7 @@ pub fn draw_chart(game: Game, rows: Int) -> Frame {
   var frame = blank_panel(chart_columns, rows)
   scale = Scale { rows, rows_per_storey: min((rows - 2) / game.tower.roof_storey(), 4) }
   draw_storeys(edit frame, game, scale)
+  if forecast(game) is some(ahead) { draw_path(edit frame, game, ahead, scale) }
   draw_roof(edit frame, game, scale)
   for ledge in 0..game.sitters.size { draw_ledge(edit frame, game, ledge, scale) }
   draw_flyer(edit frame, game, scale)
@@ -36,10 +38,21 @@ fn draw_storeys(edit frame: Frame, game: Game, scale: Scale) {
   frame.put(margin, scale.row(0), "▀".repeat(wall_columns), ink(faint))
   for storey in 1..=game.tower.roof_storey() {
     row = scale.row(storey * storey_height)
-    frame.put(margin, row, "·   ".repeat(bay_count), ink(faint))
+    frame.put(margin, row, "┄┄┄┄".repeat(bay_count), ink(faint))
     if not game.is_won and game.flight.reach() >= storey * storey_height {
       frame.put(0, row, "▸", ink(color_of(game.flight.flyer)))
     }
+  }
+}
+
+fn draw_path(edit frame: Frame, game: Game, ahead: Forecast, scale: Scale) {
+  for step in ahead.path {
+    (column, row) = (column_of(step.bearing), scale.row(step.height) - 1)
+    frame.put(column, row, "∙", ink(color_of(game.flight.flyer)))
+  }
+
+  if ahead.landing == :missed and ahead.path.last() is some(last) {
+    frame.put(column_of(last.bearing), scale.row(0), "✗", ink(alarm, bold: true))
   }
 }
 
@@ -71,11 +84,17 @@ fn draw_ledge(edit frame: Frame, game: Game, index: Size, scale: Scale) {
   }
 }
 
-// A flyer that's above the chart stays on its top row.
+// A flyer that's above the chart stays on its top row, and one that would hide a sitter goes above
+// it.
 fn draw_flyer(edit frame: Frame, game: Game, scale: Scale) {
   flight = game.flight
   height = if game.is_won { game.tower.roof_height() } else { flight.height }
-  (column, row) = (column_of(flight.bearing), max(scale.row(height) - 1, 0))
+  is_at_a_ledge = game.tower.ledges.any(ledge => {
+    ledge.spans(flight.bearing) and scale.row(ledge.height()) == scale.row(height)
+  })
+
+  column = column_of(flight.bearing)
+  row = max(scale.row(height) - if is_at_a_ledge { 2 } else { 1 }, 0)
   frame.put(column, row, "{flight.flyer.weight}", badge(color_of(flight.flyer)))
   match flight.glide {
     :left => frame.put(column - 1, row, "<", ink(color_of(flight.flyer)))

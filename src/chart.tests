@@ -5,7 +5,7 @@ fn lines_of(game: Game, rows: Int) -> List<Text> {
   draw_chart(game, rows).text().lines().map(line => Text(line.trim_end()))
 }
 
-test "the chart shows each ledge, its sitter, the flyer and how high it can get" {
+test "the chart shows each ledge, its sitter, the flyer's path and how high it can get" {
   var game = Game.new(nights[0].tower)
   game.steer(:right)
   for _ in 0..40 { _ = game.tick() }
@@ -13,12 +13,17 @@ test "the chart shows each ledge, its sitter, the flyer and how high it can get"
     "",
     "  - - - - - - roof shut - - - - -",
     "           (1)",
-    "▸ ·   ·   ·━3━·   ·   ·   ·   ·",
-    "   (3) (4)  2>",
-    "▸ ·━4━·━2━·   ·   ·   ·   ·   ·",
-    "",
-    "  ▀▀▀▀▀▀▀▀▀▀▀▀▀▀▀▀▀▀▀▀▀▀▀▀▀▀▀▀▀▀▀▀",
+    "▸ ┄┄┄┄┄┄┄┄┄━3━┄┄┄┄┄┄┄┄┄┄┄┄┄┄┄┄┄┄┄┄",
+    "   (3) (4)  2>∙∙",
+    "▸ ┄━4━┄━2━┄┄┄┄┄∙∙∙┄┄┄┄┄┄┄┄┄┄┄┄┄┄┄┄",
+    "                  ∙∙",
+    "  ▀▀▀▀▀▀▀▀▀▀▀▀▀▀▀▀▀✗▀▀▀▀▀▀▀▀▀▀▀▀▀▀",
   ]
+}
+
+test "a flyer at its takeoff point doesn't hide the sitter" {
+  lines = lines_of(Game.new(nights[0].tower), 14)
+  expect lines[7].contains("2") and lines[8].contains("(3)")
 }
 
 test "those at home are hearts, and the roof opens for Pip" {

@@ -57,8 +57,13 @@ pub fn Flight.new(flyer: Gargoyle, bearing: Bearing, height: Int, speed: LaunchS
 pub fn Flight.reach(self) -> Int {
   claim result >= @height
 
+  @height + @rise() + @beats * @flyer.lift
+}
+
+// How much higher the flyer will go with no more wingbeats.
+pub fn Flight.rise(self) -> Int {
   rising = max(@climb, 0)
-  @height + rising * rising / (2 * gravity) + @beats * @flyer.lift
+  rising * rising / (2 * gravity)
 }
 
 pub proof fn a_heavy_gargoyle_needs_a_launch(flyer: Gargoyle, bearing: Bearing, height: Int) {

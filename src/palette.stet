@@ -27,6 +27,7 @@ pub const panel = rgb(0x12121c)
 pub const bright = rgb(0xeeeae0)
 pub const plain = rgb(0xb4b0c0)
 pub const faint = rgb(0x625e78)
+pub const alarm = rgb(0xff5f5f)
 pub const gold = rgb(0xffd75f)
 
 // A gargoyle and its ledge share a color.

@@ -81,6 +81,22 @@ test "the panel counts the wingbeats that are left" {
   expect player.screen().contains("2 Wisp") and player.screen().contains("◆ ◆ ◆ ◇")
 }
 
+test "the panel says where the flyer is heading, and what came of it" {
+  var player = Player.new()
+  expect player.screen().contains("Heading for ledge 4")
+  expect player.screen().contains("to send Fenn up 0.4 storeys")
+  player.press(arrow(:right))
+  expect player.screen().contains("Heading for the ground")
+  player.wait(70)
+  expect player.screen().contains("Missed!")
+  player.fly("2")
+  expect player.screen().contains("Wisp is home.")
+  player.fly("2")
+  expect player.screen().contains("Wisp was home!")
+  player.fly("2 4 3^")
+  expect player.screen().contains("The roof is open")
+}
+
 test "the first night can be won with the arrow keys, and r begins it again" {
   var player = Player.new()
   player.fly(routes[0])

@@ -30,10 +30,10 @@ fn main() {
   var screen = tui.Pane.new(80, 24, 0)
   wait_for(terminal, edit screen, "home 0/3")
 
-  // Wisp glides to the right, and misses, which puts five seconds on the clock.
+  // Wisp glides to the right, and misses.
   terminal.add("\x1b[C".bytes)
   wait_for(terminal, edit screen, "◆ ◆ ◆ ◇")
-  wait_for(terminal, edit screen, "0:07")
+  wait_for(terminal, edit screen, "Missed!")
   terminal.add("q".bytes)
 
   // Read to the end, since it can't end while the terminal's buffer is full.

@@ -1,0 +1,17 @@
+// How the flight will end if no key is pressed. It plays a copy of the game, so it can't disagree
+// with the rules.
+import ./flight { Flight }
+import ./game { Game, Landing }
+
+// `path` has the flight at each tick before the landing, and `next` is the one that follows it.
+pub data Forecast { path: List<Flight>, landing: Landing, next: Flight }
+
+// There's none once the night is won.
+pub fn forecast(game: Game) -> Forecast? {
+  if game.is_won { return none }
+  var future = game, path = List<Flight>()
+  loop {
+    if future.tick() is some(landing) { return Forecast { path, landing, next: future.flight } }
+    path.push(future.flight)
+  }
+}
