@@ -1,12 +1,17 @@
 // The six nights, from easiest to hardest.
 import ./tower { Ledge, Tower }
 
-pub data Night { title: Text, hint: Text, tower: Tower }
+pub data Night { title: Text, hint: Text, par: Duration, tower: Tower }
+
+pub fn Night.stars(self, time: Duration) -> Size {
+  if time <= @par { 3 } else if time <= @par * 2 { 2 } else { 1 }
+}
 
 pub const nights: List<Night> = [
   Night {
     title: "The Porch",
     hint: "Each gargoyle's home is the ledge with its number. Glide toward it, and press down when you're over it.",
+    par: 20s,
     tower: Tower {
       ledges: [
         Ledge { bay: 0, storey: 1, owner: :moss },
@@ -20,6 +25,7 @@ pub const nights: List<Night> = [
   Night {
     title: "The Spire",
     hint: "A gargoyle's number is its weight. Drop a heavy one from high up, and a light one flies to the spire.",
+    par: 30s,
     tower: Tower {
       ledges: [
         Ledge { bay: 0, storey: 1, owner: :brute },
@@ -35,6 +41,7 @@ pub const nights: List<Night> = [
   Night {
     title: "The Long Way Round",
     hint: "Pip's home is the roof, which opens last. If Pip comes out early, land it on someone who isn't home yet.",
+    par: 35s,
     tower: Tower {
       ledges: [
         Ledge { bay: 0, storey: 1, owner: :husk },
@@ -50,6 +57,7 @@ pub const nights: List<Night> = [
   Night {
     title: "Ogg's Stairs",
     hint: "Ogg can't climb a storey by wing. Take a middleweight high and drop it on Ogg, one step after another.",
+    par: 45s,
     tower: Tower {
       ledges: [
         Ledge { bay: 0, storey: 1, owner: :wisp },
@@ -65,6 +73,7 @@ pub const nights: List<Night> = [
   Night {
     title: "Counterweight",
     hint: "Nothing lifts Brute like another heavyweight, and Drum is sitting high up. Don't waste that fall.",
+    par: 55s,
     tower: Tower {
       ledges: [
         Ledge { bay: 0, storey: 1, owner: :fenn },
@@ -81,6 +90,7 @@ pub const nights: List<Night> = [
   Night {
     title: "Full House",
     hint: "All nine are out, and Brute lives at the very top. Pause whenever you need to plan.",
+    par: 75s,
     tower: Tower {
       ledges: [
         Ledge { bay: 0, storey: 1, owner: :wisp },

@@ -4,7 +4,7 @@ import ./game { Game }
 import ./patient_player { play_to_the_end }
 import ./pilot { Leap, fly, read_route, routes }
 
-test "each night can be won without a miss" {
+test "each night can be won without a miss, with a quarter of its par to spare" {
   night = each(0..nights.size)
   var game = Game.new(nights[night].tower)
   for leap in read_route(game, routes[night]) {
@@ -13,6 +13,11 @@ test "each night can be won without a miss" {
   }
 
   expect game.is_won and game.misses == 0
+  expect game.time * 4 <= nights[night].par * 3
+}
+
+test "par earns three stars, twice par earns two, and any win earns one" {
+  expect [20s, 20040ms, 40s, 40040ms, 5h].map(time => nights[0].stars(time)) == [3, 2, 2, 1, 1]
 }
 
 test "on the second night, Brute's fall alone takes Pip from the lowest ledge to the roof" {

@@ -6,6 +6,7 @@ import ./flight { Flight, beats_per_flight, storey_height }
 import ./forecast { Forecast, forecast }
 import ./game { Game, Landing, miss_penalty }
 import ./palette { Rgb, alarm, badge, blank_panel, bright, color_of, faint, gold, ink, plain }
+import ./score { star_row, stopwatch }
 
 pub const panel_columns = chart_columns + 2
 
@@ -23,7 +24,7 @@ pub fn draw_panel(app: App, rows: Size) -> Frame {
       (text, color) = news(app.game, landing)
       put_paragraph(edit frame, rows - note_rows, text, color)
     }
-    :won => put_paragraph(edit frame, rows - note_rows, "Everyone is home.", gold)
+    :won => put_paragraph(edit frame, rows - note_rows, verdict(app), gold)
   }
 
   frame
@@ -65,6 +66,12 @@ fn news(game: Game, landing: Landing) -> (Text, Rgb) {
   }
 
   ("{lander.title} bumped {game.flight.flyer.title}.", plain)
+}
+
+fn verdict(app: App) -> Text {
+  stars = star_row(app.night().stars(app.game.time))
+  misses = app.game.misses.with_noun("miss", "misses")
+  "Everyone is home!  {stars}\n{stopwatch(app.game.time)}, with {misses}."
 }
 
 fn put_paragraph(edit frame: Frame, row: Int, text: Str, color: Rgb) {

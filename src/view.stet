@@ -6,6 +6,7 @@ import ./flight { tick_time }
 import ./palette { blank_panel, bright, gold, ink, plain }
 import ./panel { draw_panel, panel_columns }
 import ./scene { draw_scene }
+import ./score { stopwatch }
 
 const min_columns = 72
 const min_rows = 23
@@ -44,8 +45,10 @@ fn draw(edit frame: Frame, app: App, columns: Size, rows: Size) {
 
 fn draw_heading(edit frame: Frame, app: App) {
   frame.put(1, 0, "Night {app.night_number + 1}: {app.night().title}", ink(gold, bold: true))
-  score = "home {app.game.home_count()}/{app.game.sitters.size}   {stopwatch(app.game.time)}"
-  frame.put(frame.columns - panel_columns + 1, 0, score, ink(bright))
+  left = frame.columns - panel_columns + 1
+  frame.put(left, 0, "home {app.game.home_count()}/{app.game.sitters.size}", ink(bright))
+  frame.put(left + 11, 0, stopwatch(app.game.time), ink(bright, bold: true))
+  frame.put(left + 23, 0, "par {stopwatch(app.night().par)}", ink(plain))
 }
 
 fn key_help(app: App) -> Str {
@@ -54,9 +57,4 @@ fn key_help(app: App) -> Str {
     :flying => "←→: glide   ↑: climb   ↓: stop, then drop   space: pause   r: restart"
     :won => "r: again   q: quit"
   }
-}
-
-fn stopwatch(time: Duration) -> Text {
-  tenths = time.ms() / 100
-  "{tenths / 600}:{(tenths / 10 % 60).zero_pad(2)}.{tenths % 10}"
 }

@@ -44,13 +44,6 @@ fn Player.fly(edit self, route: Str) {
   }
 }
 
-test stopwatch {
-  0s      => "0:00.0"
-  59960ms => "0:59.9"
-  61s     => "1:01.0"
-  2h      => "120:00.0"
-}
-
 test "a night waits for the player, and shows its hint" {
   var player = Player.new()
   player.wait(5)
@@ -100,9 +93,20 @@ test "the panel says where the flyer is heading, and what came of it" {
 test "the first night can be won with the arrow keys, and r begins it again" {
   var player = Player.new()
   player.fly(routes[0])
-  expect player.screen().contains("home 3/3") and player.screen().contains("Everyone is home")
+  expect player.screen().contains("home 3/3") and player.screen().contains("Everyone is home!  ★★★")
   player.press("r")
   expect player.screen().contains("home 0/3") and player.app.game.time == 0s
+}
+
+test "misses can cost a star" {
+  var player = Player.new()
+  for _ in 0..2 {
+    player.press(arrow(:right))
+    player.wait(70)
+  }
+
+  player.fly(routes[0])
+  expect player.screen().contains("★★☆") and player.screen().contains("with 2 misses")
 }
 
 test "the game stands still while the terminal is too small" {
