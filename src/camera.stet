@@ -13,6 +13,12 @@ pub fn Camera.follow(edit self, flight: Flight) {
   @height += (flight.height - @height) / 3
 }
 
+// Turns slowly round the tower, to show it off.
+pub fn Camera.circle(edit self, height: Int) {
+  @bearing = (@bearing + 20) % circumference
+  @height += (height - @height) / 3
+}
+
 test "the camera catches up the short way round" {
   var camera = Camera { bearing: 8400, height: 0 }
   camera.follow(Flight.new(:pip, 0, 9000, 400))

@@ -19,7 +19,7 @@ pub fn draw_panel(app: App, rows: Size) -> Frame {
   if forecast(app.game) is some(ahead) { draw_forecast(edit frame, app.game, ahead) }
   frame.put_frame(1, status_rows, draw_chart(app.game, rows - status_rows - note_rows))
   match app.mode {
-    :paused => put_paragraph(edit frame, rows - note_rows, app.night().hint, plain)
+    :choosing | :paused => put_paragraph(edit frame, rows - note_rows, app.night().hint, plain)
     :flying => if app.last_landing is some(landing) {
       (text, color) = news(app.game, landing)
       put_paragraph(edit frame, rows - note_rows, text, color)

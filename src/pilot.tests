@@ -9,10 +9,8 @@ pub data Leap { ledge: Size, climbs: Bool }
 pub fn keys_for(game: Game, leap: Leap) -> List<Steer> {
   to_go = turn(game.flight.bearing, game.tower.ledges[leap.ledge].bearing())
   var keys = List<Steer>()
-  if to_go != 0 {
-    keys.push(if to_go > 0 { :right } else { :left })
-  } else if game.flight.glide != :still {
-    keys.push(:down)
+  if to_go.sign() != game.flight.glide.speed.sign() {
+    keys.push(if to_go > 0 { :right } else if to_go < 0 { :left } else { :down })
   }
 
   if leap.climbs { keys.grow_by(game.flight.beats, :up) }

@@ -19,11 +19,13 @@ pub fn draw_scene(game: Game, camera: Camera, columns: Size, rows: Size) -> Fram
   lens = Lens.new(camera, game.tower, columns, rows)
   draw_sky(edit picture, lens, game.time)
   draw_ledges(edit picture, lens, game, in_front: false)
+  is_flyer_in_front = lens.is_in_front(game.flight.bearing)
+  if not is_flyer_in_front { draw_flyer(edit picture, lens, game) }
   draw_wall(edit picture, lens, game.tower)
   draw_spire(edit picture, lens, game.tower)
   draw_parapet(edit picture, lens, game)
   draw_ledges(edit picture, lens, game, in_front: true)
-  draw_flyer(edit picture, lens, game)
+  if is_flyer_in_front { draw_flyer(edit picture, lens, game) }
   picture.frame()
 }
 
@@ -89,13 +91,19 @@ fn draw_ledge(edit picture: Picture, lens: Lens, ledge: Ledge) {
 
 fn draw_flyer(edit picture: Picture, lens: Lens, game: Game) {
   flight = game.flight
-  x = lens.x(flight.bearing, lens.orbit())
   if game.is_won {
-    y = lens.y(game.tower.roof_height())
-    return draw_gargoyle(edit picture, flight.flyer, :perched, x, y, '♥')
+    x = lens.x(flight.bearing, lens.radius)
+    return draw_gargoyle(
+      edit picture,
+      flight.flyer,
+      :perched,
+      x,
+      lens.y(game.tower.roof_height()),
+      '♥',
+    )
   }
 
-  y = lens.y(flight.height)
+  (x, y) = (lens.x(flight.bearing, lens.orbit()), lens.y(flight.height))
   draw_gargoyle(edit picture, flight.flyer, pose(game), x, y, digit(flight.flyer))
 
   // Chips of stone fly out from a takeoff.

@@ -3,6 +3,7 @@ import extra/term_ui as ui
 import extra/tui { Frame }
 import ./app { App }
 import ./flight { tick_time }
+import ./menu { draw_menu }
 import ./palette { blank_panel, bright, gold, ink, plain }
 import ./panel { draw_panel, panel_columns }
 import ./scene { draw_scene }
@@ -27,19 +28,26 @@ pub fn show(edit app: App) {
 }
 
 fn handle_keys(edit app: App) {
-  if ui.is_pressed(:left) or ui.is_pressed(:char('h')) { app.steer(:left) }
-  if ui.is_pressed(:right) or ui.is_pressed(:char('l')) { app.steer(:right) }
-  if ui.is_pressed(:up) or ui.is_pressed(:char('k')) { app.steer(:up) }
-  if ui.is_pressed(:down) or ui.is_pressed(:char('j')) { app.steer(:down) }
-  if ui.is_pressed(:char(' ')) { app.toggle_pause() }
+  if ui.is_pressed(:left) or ui.is_pressed(:char('h')) { app.press_arrow(:left) }
+  if ui.is_pressed(:right) or ui.is_pressed(:char('l')) { app.press_arrow(:right) }
+  if ui.is_pressed(:up) or ui.is_pressed(:char('k')) { app.press_arrow(:up) }
+  if ui.is_pressed(:down) or ui.is_pressed(:char('j')) { app.press_arrow(:down) }
+  if ui.is_pressed(:char(' ')) or ui.is_pressed(:enter) { app.proceed() }
+  if ui.is_pressed(:escape) { app.leave_night() }
   if ui.is_pressed(:char('r')) { app.restart() }
 }
 
 fn draw(edit frame: Frame, app: App, columns: Size, rows: Size) {
   frame.put_frame(0, 0, blank_panel(columns, rows))
-  draw_heading(edit frame, app)
   frame.put_frame(0, 1, draw_scene(app.game, app.camera, columns - panel_columns, rows - 2))
-  frame.put_frame(columns - panel_columns, 1, draw_panel(app, rows - 2))
+  if app.mode == :choosing {
+    frame.put(1, 0, "One Ledge Too Few", ink(gold, bold: true))
+    frame.put_frame(columns - panel_columns, 1, draw_menu(app, rows - 2))
+  } else {
+    draw_heading(edit frame, app)
+    frame.put_frame(columns - panel_columns, 1, draw_panel(app, rows - 2))
+  }
+
   frame.put(1, rows - 1, key_help(app), ink(plain))
 }
 
@@ -53,8 +61,9 @@ fn draw_heading(edit frame: Frame, app: App) {
 
 fn key_help(app: App) -> Str {
   match app.mode {
-    :paused => "PAUSED   space or an arrow: fly   r: restart   q: quit"
+    :choosing => "↑↓: choose a night   space: begin   q: quit"
+    :paused => "PAUSED   space or an arrow: fly   r: restart   esc: nights   q: quit"
     :flying => "←→: glide   ↑: climb   ↓: stop, then drop   space: pause   r: restart"
-    :won => "r: again   q: quit"
+    :won => "space: go on   r: again   esc: nights   q: quit"
   }
 }

@@ -1,5 +1,6 @@
 // A Session runs the view with no terminal.
 import ./flight { Steer }
+import ./nights { nights }
 import ./pilot { keys_for, read_route, routes }
 
 table arrow(steer: Steer) -> Str {
@@ -11,9 +12,16 @@ table arrow(steer: Steer) -> Str {
 
 type Player { app: App, session: ui.Session }
 
-fn Player.new(size: (Int, Int) = (80, 24)) -> Player {
+fn Player.at_menu(size: (Int, Int) = (80, 24)) -> Player {
   var player = Player { app: App.new(), session: ui.Session.new(size) }
   _ = player.screen()
+  player
+}
+
+// A player at the start of the first night.
+fn Player.new(size: (Int, Int) = (80, 24)) -> Player {
+  var player = Player.at_menu(size)
+  player.press(" ")
   player
 }
 
@@ -33,13 +41,14 @@ fn Player.wait(edit self, ticks: Int) {
   }
 }
 
-// Flies a route with the arrow keys.
+// Flies a route with the arrow keys. To stay quick, it draws the screen only when it presses one.
 fn Player.fly(edit self, route: Str) {
+  if @app.mode == :paused { @press(" ") }
   for leap in read_route(@app.game, route) {
     flyer = @app.game.flight.flyer
     while @app.game.flight.flyer == flyer and not @app.game.is_won {
       for key in keys_for(@app.game, leap) { @press(arrow(key)) }
-      @wait(1)
+      @app.tick()
     }
   }
 }
@@ -107,6 +116,56 @@ test "misses can cost a star" {
 
   player.fly(routes[0])
   expect player.screen().contains("★★☆") and player.screen().contains("with 2 misses")
+}
+
+test "the arrows choose a night, and Esc goes back to the list" {
+  var player = Player.at_menu()
+  player.press(arrow(:up) + "\r")
+  expect player.screen().contains("Night 6: Full House")
+  player.press("\x1b")
+  player.press(arrow(:down) + arrow(:down) + " ")
+  expect player.screen().contains("Night 2: The Spire")
+}
+
+test "each win leads to the next night, and the last to the list of best times" {
+  var player = Player.new()
+  for route in routes {
+    player.fly(route)
+    player.press(" ")
+  }
+
+  expect player.app.mode == :choosing and player.screen().count("★★★") == nights.size
+}
+
+test "only a faster win replaces the best time" {
+  var player = Player.new(), times = List<Duration>()
+  for route in ["2^ 4^ 3^ 3^", routes[0], "2^ 4 3^ 3^"] {
+    player.fly(route)
+    times.push(player.app.game.time)
+    expect player.app.best_times.get(0) == times.min()
+    player.press("r")
+  }
+
+  expect times[1] < times[2] < times[0]
+}
+
+test "each hint can be read to its end on the smallest screen" {
+  number = each(0..nights.size)
+  var player = Player.at_menu((min_columns, min_rows))
+  player.press(arrow(:down).repeat(number) + " ")
+  lines = draw_panel(player.app, min_rows - 2).text().lines().map(line => Text(line.trim()))
+  expect lines.join(" ").contains(nights[number].hint)
+}
+
+test "any keys can be pressed, at any time" (choices: List<(u8, u8)>) {
+  var player = Player.at_menu()
+  for (choice, wait) in choices.first_items(30) {
+    events = player.session.active_events()
+    player.session.send_event(events[choice % events.size])
+    _ = player.screen()
+    for _ in 0..wait { player.app.tick() }
+    expect (player.app.mode == :won) == player.app.game.is_won
+  }
 }
 
 test "the game stands still while the terminal is too small" {

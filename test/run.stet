@@ -28,6 +28,8 @@ fn main() {
   :started(child) = exec.start(program, options) else panic("it didn't start")
   terminal = Exec.stream(child, :input) else panic("it has no terminal")
   var screen = tui.Pane.new(80, 24, 0)
+  wait_for(terminal, edit screen, "One Ledge Too Few")
+  terminal.add(" ".bytes)
   wait_for(terminal, edit screen, "home 0/3")
 
   // Wisp glides to the right, and misses.
