@@ -6,7 +6,7 @@ import ./picture { Picture }
 import ./tower { Tower }
 
 const sunset = rgb(0xd9704a)
-const twilight = rgb(0x54306b)
+const twilight = rgb(0x571c7a)
 const midnight = rgb(0x0c0e2c)
 const town = rgb(0x1c1430)
 const grass = rgb(0x1b2a24)

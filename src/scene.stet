@@ -47,7 +47,12 @@ fn draw_parapet(edit picture: Picture, lens: Lens, game: Game) {
 
 // Draws the ledges on the near side of the tower, or the far side, with their sitters.
 fn draw_ledges(edit picture: Picture, lens: Lens, game: Game, in_front: Bool) {
-  for index, ledge in game.tower.ledges {
+  ledges = game.tower.ledges
+  farthest_first = List
+    .filled_by(ledges.size, index => index)
+    .sorted_by(index => lens.angle(ledges[index].bearing()).cos())
+  for index in farthest_first {
+    ledge = ledges[index]
     if lens.is_in_front(ledge.bearing()) != in_front { continue }
     draw_ledge(edit picture, lens, ledge)
     sitter = game.sitters[index]
@@ -61,7 +66,7 @@ fn draw_ledges(edit picture: Picture, lens: Lens, game: Game, in_front: Bool) {
 fn flinch(lens: Lens, ledge: Ledge, flight: Flight) -> Int {
   across = turn(ledge.bearing(), flight.bearing).abs() / 80
   up = (lens.y(flight.height) - lens.y(ledge.height())).abs()
-  max(6 - across - up / 2, 0)
+  max(5 - across - up / 2, 0)
 }
 
 // A slab with its owner's number, on a bracket that tapers back to the wall.
