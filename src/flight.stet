@@ -50,6 +50,9 @@ pub type Flight {
 }
 
 pub fn Flight.new(flyer: Gargoyle, bearing: Bearing, height: Int, speed: LaunchSpeed) -> Flight {
+  claim result.flyer == flyer and result.bearing == bearing and result.height == height
+  claim result.climb == speed and result.beats == 4 and result.glide == :still
+
   Flight { flyer, bearing, height, climb: speed }
 }
 

@@ -22,7 +22,9 @@ pub type Game {
     places(@sitters, @flight.flyer, gargoyle) == homes(@tower.ledges, gargoyle)
   }
 
-  claim if @is_won { is_settled(@tower.ledges, @sitters) }
+  claim if @is_won {
+    is_settled(@tower.ledges, @sitters) and @flight.flyer == roof_owner
+  }
 
 spec fn is_settled(ledges: [Ledge], sitters: [Gargoyle]) -> Bool {
   sitters.size == ledges.size and every i in 0..ledges.size { sitters[i] == ledges[i].owner }
@@ -122,6 +124,8 @@ pub fn Game.tick(edit self) -> Landing? {
     @is_won
       == (is_settled(ledges, old @sitters) and after.height < @tower.roof_height() <= before.height)
   }
+
+  claim (result is some(:perched)) == (is_playing and @is_won)
 
   if @is_won { return none }
   from_height = @flight.height

@@ -56,6 +56,11 @@ pub proof fn weight_helps_the_lander_and_holds_the_sitter(
   claim launch_speed(arrival, other, heavy) <= launch_speed(arrival, other, light)
 }
 
+pub proof fn twice_the_weight_gains_speed(arrival: Size, lander: Weight, sitter: Weight) {
+  require lander >= 2 * sitter
+  claim launch_speed(arrival, lander, sitter) >= min(arrival * 6 / 5, max_launch)
+}
+
 // Apart from the least launch, a bump gives the sitter no more energy than the lander brought.
 pub proof fn a_bump_makes_no_energy(arrival: Size, lander: Weight, sitter: Weight) {
   spec speed = launch_speed(arrival, lander, sitter)
