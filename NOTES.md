@@ -17,3 +17,18 @@
 6. A night begins with nobody at home, and I win only by perching on the roof with everyone else
    at home.
 7. However badly I've flown, the night can still be won.
+
+## Other rules
+- A sitter leaves at 1.8 × lander ÷ (lander + sitter) of the arrival speed, but always fast enough
+  to rise 0.4 storeys, and never for more than about 5.3.
+- A new flyer hangs at its takeoff point for 0.4 seconds. The clock runs and wingbeats count, but
+  ↓ can't cancel the launch yet.
+- A flyer that's left alone comes back down on the ledge that it left, and bumps its sitter.
+- Someone who is at home can be bumped out again.
+- The first flyer, and one that has missed, takes off above the lowest ledge with the least launch
+  and four wingbeats. If two ledges are lowest, it's the one at the chart's left edge.
+- Asking for the glide that's already under way costs no wingbeat.
+- A win within par earns three stars, within twice par two, and any other win one.
+- Every night is open from the start. Best times last until the program ends, and nothing is saved.
+- The clock stops during a pause, and while the terminal is too small. An arrow ends a pause, and
+  steers as well.
