@@ -9,7 +9,10 @@ import extra/tui
 
 // Plays the program's output on `screen`, which is a terminal emulator, until that shows `text`.
 fn wait_for(terminal: net.Conn, edit screen: tui.Pane, text: Str) {
+  // The game draws all the time, so waiting for output to stop isn't enough.
+  deadline = Clock.monotonic() + 30s
   while not screen.frame(0).text().contains(text) {
+    if Clock.monotonic() > deadline { panic("it never showed {text}") }
     output = tasks.limit_waits(10s, () => terminal.next()) catch _ { none }
     _ = screen.push(output else panic("it didn't show {text}, but {screen.frame(0).text()}"))
   }
