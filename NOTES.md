@@ -28,6 +28,8 @@
 - The first flyer, and one that has missed, takes off above the lowest ledge with the least launch
   and four wingbeats. If two ledges are lowest, it's the one at the chart's left edge.
 - Asking for the glide that's already under way costs no wingbeat.
+- `▸` never promises too much, so a storey that would be cleared by less than 0.04 may have no mark
+  until the wingbeats are spent. It's only about height, and leaves no wingbeat for gliding there.
 - A win within par earns three stars, within twice par two, and any other win one.
 - Every night is open from the start. Best times last until the program ends, and nothing is saved.
 - The clock stops during a pause, and while the terminal is too small. An arrow ends a pause, and

@@ -24,7 +24,8 @@ It needs a UTF-8 terminal of at least 72 by 23, and looks best in 24-bit color.
   spire. But 7, 8 and 9 can't climb a storey on their wings, so drop someone weighty on them.
 - A miss puts you back at the lowest ledge, and five seconds on the clock.
 - The chart shows the tower unrolled. `(3)` is a gargoyle, `━4━` a ledge and `♥` someone at home.
-  Dots show where you're heading, and `▸` marks the storeys that you can still reach.
+  Dots show where you're heading, and `▸` marks the storeys that you're sure to reach if you spend
+  the rest of your wingbeats on ↑ before you start to fall.
 
 ## What's proved
 These hold for any tower and any keys, unless a number overflows, which is checked as the game runs.

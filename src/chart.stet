@@ -33,7 +33,7 @@ fn column_of(bearing: Bearing) -> Int {
   margin + (bearing + bay_width / 2 + step / 2) % circumference / step
 }
 
-// The margin has an arrow at each storey that the flyer can still get to.
+// The margin has an arrow at each storey that the flyer is sure to get to if it climbs.
 fn draw_storeys(edit frame: Frame, game: Game, scale: Scale) {
   frame.put(margin, scale.row(0), "▀".repeat(wall_columns), ink(faint))
   for storey in 1..=game.tower.roof_storey() {

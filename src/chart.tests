@@ -1,5 +1,7 @@
+import random
+import ./flight { Steer }
 import ./nights { nights }
-import ./pilot { fly, read_route }
+import ./pilot { fly, random_game, read_route }
 
 fn lines_of(game: Game, rows: Int) -> List<Text> {
   draw_chart(game, rows).text().lines().map(line => Text(line.trim_end()))
@@ -40,4 +42,58 @@ test "every ledge of every tower fits in 14 rows" {
   text = draw_chart(Game.new(tower), 14).text()
   expect tower.ledges.all(ledge => text.contains("━{ledge.owner.weight}━"))
   expect text.count("(") == tower.ledges.size and text.contains("roof")
+}
+
+// The storeys with an arrow in the margin.
+fn marked_storeys(game: Game) -> List<Int> {
+  rows_per_storey = 12 / game.tower.roof_storey()
+  var storeys = List<Int>()
+  for rows_up, line in lines_of(game, 14).reversed() {
+    if line.starts_with("▸") {
+      expect rows_up % rows_per_storey == 0
+      storeys.push(rows_up / rows_per_storey)
+    }
+  }
+
+  storeys
+}
+
+test "a storey that Fenn would just fall short of isn't marked" {
+  var game = Game.new(nights[5].tower)
+  game.steer(:right)
+  expect marked_storeys(game) == [1, 2]
+  for key in [Steer.down, :right] { game.steer(key) }
+  expect marked_storeys(game) == [1]
+  for _ in 0..2 { game.steer(:up) }
+  while game.tick() is none { expect game.flight.height < 2 * storey_height }
+}
+
+// How high the flyer really gets if ↑ is pressed every so many ticks, and before any fall.
+fn height_by_climbing(start: Game, wait: Int) -> Int {
+  var game = start, ticks = 0
+  while game.flight.beats > 0 or game.flight.climb > 10 {
+    ticks += 1
+    if game.flight.beats > 0 and (ticks > wait or game.flight.climb <= 10) {
+      game.steer(:up)
+      ticks = 0
+    } else {
+      expect game.tick() is none
+    }
+  }
+
+  game.flight.height
+}
+
+test "a marked storey can be reached, and one that can be cleared is marked" (seed: u64) {
+  var rng = random.new(seed)
+  for _ in 0..10 {
+    game = random_game(edit rng)
+    marked = marked_storeys(game)
+    top = height_by_climbing(game, rng.below(20))
+    for storey in 1..=game.tower.roof_storey() {
+      if marked.has(storey) { expect top >= storey * storey_height }
+      if top >= storey * storey_height + 400 { expect marked.has(storey) }
+      expect marked.has(storey) == (game.flight.reach() >= storey * storey_height)
+    }
+  }
 }

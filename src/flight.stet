@@ -1,6 +1,8 @@
 // One gargoyle's leap through the air. It knows nothing about ledges.
 //
 // Everything is in whole numbers and ticks, so the same keys always give the same flight.
+part proofs/flight
+
 import ./gargoyle { Gargoyle, LaunchSpeed, min_launch }
 
 pub const tick_time = 40ms
@@ -14,6 +16,13 @@ pub const beats_per_flight = 4
 
 const gravity = 20
 const glide_speed = 80
+
+// Nobody climbs faster than this, which is a little over the greatest launch with all of Pip's
+// wingbeats.
+const top_speed = 1640
+
+// Speeds are whole numbers, so a wingbeat can add this much less than the flyer's lift.
+const rounding_loss = top_speed / gravity + 3
 
 // A new flyer hangs at its takeoff point for this long, so that the player can see who it is.
 pub const windup_ticks = 10
@@ -48,6 +57,8 @@ pub type Flight {
   pub readonly beats: Beats = beats_per_flight,
   pub readonly windup: Size = windup_ticks,
 }
+  claim max(@climb, 0) * max(@climb, 0) + 2 * gravity * @beats * @flyer.lift
+    <= top_speed * top_speed
 
 pub fn Flight.new(flyer: Gargoyle, bearing: Bearing, height: Int, speed: LaunchSpeed) -> Flight {
   claim result.flyer == flyer and result.bearing == bearing and result.height == height
@@ -56,27 +67,44 @@ pub fn Flight.new(flyer: Gargoyle, bearing: Bearing, height: Int, speed: LaunchS
   Flight { flyer, bearing, height, climb: speed }
 }
 
-// The greatest height that the flyer can still get to, by spending every wingbeat on lift.
+// A height that the flyer can't pass, whatever keys are pressed.
+pub spec fn Flight.ceiling(self) -> Int {
+  claim result >= @height
+
+  rising = max(@climb, 0)
+  @height + rising * rising / (2 * gravity) + @beats * @flyer.lift
+}
+
+// A height that the flyer is sure to get to, by spending every wingbeat on lift before it falls.
 pub fn Flight.reach(self) -> Int {
   claim result >= @height
 
-  @height + @rise() + @beats * @flyer.lift
+  // No keys can better it by 0.04 storeys.
+  claim result <= @ceiling() < result + 400
+
+  @height + @rise() + @beats * (@flyer.lift - rounding_loss)
 }
 
 // How much higher the flyer will go with no more wingbeats.
 pub fn Flight.rise(self) -> Int {
-  rising = max(@climb, 0)
-  rising * rising / (2 * gravity)
+  // This is the top of the parabola, less a little if that comes between two ticks.
+  spec rising = max(@climb, 0)
+  claim result >= 0 and 0 <= rising * rising - 2 * gravity * result <= gravity * gravity / 4
+
+  ticks = (max(@climb, 0) + gravity / 2) / gravity
+  ticks * @climb - ticks * ticks * gravity / 2
 }
 
 pub proof fn a_heavy_gargoyle_needs_a_launch(flyer: Gargoyle, bearing: Bearing, height: Int) {
   require flyer.is_heavy()
-  claim Flight.new(flyer, bearing, height, min_launch).reach() < height + storey_height
+  claim Flight.new(flyer, bearing, height, min_launch).ceiling() < height + storey_height
 }
 
 pub fn Flight.steer(edit self, steer: Steer) {
   claim @flyer == old @flyer and @bearing == old @bearing and @height == old @height
-  claim @reach() <= (old self).reach()
+  claim @ceiling() <= (old self).ceiling()
+
+  claim if steer == :up { @reach() >= (old self).reach() }
 
   // Going faster upward, or setting off round the tower, always costs one wingbeat.
   claim @beats <= old @beats
@@ -115,7 +143,10 @@ fn Flight.fold_wings(edit self) {
 
 pub fn Flight.tick(edit self) {
   claim @flyer == old @flyer and @beats == old @beats
-  claim @reach() <= (old self).reach()
+  claim @ceiling() <= (old self).ceiling()
+
+  // The reach stays as it is until the flyer begins to fall.
+  claim if @height >= old @height { @reach() == (old self).reach() }
 
   if @windup > 0 {
     @windup -= 1

@@ -1,6 +1,8 @@
 // An autopilot for tests. It has only the four keys that a player has.
+import random { Rng }
 import ./flight { Steer, turn }
 import ./game { Game, Landing }
+import ./nights { nights }
 
 // A leap to a ledge, by its position in the tower's list, with or without using beats to climb.
 pub data Leap { ledge: Size, climbs: Bool }
@@ -44,3 +46,23 @@ pub const routes: List<Text> = [
   "3 7^ 2 5^ 4^ 2^ 4^ 9 7 5^ 5^ 9^ 9^",
   "3^ 6^ 4^ 2^ 7^ 9^ 5^ 7^ 7^ 7^ 9^ 2^ 8^ 6^ 6 4^ 4^",
 ]
+
+// A game that isn't won yet: part of a night's route, a few stray leaps, and then a few stray keys.
+// Random keys alone would seldom get anyone home, or make a fast launch.
+pub fn random_game(edit rng: Rng) -> Game {
+  night = rng.below(nights.size)
+  var game = Game.new(nights[night].tower)
+  route = read_route(game, routes[night])
+  for leap in route[..rng.below(route.size)] { _ = fly(edit game, leap) }
+  for _ in 0..rng.below(3) {
+    if game.is_won { break }
+    _ = fly(edit game, Leap { ledge: rng.below(game.sitters.size), climbs: true })
+  }
+
+  for _ in 0..rng.below(6) {
+    game.steer(Steer.all[rng.below(Steer.all.size)])
+    for _ in 0..rng.below(20) { _ = game.tick() }
+  }
+
+  if game.is_won { random_game(edit rng) } else { game }
+}
