@@ -63,6 +63,7 @@ pub type Flight {
 pub fn Flight.new(flyer: Gargoyle, bearing: Bearing, height: Int, speed: LaunchSpeed) -> Flight {
   claim result.flyer == flyer and result.bearing == bearing and result.height == height
   claim result.climb == speed and result.beats == 4 and result.glide == :still
+  claim result.windup * tick_time.ms() == 400
 
   Flight { flyer, bearing, height, climb: speed }
 }
@@ -102,14 +103,27 @@ pub proof fn a_heavy_gargoyle_needs_a_launch(flyer: Gargoyle, bearing: Bearing, 
 
 pub fn Flight.steer(edit self, steer: Steer) {
   claim @flyer == old @flyer and @bearing == old @bearing and @height == old @height
+  claim @windup == old @windup
   claim @ceiling() <= (old self).ceiling()
-
   claim if steer == :up { @reach() >= (old self).reach() }
 
   // Going faster upward, or setting off round the tower, always costs one wingbeat.
   claim @beats <= old @beats
   claim if @climb > old @climb or (@glide != old @glide and @glide != :still) {
     @beats == old @beats - 1
+  }
+
+  // Each key does its own job and no other, and only ↓ works once the wingbeats are gone.
+  claim match steer {
+    :down => @beats == old @beats
+      and @glide == :still
+      and @climb
+        == if old @glide == :still and @windup == 0 { min(old @climb, 0) } else { old @climb }
+    _ if old @beats == 0 => self == old self
+    :up => @climb > max(old @climb, 0) and @glide == old @glide
+    :left | :right => @climb == old @climb
+      and @glide == if steer == :left { Glide.left } else { Glide.right }
+      and (@glide != old @glide or @beats == old @beats)
   }
 
   match steer {
@@ -142,8 +156,18 @@ fn Flight.fold_wings(edit self) {
 }
 
 pub fn Flight.tick(edit self) {
-  claim @flyer == old @flyer and @beats == old @beats
+  claim @flyer == old @flyer and @beats == old @beats and @glide == old @glide
   claim @ceiling() <= (old self).ceiling()
+
+  // The flyer hangs still until the windup is over, and then glides and follows a parabola.
+  claim if old @windup > 0 {
+    self == Flight { ..old self, windup: old @windup - 1 }
+  } else {
+    @windup == 0
+      and turn(old @bearing, @bearing) == @glide.speed
+      and @climb == old @climb - gravity
+      and 2 * (@height - old @height) == old @climb + @climb
+  }
 
   // The reach stays as it is until the flyer begins to fall.
   claim if @height >= old @height { @reach() == (old self).reach() }

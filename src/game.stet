@@ -1,4 +1,6 @@
 // One night's play: the chain of leaps, from dusk until the last gargoyle perches on the roof.
+part proofs/game
+
 import ./flight { Flight, Steer, tick_time }
 import ./gargoyle { Gargoyle, launch_speed, min_launch }
 import ./tower { Ledge, Tower, homes, places, roof_owner }
@@ -40,6 +42,12 @@ spec fn one_tick_later(flight: Flight) -> Flight {
   later
 }
 
+spec fn after_key(flight: Flight, steer: Steer) -> Flight {
+  var steered = flight
+  steered.steer(steer)
+  steered
+}
+
 pub fn Game.new(tower: Tower) -> Game {
   claim not result.is_won and result.tower == tower
   claim every i in 0..tower.ledges.size { result.sitters[i] != tower.ledges[i].owner }
@@ -71,6 +79,8 @@ pub fn Game.is_roof_open(self) -> Bool {
 pub fn Game.steer(edit self, steer: Steer) {
   claim @sitters == old @sitters and @flight.flyer == old @flight.flyer
   claim @is_won == old @is_won and @time == old @time
+  claim @tower == old @tower and @misses == old @misses
+  claim @flight == if @is_won { old @flight } else { after_key(old @flight, steer) }
 
   if not @is_won { @flight.steer(steer) }
 }
@@ -82,6 +92,7 @@ pub fn Game.tick(edit self) -> Landing? {
   spec ledges = (old @tower).ledges
   spec is_playing = not old @is_won
   claim @tower == old @tower
+  claim is_playing or (result is none and self == old self)
 
   // Nobody falls through a ledge, or lands on one that they didn't come down on.
   claim every i in 0..ledges.size {

@@ -1,0 +1,36 @@
+// Claims about a whole leap in a real game. The game never calls these functions.
+part of game
+
+pub type Move = press(Steer) | wait
+
+// `boosts` counts the keys that sped the flyer upward or began a glide, whatever they cost.
+pub data LeapRecord { boosts: Int, top: Int }
+
+// Plays any keys at any times, until the flyer lands.
+pub fn record_leap(start: Game, moves: [Move]) -> LeapRecord {
+  spec takeoff = start.flight
+  claim result.boosts <= 4
+  claim result.top <= takeoff.ceiling()
+  claim if takeoff.flyer.weight >= 7 and takeoff.climb <= min_launch {
+    result.top < takeoff.height + flight.storey_height
+  }
+
+  var game = start, boosts = 0, top = start.flight.height
+  for move in moves {
+    invariant boosts + game.flight.beats <= 4
+    invariant top <= takeoff.ceiling() and game.flight.ceiling() <= takeoff.ceiling()
+
+    before = game.flight
+    match move {
+      :press(steer) => game.steer(steer)
+      :wait => if game.tick() is not none { break }
+    }
+
+    after = game.flight
+    begins_glide = after.glide != before.glide and after.glide != :still
+    if after.climb > before.climb or begins_glide { boosts += 1 }
+    top = max(top, after.height)
+  }
+
+  LeapRecord { boosts, top }
+}
