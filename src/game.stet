@@ -49,7 +49,12 @@ spec fn after_key(flight: Flight, steer: Steer) -> Flight {
 }
 
 pub fn Game.new(tower: Tower) -> Game {
-  claim not result.is_won and result.tower == tower
+  spec lowest = tower.ledges[0]
+  claim not result.is_won and result.tower == tower and result.sitters == tower.sitters_at_dusk
+  claim result.time == 0s and result.misses == 0
+  claim result.flight
+    == Flight.new(tower.first_flyer, lowest.bearing(), lowest.height(), min_launch)
+  claim every ledge in tower.ledges { result.flight.height <= ledge.height() }
   claim every i in 0..tower.ledges.size { result.sitters[i] != tower.ledges[i].owner }
 
   Game { tower, sitters: tower.sitters_at_dusk, flight: lowest_takeoff(tower, tower.first_flyer) }
@@ -63,6 +68,8 @@ fn lowest_takeoff(tower: Tower, flyer: Gargoyle) -> Flight {
 pub fn Game.is_home(self, ledge: Size) -> Bool { @sitters[ledge] == @tower.ledges[ledge].owner }
 
 pub fn Game.home_count(self) -> Size {
+  claim result == range_list(0, @sitters.size).count(i => @sitters[i] == @tower.ledges[i].owner)
+
   List.filled_by(@sitters.size, ledge => @is_home(ledge)).count(is_home => is_home)
 }
 
@@ -127,6 +134,7 @@ pub fn Game.tick(edit self) -> Landing? {
       and every ledge in ledges { @flight.height <= ledge.height() }
   }
 
+  claim @misses == old @misses + if result is some(:missed) { 1 } else { 0 }
   claim if is_playing {
     @time == old @time + tick_time + if result is some(:missed) { 5s } else { 0s }
   }

@@ -16,6 +16,11 @@ test "each night can be won without a miss, with a quarter of its par to spare" 
   expect game.time * 4 <= nights[night].par * 3
 }
 
+test "each night's first takeoff is from the ledge at the chart's left edge" {
+  takeoff = Game.new(nights[each(0..nights.size)].tower).flight
+  expect takeoff.bearing == 0 and takeoff.height == flight.storey_height
+}
+
 test "par earns three stars, twice par earns two, and any win earns one" {
   expect [20s, 20040ms, 40s, 40040ms, 5h].map(time => nights[0].stars(time)) == [3, 2, 2, 1, 1]
 }

@@ -54,4 +54,11 @@ pub fn places(sitters: [Gargoyle], flyer: Gargoyle, gargoyle: Gargoyle) -> Int {
 }
 
 pub fn Tower.roof_storey(self) -> Int { @ledges[@ledges.size - 1].storey + 1 }
-pub fn Tower.roof_height(self) -> Int { @roof_storey() * storey_height }
+
+pub fn Tower.roof_height(self) -> Int {
+  // The roof is one storey above the highest ledge.
+  claim every ledge in @ledges { ledge.height() + storey_height <= result }
+  claim @ledges[@ledges.size - 1].height() + storey_height == result
+
+  @roof_storey() * storey_height
+}

@@ -1,4 +1,5 @@
-// Claims about a whole leap in a real game. The game never calls these functions.
+// Claims about any position in a game, and about a whole leap. The game never calls these
+// functions.
 part of game
 
 pub type Move = press(Steer) | wait
@@ -33,4 +34,16 @@ pub fn record_leap(start: Game, moves: [Move]) -> LeapRecord {
   }
 
   LeapRecord { boosts, top }
+}
+
+// This is Game's own claim again, without the helpers that it counts with.
+pub proof fn nobody_is_lost_or_doubled(game: Game) {
+  spec (sitters, flyer) = (game.sitters, game.flight.flyer)
+  claim not sitters.has(flyer)
+  claim every i in 0..sitters.size {
+    every j in 0..i { sitters[i] != sitters[j] }
+  }
+
+  claim every ledge in game.tower.ledges { flyer == ledge.owner or sitters.has(ledge.owner) }
+  claim flyer == :pip or sitters.has(:pip)
 }
