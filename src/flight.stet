@@ -76,6 +76,11 @@ pub spec fn Flight.ceiling(self) -> Int {
   @height + rising * rising / (2 * gravity) + @beats * @flyer.lift
 }
 
+// The square of the greatest speed at which the flyer could hit the ground.
+pub spec fn Flight.energy(self) -> Int {
+  @climb * @climb + 2 * gravity * (@height + @beats * @flyer.lift)
+}
+
 // A height that the flyer is sure to get to, by spending every wingbeat on lift before it falls.
 pub fn Flight.reach(self) -> Int {
   claim result >= @height
@@ -104,7 +109,7 @@ pub proof fn a_heavy_gargoyle_needs_a_launch(flyer: Gargoyle, bearing: Bearing, 
 pub fn Flight.steer(edit self, steer: Steer) {
   claim @flyer == old @flyer and @bearing == old @bearing and @height == old @height
   claim @windup == old @windup
-  claim @ceiling() <= (old self).ceiling()
+  claim @ceiling() <= (old self).ceiling() and @energy() <= (old self).energy()
   claim if steer == :up { @reach() >= (old self).reach() }
 
   // Going faster upward, or setting off round the tower, always costs one wingbeat.
@@ -157,7 +162,7 @@ fn Flight.fold_wings(edit self) {
 
 pub fn Flight.tick(edit self) {
   claim @flyer == old @flyer and @beats == old @beats and @glide == old @glide
-  claim @ceiling() <= (old self).ceiling()
+  claim @ceiling() <= (old self).ceiling() and @energy() <= (old self).energy()
 
   // The flyer hangs still until the windup is over, and then glides and follows a parabola.
   claim if old @windup > 0 {

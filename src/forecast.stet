@@ -1,16 +1,23 @@
 // How the flight will end if no key is pressed. It plays a copy of the game, so it can't disagree
 // with the rules.
 import ./flight { Flight }
-import ./game { Game, Landing }
+import ./game { Game, Landing, top_fall_speed }
 
 // `path` has the flight at each tick before the landing, and `next` is the one that follows it.
 pub data Forecast { path: List<Flight>, landing: Landing, next: Flight }
 
 // There's none once the night is won.
 pub fn forecast(game: Game) -> Forecast? {
+  // Every flight comes down, so drawing the screen never hangs here.
+  claim terminates
+  claim (result is none) == game.is_won
+
   if game.is_won { return none }
   var future = game, path = List<Flight>()
   loop {
+    invariant not future.is_won
+    decreases (future.flight.windup, future.flight.climb + top_fall_speed)
+
     if future.tick() is some(landing) { return Forecast { path, landing, next: future.flight } }
     path.push(future.flight)
   }

@@ -7,6 +7,9 @@ import ./tower { Ledge, Tower, homes, places, roof_owner }
 
 pub const miss_penalty = 5s
 
+// This is a little over the speed of a fall to the ground from the highest leap.
+pub const top_fall_speed = 2200
+
 // How a flight ended. A bump has the ledge's position in the tower's list.
 pub type Landing = bumped(Size) | missed | perched
 
@@ -27,6 +30,9 @@ pub type Game {
   claim if @is_won {
     is_settled(@tower.ledges, @sitters) and @flight.flyer == roof_owner
   }
+
+  // The flyer is above the ground, and never fast enough to cross a whole storey in one tick.
+  claim @flight.height > 0 and @flight.energy() <= top_fall_speed * top_fall_speed
 
 spec fn is_settled(ledges: [Ledge], sitters: [Gargoyle]) -> Bool {
   sitters.size == ledges.size and every i in 0..ledges.size { sitters[i] == ledges[i].owner }
@@ -103,9 +109,7 @@ pub fn Game.tick(edit self) -> Landing? {
 
   // Nobody falls through a ledge, or lands on one that they didn't come down on.
   claim every i in 0..ledges.size {
-    if is_playing and comes_down_on(ledges[i], before, after) {
-      result is some(:bumped(_) | :perched)
-    }
+    if is_playing and comes_down_on(ledges[i], before, after) { result == some(:bumped(i)) }
   }
 
   claim if result is some(:bumped(i)) {
@@ -147,40 +151,40 @@ pub fn Game.tick(edit self) -> Landing? {
   claim (result is some(:perched)) == (is_playing and @is_won)
 
   if @is_won { return none }
-  from_height = @flight.height
-  @flight.tick()
+  var moved = @flight
+  moved.tick()
   @time += tick_time
 
-  landing = try @landing(from_height)
+  landing = @landing(moved)
   match landing {
-    :bumped(ledge) => @bump(ledge)
-    :missed => @miss()
-    :perched => @is_won = true
+    none => @flight = moved
+    some(:bumped(ledge)) => @bump(ledge, moved.climb.abs())
+    some(:missed) => @miss()
+    some(:perched) => (@flight, @is_won) = (moved, true)
   }
 
   landing
 }
 
-// What the flyer has come down on since it was at `from_height`. On the way up it passes in front
-// of everything.
-fn Game.landing(self, from_height: Int) -> Landing? {
-  if @flight.height < @tower.roof_height() <= from_height and @is_roof_open() { return :perched }
+// What the flyer comes down on in going to `moved`. On the way up it passes in front of everything.
+fn Game.landing(self, moved: Flight) -> Landing? {
+  if moved.height < @tower.roof_height() <= @flight.height and @is_roof_open() { return :perched }
   for index, ledge in @tower.ledges {
-    if @flight.height < ledge.height() <= from_height and ledge.spans(@flight.bearing) {
+    if moved.height < ledge.height() <= @flight.height and ledge.spans(moved.bearing) {
       return :bumped(index)
     }
   }
 
-  if @flight.height <= 0 { :missed } else { none }
+  if moved.height <= 0 { :missed } else { none }
 }
 
-fn Game.bump(edit self, index: Size) {
+fn Game.bump(edit self, index: Size, arrival: Size) {
   require not @is_won
 
   ledge = @tower.ledges[index]
   lander = @flight.flyer
   sitter = @sitters[index]
-  speed = launch_speed(@flight.climb.abs(), lander.weight, sitter.weight)
+  speed = launch_speed(arrival, lander.weight, sitter.weight)
   @sitters[index] = lander
   @flight = Flight.new(sitter, ledge.bearing(), ledge.height(), speed)
 }
