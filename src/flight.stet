@@ -101,6 +101,17 @@ pub fn Flight.rise(self) -> Int {
   ticks * @climb - ticks * ticks * gravity / 2
 }
 
+// Left alone, a sitter rises at least 0.4 storeys, and less than 5.3.
+pub proof fn a_launch_has_limits(
+  flyer: Gargoyle,
+  bearing: Bearing,
+  height: Int,
+  speed: LaunchSpeed,
+) {
+  spec rise = Flight.new(flyer, bearing, height, speed).rise()
+  claim 4 * storey_height <= 10 * rise < 53 * storey_height
+}
+
 pub proof fn a_heavy_gargoyle_needs_a_launch(flyer: Gargoyle, bearing: Bearing, height: Int) {
   require flyer.is_heavy()
   claim Flight.new(flyer, bearing, height, min_launch).ceiling() < height + storey_height

@@ -1,3 +1,5 @@
+import ./gargoyle { max_launch }
+
 fn after_windup(flyer: Gargoyle, speed: LaunchSpeed) -> Flight {
   var flight = Flight.new(flyer, 0, 0, speed)
   for _ in 0..windup_ticks { flight.tick() }
@@ -5,8 +7,13 @@ fn after_windup(flyer: Gargoyle, speed: LaunchSpeed) -> Flight {
 }
 
 fn peak(take flight: Flight) -> Int {
-  while flight.climb > 0 { flight.tick() }
-  flight.height
+  var top = flight.height
+  while flight.climb > 0 {
+    flight.tick()
+    top = max(top, flight.height)
+  }
+
+  top
 }
 
 test turn {
@@ -22,6 +29,13 @@ test "a flyer waits out the windup, and then comes back down as fast as it left"
   expect flight.height == 0 and flight.climb == 400 and peak(flight) == 4000
   for _ in 0..40 { flight.tick() }
   expect flight.height == 0 and flight.climb == -400 and flight.bearing == 0
+}
+
+test "at any launch speed, a flyer that's left alone goes just as high as `rise` says" {
+  for speed in min_launch..=max_launch {
+    flight = after_windup(:moss, speed)
+    expect peak(flight) == flight.rise()
+  }
 }
 
 test "an upward beat adds its lift, early or late in the climb" {

@@ -32,6 +32,12 @@ pub type LaunchSpeed = Int where min_launch <= it <= max_launch
 // collision with a restitution of 0.8, so the sitter gets 1.8 × lander / (lander + sitter) of the
 // arrival speed.
 pub fn launch_speed(arrival: Size, lander: Weight, sitter: Weight) -> LaunchSpeed {
+  // The speed is that share rounded down, unless one of the two limits holds it.
+  spec share = 18 * lander * arrival
+  spec whole = 10 * (lander + sitter)
+  claim result == 400 or result * whole <= share
+  claim result == 1450 or share < (result + 1) * whole
+
   (arrival * 9 * lander / (5 * (lander + sitter))).clamp(min_launch, max_launch)
 }
 
