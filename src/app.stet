@@ -17,8 +17,34 @@ pub type App {
   pub readonly last_landing: Landing? = none,
   pub readonly best_times: Map<NightNumber, Duration> = Map(),
 }
+  claim @game.tower == nights[@night_number].tower
+  claim (@mode == :won) == @game.is_won
+
+  // While the player is choosing, the night on show hasn't begun.
+  claim if @mode == :choosing { @game == Game.new(@game.tower) }
+
+spec fn App.is_at_dusk(self, night_number: Int, mode: Mode) -> Bool {
+  @night_number == night_number
+    and @mode == mode
+    and @game == Game.new(@game.tower)
+    and @last_landing is none
+}
+
+spec fn after_key(game: Game, arrow: Steer) -> Game {
+  var steered = game
+  steered.steer(arrow)
+  steered
+}
+
+spec fn one_tick_later(game: Game) -> Game {
+  var later = game
+  _ = later.tick()
+  later
+}
 
 pub fn App.new() -> App {
+  claim result.is_at_dusk(0, :choosing) and result.best_times.is_empty()
+
   game = Game.new(nights[0].tower)
   App { night_number: 0, camera: Camera.on(game.flight), game }
 }
@@ -26,6 +52,8 @@ pub fn App.new() -> App {
 pub fn App.night(self) -> read Night { nights[@night_number] }
 
 fn App.set_up(edit self, night_number: NightNumber, mode: Mode) {
+  proved require mode != :won
+
   @night_number = night_number
   @game = Game.new(nights[night_number].tower)
   @mode = mode
@@ -33,13 +61,33 @@ fn App.set_up(edit self, night_number: NightNumber, mode: Mode) {
 }
 
 pub fn App.restart(edit self) {
+  claim identical(@best_times, old @best_times)
+  claim if old @mode == :choosing {
+    identical(self, old self)
+  } else {
+    @is_at_dusk(old @night_number, :paused)
+  }
+
   if @mode != :choosing { @set_up(@night_number, :paused) }
 }
 
-pub fn App.leave_night(edit self) { @set_up(@night_number, :choosing) }
+pub fn App.leave_night(edit self) {
+  claim identical(@best_times, old @best_times)
+  claim @is_at_dusk(old @night_number, :choosing)
+
+  @set_up(@night_number, :choosing)
+}
 
 // Goes on to whatever comes next: a night, a pause, or the end of one.
 pub fn App.proceed(edit self) {
+  claim identical(@best_times, old @best_times)
+  claim match old @mode {
+    :choosing | :flying => identical(self, App { ..old self, mode: :paused })
+    :paused => identical(self, App { ..old self, mode: :flying })
+    :won if old @night_number + 1 < nights.size => @is_at_dusk(old @night_number + 1, :paused)
+    :won => @is_at_dusk(old @night_number, :choosing)
+  }
+
   match @mode {
     :choosing | :flying => @mode = :paused
     :paused => @mode = :flying
@@ -49,6 +97,14 @@ pub fn App.proceed(edit self) {
 }
 
 pub fn App.press_arrow(edit self, arrow: Steer) {
+  claim identical(@best_times, old @best_times)
+  claim match old @mode {
+    :choosing => @mode == :choosing
+    :paused | :flying =>
+      identical(self, App { ..old self, mode: :flying, game: after_key(old @game, arrow) })
+    :won => identical(self, old self)
+  }
+
   match @mode {
     :choosing => {
       step = if arrow is :up | :left { -1 } else { 1 }
@@ -64,9 +120,27 @@ pub fn App.press_arrow(edit self, arrow: Steer) {
 }
 
 pub fn App.tick(edit self) {
+  claim @night_number == old @night_number
+  claim @game == if old @mode == :flying { one_tick_later(old @game) } else { old @game }
+  claim @mode == old @mode or @game.is_won
+
+  // Only a win changes a best time: its own night's, and never for the worse.
+  claim every night: NightNumber {
+    spec best = (old @best_times).get(night)
+    if night == @night_number and @mode == :won and old @mode != :won {
+      @best_times.get(night) == some(min(best else @game.time, @game.time))
+    } else {
+      @best_times.get(night) == best
+    }
+  }
+
   if @mode == :flying and @game.tick() is some(landing) {
     @last_landing = landing
-    if landing == :perched { @win() }
+    if landing == :perched {
+      @mode = :won
+      edit best = @best_times.get_or_insert(@night_number, @game.time)
+      if @game.time < best { best = @game.time }
+    }
   }
 
   match @mode {
@@ -74,10 +148,4 @@ pub fn App.tick(edit self) {
     :won => @camera.circle(@game.tower.roof_height())
     :paused | :flying => @camera.follow(@game.flight)
   }
-}
-
-fn App.win(edit self) {
-  @mode = :won
-  edit best = @best_times.get_or_insert(@night_number, @game.time)
-  if @game.time < best { best = @game.time }
 }
