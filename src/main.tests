@@ -2,6 +2,7 @@
 import sockets { FakeSignals }
 import system { FakeEnv, FakeLog, FakeStdin, FakeStdout }
 import unix { FakeTerminal }
+import extra/tui
 
 with Env = FakeEnv.new(),
   Log = FakeLog.new(),
@@ -17,6 +18,26 @@ test "q quits, and the terminal is put back" {
   Stdin.after(2s, "q")
   expect main() == 0 and Terminal.mode is :normal
   expect Stdout.out.contains("The Porch")
+}
+
+test "the clock counts the real time that's spent flying, and not a pause or a small terminal" {
+  run_as_written()
+  Stdin.after(100ms, "  ")
+  Stdin.after(1100ms, " ")
+  Stdin.after(1500ms, " ")
+  Terminal.after(2020ms, 60, 20)
+  Signals.after(2020ms, :winch)
+  Terminal.after(3s, 80, 24)
+  Signals.after(3s, :winch)
+  Stdin.after(3500ms, " ")
+  Stdin.after(4s, "q")
+  expect main() == 0
+
+  // The last screen is read before the program leaves it.
+  (drawn, _) = Stdout.out.cut_bytes("\x1b[?1049l")
+  var pane = tui.Pane.new(80, 24, 0)
+  _ = pane.push(drawn)
+  expect pane.frame(0).text().contains("0:02.0")
 }
 
 test "Ctrl-C isn't a success" {

@@ -1,5 +1,7 @@
 // A Session runs the view with no terminal.
+import ./app { Mode }
 import ./flight { Steer }
+import ./game { Game }
 import ./nights { nights }
 import ./pilot { keys_for, read_route, routes }
 
@@ -9,6 +11,11 @@ table arrow(steer: Steer) -> Str {
   :right => "\x1b[C"
   :left  => "\x1b[D"
 }
+
+// Every key but q, and two that mean nothing.
+const all_keys: List<Text> = [
+  "h", "j", "k", "l", "\x1b[A", "\x1b[B", "\x1b[C", "\x1b[D", " ", "\r", "\x1b", "r", "x", "\t",
+]
 
 type Player { app: App, session: ui.Session }
 
@@ -22,6 +29,27 @@ fn Player.at_menu(size: (Int, Int) = (80, 24)) -> Player {
 fn Player.new(size: (Int, Int) = (80, 24)) -> Player {
   var player = Player.at_menu(size)
   player.press(" ")
+  player
+}
+
+// A player on any night. Unless it's still being chosen, something has already happened there.
+fn Player.in_mode(number: Int, mode: Mode) -> Player {
+  var player = Player.at_menu()
+  player.press(arrow(:down).repeat(number))
+  match mode {
+    :choosing => {}
+    :flying | :paused => {
+      player.press(" " + arrow(:right))
+      player.wait(12)
+      if mode == :paused { player.press(" ") }
+    }
+    :won => {
+      player.press(" ")
+      player.fly(routes[number])
+    }
+  }
+
+  expect player.app.night_number == number and player.app.mode == mode
   player
 }
 
@@ -69,6 +97,18 @@ test "space starts and stops the clock" {
   expect player.screen().contains("0:01.0")
 }
 
+test "the clock keeps real time, whether or not a key is held" {
+  held = each("", "j")
+  var player = Player.new()
+  player.press(" ")
+  for step in 1..=100 {
+    // This isn't `wait`, which takes the length of a tick on trust.
+    player.session.advance(10ms)
+    player.press(held)
+    expect player.app.game.time.ms() == step / 4 * 40
+  }
+}
+
 test "h, j, k and l do what the arrows do" {
   (letter, steer) = each(("h", Steer.left), ("j", Steer.down), ("k", Steer.up), ("l", Steer.right))
   var by_letter = Player.new(), by_arrow = Player.new()
@@ -105,6 +145,39 @@ test "the first night can be won with the arrow keys, and r begins it again" {
   expect player.screen().contains("home 3/3") and player.screen().contains("Everyone is home!  ★★★")
   player.press("r")
   expect player.screen().contains("home 0/3") and player.app.game.time == 0s
+}
+
+test "r restarts the night that's being played, in flight, in a pause or after the win" {
+  number = each(0..nights.size)
+  var player = Player.in_mode(number, each(Mode.flying, :paused, :won))
+  player.press("r")
+  expect player.app.game == Game.new(nights[number].tower) and player.app.mode == :paused
+  expect player.screen().contains("Night {number + 1}: {nights[number].title}")
+}
+
+test "each key does its own job and no other, in every mode" {
+  var player = Player.in_mode(1, each(Mode.all))
+  start = player.app
+  for key in all_keys {
+    var expected = copy start
+    match key {
+      "h" | "\x1b[D" => expected.press_arrow(:left)
+      "j" | "\x1b[B" => expected.press_arrow(:down)
+      "k" | "\x1b[A" => expected.press_arrow(:up)
+      "l" | "\x1b[C" => expected.press_arrow(:right)
+      " " | "\r" => expected.proceed()
+      "\x1b" => expected.leave_night()
+      "r" => expected.restart()
+      else => {}
+    }
+
+    player.app = start
+    player.press(key)
+    expect player.app == expected and not player.session.has_quit()
+  }
+
+  player.press("q")
+  expect player.session.has_quit()
 }
 
 test "misses can cost a star" {
@@ -177,6 +250,24 @@ test "the game stands still while the terminal is too small" {
   expect player.app.game.time == 0s
   player.press("q")
   expect player.session.has_quit()
+}
+
+test "keys do nothing while the terminal is too small, then or later" {
+  var player = Player.in_mode(1, each(Mode.all))
+  before = player.app
+  player.session.resize(each((71, 23), (72, 22)))
+  expect player.screen().contains("at least 72 by 23")
+  for key in all_keys {
+    player.press(key)
+    player.wait(2)
+    expect player.app == before
+  }
+
+  // The time that passed isn't made up for either.
+  player.session.resize((72, 23))
+  expect not player.screen().contains("at least 72 by 23") and player.app == before
+  player.wait(1)
+  expect player.app.game.time == before.game.time + if before.mode == :flying { 40ms } else { 0s }
 }
 
 test "a screen of any size can be drawn" (columns: u8, rows: u8) {
