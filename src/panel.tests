@@ -1,0 +1,113 @@
+// These compare the panel's words with what really happens in the game.
+import random
+import ./nights { nights }
+import ./pilot { Leap, keys_for, read_route, routes }
+
+fn begin_night(number: Int) -> App {
+  var app = App.new()
+  for _ in 0..number { app.press_arrow(:down) }
+  for _ in 0..2 { app.proceed() }
+  app
+}
+
+fn lines_of(app: App) -> List<Text> {
+  draw_panel(app, 22).text().lines().map(line => Text(line.trim()))
+}
+
+fn is_over_home(game: Game) -> Bool {
+  game.tower.ledges.any(ledge => {
+    ledge.bearing() == game.flight.bearing and ledge.owner == game.flight.flyer
+  })
+}
+
+// Leaves the flyer alone, and the next one too, to see what the forecast should have said.
+fn true_forecast(start: Game) -> List<Text> {
+  var game = copy start
+  while game.tick() is none {}
+  if game.is_won { return ["Heading for the roof", ""] }
+  if game.misses > start.misses { return ["Heading for the ground", ""] }
+
+  ledge = game.tower.ledges[game.sitters.find(start.flight.flyer) else panic("it didn't land")]
+  place = if ledge.owner == start.flight.flyer { "home" } else { "ledge {ledge.owner.weight}" }
+  var next = copy game.flight, top = ledge.height()
+  while next.climb > 0 {
+    next.tick()
+    top = max(top, next.height)
+  }
+
+  storeys = (F64(top - ledge.height()) / 10_000.0).to_fixed(1)
+  ["Heading for {place}", "to send {next.flyer.title} up {storeys} storeys"]
+}
+
+// What should be said of the landing that came between these two.
+fn true_news(before: Game, after: Game) -> Text {
+  (lander, sitter) = (before.flight.flyer, after.flight.flyer)
+  if sitter == lander {
+    return "Missed! Back to the lowest ledge, and 5s on the clock."
+  }
+
+  owners = after.tower.ledges.map(ledge => ledge.owner)
+  if after.sitters == owners { return "The roof is open. Get Pip above it!" }
+  if after.sitters.find(lander) == owners.find(lander) { return "{lander.title} is home." }
+  if is_over_home(after) {
+    return "{sitter.title} was home! Drop straight back to undo that."
+  }
+
+  "{lander.title} bumped {sitter.title}."
+}
+
+fn expect_true_status(app: App) {
+  flight = app.game.flight
+  lines = lines_of(app)
+  expect lines[0].starts_with("{flight.flyer.weight} {flight.flyer.title} ")
+  expect lines[0].count("◆") == flight.beats and lines[0].count("◇") == 4 - flight.beats
+  expect lines[1..3] == true_forecast(app.game)
+}
+
+// Flies a leap, and reads the panel every second, and after the landing.
+fn fly_and_read(edit app: App, leap: Leap) {
+  var ticks = 0
+  loop {
+    for key in keys_for(app.game, leap) { app.press_arrow(key) }
+    if ticks % 25 == 0 { expect_true_status(app) }
+    before = app.game
+    app.tick()
+    ticks += 1
+    if app.game.is_won { return }
+    if app.game.sitters != before.sitters or app.game.misses > before.misses {
+      expect lines_of(app)[18..].join(" ").trim() == true_news(before, app.game)
+      return
+    }
+  }
+}
+
+test "the panel tells the truth all along each night's route" {
+  number = each(0..nights.size)
+  var app = begin_night(number)
+  for leap in read_route(app.game, routes[number]) { fly_and_read(edit app, leap) }
+  expect app.game.is_won and not lines_of(app).any(line => line.contains("Heading"))
+}
+
+test "the panel tells the truth in a muddle" (seed: u64) {
+  var rng = random.new(seed)
+  var app = begin_night(rng.below(nights.size))
+  for _ in 0..6 {
+    if app.game.is_won { break }
+    fly_and_read(edit app, Leap {
+      ledge: rng.below(app.game.sitters.size),
+      climbs: rng.below(2) == 0,
+    })
+  }
+}
+
+test "home means the flyer's own ledge, and not the sitter's" {
+  var app = begin_night(0)
+  app.press_arrow(:right)
+  for _ in 0..25 { app.tick() }
+  app.press_arrow(:down)
+  expect lines_of(app)[1] == "Heading for home"
+
+  // Wisp lands at home, and Moss is about to bump it out again.
+  while app.last_landing is none { app.tick() }
+  expect lines_of(app)[1..3] == ["Heading for ledge 2", "to send Wisp up 0.6 storeys"]
+}
