@@ -1,4 +1,8 @@
+import random
 import ./flight { bay_width, storey_height }
+import ./gargoyle { max_launch }
+import ./nights { nights }
+import ./patient_player { play_to_the_end }
 
 // Clink is above Moss's ledge, and Moss above Clink's, one bay to the right.
 const two_ledges = Tower {
@@ -87,4 +91,77 @@ test "the night is won on the roof, and then nothing moves" {
   won = game
   game.steer(:left)
   expect game.tick() is none and game == won
+}
+
+// The ways to place a tower's gargoyles are numbered from 0. The flyer takes off as after a miss.
+fn arrangement(tower: Tower, number: Int) -> Game {
+  var unplaced = tower.sitters_at_dusk + [tower.first_flyer]
+  var sitters = List<Gargoyle>(), digits = number
+  while unplaced.size > 1 {
+    choices = unplaced.size
+    sitters.push(unplaced.remove(digits % choices))
+    digits /= choices
+  }
+
+  Game { tower, sitters, flight: lowest_takeoff(tower, unplaced[0]) }
+}
+
+fn arrangement_count(tower: Tower) -> Int {
+  var count = 1
+  for choices in 2..=tower.ledges.size + 1 { count *= choices }
+  count
+}
+
+fn can_be_won(start: Game) -> Bool {
+  var game = copy start
+  play_to_the_end(edit game)
+  game.is_won
+}
+
+// Every flight is proved to end in a win or a new takeoff. This test shows that a player can miss
+// on purpose from there, so every position leads to one of the arrangements below.
+test "from any ledge, at any launch speed, a flyer can drop between two bays" {
+  tower = nights[each(0..nights.size)].tower
+  for ledge in tower.ledges {
+    for speed in min_launch..=max_launch {
+      var game = Game.new(tower)
+      game.flight = Flight.new(tower.first_flyer, ledge.bearing(), ledge.height(), speed)
+      game.steer(:right)
+      for _ in 0..flight.windup_ticks + 7 { expect game.tick() is none }
+      for _ in 0..2 { game.steer(:down) }
+      expect land(edit game) == :missed
+    }
+  }
+}
+
+test "no two numbers give the same arrangement" {
+  tower = nights[1].tower
+  seen = Set.of(List.filled_by(720, number => arrangement(tower, number).sitters))
+  expect arrangement_count(tower) == 720 and seen.size == 720
+}
+
+test "the first five nights can be won from every arrangement" {
+  set_time_limit(120s)
+  tower = nights[each(0..5)].tower
+  for number in 0..arrangement_count(tower) { expect can_be_won(arrangement(tower, number)) }
+}
+
+// It has 362,880. To try them all, which takes a minute, leave out the `by` and use --optimized.
+test "the last night can be won from a spread of arrangements" {
+  set_time_limit(120s)
+  tower = nights[5].tower
+  for number in 0..arrangement_count(tower) by 101 { expect can_be_won(arrangement(tower, number)) }
+}
+
+test "each night can be won from a random arrangement and launch" (seed: u64) {
+  var rng = random.new(seed)
+  for night in nights {
+    var game = arrangement(night.tower, rng.below(arrangement_count(night.tower)))
+    expect can_be_won(game)
+
+    ledge = night.tower.ledges[rng.below(game.sitters.size)]
+    speed = min_launch + rng.below(max_launch - min_launch + 1)
+    game.flight = Flight.new(game.flight.flyer, ledge.bearing(), ledge.height(), speed)
+    expect can_be_won(game)
+  }
 }
