@@ -51,7 +51,8 @@ fn draw_path(edit frame: Frame, game: Game, ahead: Forecast, scale: Scale) {
     frame.put(column, row, "∙", ink(color_of(game.flight.flyer)))
   }
 
-  if ahead.landing == :missed and ahead.path.last() is some(last) {
+  if ahead.landing == :missed {
+    last = ahead.path.last() else game.flight
     frame.put(column_of(last.bearing), scale.row(0), "✗", ink(alarm, bold: true))
   }
 }

@@ -1,7 +1,7 @@
 import random
 import ./flight { Steer }
 import ./nights { nights }
-import ./pilot { fly, random_game, read_route }
+import ./pilot { fly, random_game, read_route, routes }
 
 fn lines_of(game: Game, rows: Int) -> List<Text> {
   draw_chart(game, rows).text().lines().map(line => Text(line.trim_end()))
@@ -95,5 +95,56 @@ test "a marked storey can be reached, and one that can be cleared is marked" (se
       if top >= storey * storey_height + 400 { expect marked.has(storey) }
       expect marked.has(storey) == (game.flight.reach() >= storey * storey_height)
     }
+  }
+}
+
+// What's drawn in the middle of a bay, so many rows above a storey, with so many cells to each
+// side.
+fn cells_at(game: Game, bay: Int, storey: Int, rows_up: Int, half_width: Int) -> Text {
+  row = 13 - storey * (12 / game.tower.roof_storey()) - rows_up
+  cells = lines_of(game, 14)[row].pad_end(chart_columns).char_list()
+  middle = 4 + 4 * bay
+  cells[middle - half_width..=middle + half_width].map(cell => "{cell}").join("")
+}
+
+test "the chart shows who owns each ledge and who is on it, wherever the flyer takes off" {
+  night = each(0..nights.size)
+  var game = Game.new(nights[night].tower)
+  for leap in read_route(game, routes[night]) {
+    for index, ledge in game.tower.ledges {
+      sitter = game.sitters[index]
+      expect cells_at(game, ledge.bay, ledge.storey, 0, 1) == "━{ledge.owner.weight}━"
+      expect cells_at(game, ledge.bay, ledge.storey, 1, 0)
+        == if sitter == ledge.owner { "♥" } else { "{sitter.weight}" }
+      if ledge.bearing() == game.flight.bearing {
+        expect cells_at(game, ledge.bay, ledge.storey, 2, 0) == "{game.flight.flyer.weight}"
+      }
+    }
+
+    is_settled = game.sitters == game.tower.ledges.map(ledge => ledge.owner)
+    expect draw_chart(game, 14).text().contains("roof shut") != is_settled
+    _ = fly(edit game, leap)
+  }
+
+  expect game.is_won and marked_storeys(game).is_empty()
+}
+
+test "the chart has a cross just when the flyer is going to miss" (seed: u64) {
+  var rng = random.new(seed)
+  for _ in 0..10 {
+    var game = random_game(edit rng)
+    has_cross = draw_chart(game, 14).text().contains("✗")
+    misses = game.misses
+    while game.tick() is none {}
+    expect has_cross == (game.misses > misses)
+  }
+}
+
+test "the cross stays until the miss, even on the last tick" {
+  var game = Game.new(nights[0].tower)
+  game.steer(:left)
+  while game.misses == 0 {
+    expect draw_chart(game, 14).text().contains("✗")
+    _ = game.tick()
   }
 }

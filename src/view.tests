@@ -222,6 +222,30 @@ test "only a faster win replaces the best time" {
   expect times[1] < times[2] < times[0]
 }
 
+test "the heading counts those at home, and the list shows each night's own best time" {
+  var player = Player.new()
+  player.fly("2")
+  expect player.screen().contains("home 1/3") and player.screen().contains("par 0:20.0")
+
+  // A slow win on the third night, which is over twice the first night's par.
+  player.press("\x1b")
+  player.press(arrow(:down).repeat(2) + " ")
+  for _ in 0..4 {
+    player.press(arrow(:right))
+    player.wait(17)
+    player.press(arrow(:down))
+    while player.app.game.flight.windup == 0 { player.app.tick() }
+  }
+
+  player.fly(routes[2])
+  time = player.app.game.time
+  expect 40s < time <= 70s and player.screen().contains("{stopwatch(time)}, with 4 misses")
+  expect player.screen().contains("★★☆") and player.screen().contains("par 0:35.0")
+  player.press("\x1b")
+  expect player.screen().contains("The Long Way Round  ★★☆ {stopwatch(time)}")
+  expect player.screen().count("☆☆☆") == 5
+}
+
 test "each hint can be read to its end on the smallest screen" {
   number = each(0..nights.size)
   var player = Player.at_menu((min_columns, min_rows))
