@@ -23,6 +23,10 @@ test "each night's first takeoff is from the ledge at the chart's left edge" {
 
 test "par earns three stars, twice par earns two, and any win earns one" {
   expect [20s, 20040ms, 40s, 40040ms, 5h].map(time => nights[0].stars(time)) == [3, 2, 2, 1, 1]
+  for night in nights {
+    times = [night.par, night.par + 40ms, night.par * 2, night.par * 2 + 40ms]
+    expect times.map(time => night.stars(time)) == [3, 2, 2, 1]
+  }
 }
 
 test "on the second night, Brute's fall alone takes Pip from the lowest ledge to the roof" {

@@ -12,6 +12,19 @@ test "the ledges on the near side show their numbers, and the tower hides the re
   expect text_from(6000).count("4") == 0 and text_from(6000).count("3") == 0
 }
 
+test "a ledge shows whoever is on it now, and not who was there at dusk" {
+  var game = Game.new(nights[0].tower)
+  while game.tick() is none {}
+
+  // Fenn climbs, so as not to hide the sitter's number.
+  game.steer(:up)
+  for _ in 0..36 { _ = game.tick() }
+
+  // Wisp has taken Fenn's place. Each of the two is seen once, and so is the number of its ledge.
+  text = draw_scene(game, Camera { bearing: 1200, height: 10_000 }, 44, 22).text()
+  expect text.count("2") == 2 and text.count("3") == 2
+}
+
 test "the flyer is always in view" {
   var game = Game.new(nights[1].tower), camera = Camera.on(game.flight)
   for leap in pilot.read_route(game, pilot.routes[1]) {

@@ -109,6 +109,11 @@ test "the clock keeps real time, whether or not a key is held" {
   }
 }
 
+test "the clock runs at the same rate on every night" {
+  var player = Player.in_mode(each(0..nights.size), :flying)
+  expect player.app.game.time == 480ms
+}
+
 test "h, j, k and l do what the arrows do" {
   (letter, steer) = each(("h", Steer.left), ("j", Steer.down), ("k", Steer.up), ("l", Steer.right))
   var by_letter = Player.new(), by_arrow = Player.new()
@@ -189,6 +194,14 @@ test "misses can cost a star" {
 
   player.fly(routes[0])
   expect player.screen().contains("★★☆") and player.screen().contains("with 2 misses")
+}
+
+test "the verdict counts a single miss" {
+  var player = Player.new()
+  player.press(arrow(:right))
+  player.wait(70)
+  player.fly(routes[0])
+  expect player.screen().contains("with 1 miss.")
 }
 
 test "the arrows choose a night, and Esc goes back to the list" {
