@@ -23,7 +23,8 @@
   to rise 0.4 storeys, and never for more than about 5.3.
 - A new flyer hangs at its takeoff point for 0.4 seconds. The clock runs and wingbeats count, but
   ↓ can't cancel the launch yet.
-- A flyer that's left alone comes back down on the ledge that it left, and bumps its sitter.
+- A flyer that's left alone comes back down on the ledge that it left, and bumps its sitter, unless
+  it's Pip coming down on the open roof.
 - Someone who is at home can be bumped out again.
 - The first flyer, and one that has missed, takes off above the lowest ledge with the least launch
   and four wingbeats. If two ledges are lowest, it's the one at the chart's left edge.
@@ -32,5 +33,7 @@
   until the wingbeats are spent. It's only about height, and leaves no wingbeat for gliding there.
 - A win within par earns three stars, within twice par two, and any other win one.
 - Every night is open from the start. Best times last until the program ends, and nothing is saved.
-- The clock stops during a pause, and while the terminal is too small. An arrow ends a pause, and
-  steers as well.
+- The clock counts ticks of 40 ms. If the terminal can't keep up, the flight and the clock slow down
+  together.
+- The clock stops during a pause. An arrow ends a pause, and steers as well.
+- While the terminal is too small, the clock stops and the game ignores every key but q.

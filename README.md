@@ -29,19 +29,42 @@ It needs a UTF-8 terminal of at least 72 by 23, and looks best in 24-bit color.
 
 ## What's proved
 These hold for any tower and any keys, unless a number overflows, which is checked as the game runs.
+The proofs stop at the player's actions and the game's ticks, in src/app.stet. Which key makes which
+action, how often a tick comes and all that's drawn are only tested.
 - Each ledge holds one gargoyle, one more is airborne, and nobody is lost or doubled.
 - Nobody falls through a ledge. The lander takes it, its sitter takes off from it at the speed that
   the arrival and the two weights give, and nobody else moves.
-- Arriving faster or heavier never launches slower, and a heavier sitter never goes faster. Apart
-  from the least launch, a bump gives no more energy than it was brought.
-- A leap starts with four wingbeats, and each climb or new glide costs one. From the least launch,
-  7, 8 and 9 can't gain a storey.
-- A miss returns the same gargoyle to the lowest ledge's takeoff point, costs five seconds, and
-  moves nobody else.
-- A night begins with nobody at home. It's won exactly when the flyer comes down on the roof with
-  every ledge holding its owner, and that flyer is Pip.
+- That speed follows the formula in NOTES.md. Arriving faster or heavier never launches slower, and
+  a heavier sitter never goes faster. Apart from the least launch, a bump gives no more energy than
+  it was brought.
+- A leap starts with four wingbeats. While any are left, ↑ climbs and ← or → glides, and each climb
+  or new glide costs one. No keys get more than four out of a leap, and nor does a pause. From the
+  least launch, 7, 8 and 9 can't gain a storey.
+- A flyer waits 0.4 seconds of the game's clock and then follows a parabola. Left alone, it always
+  comes down.
+- The flyer gets at least as high as the reach that `▸` is drawn from, if all its wingbeats go on ↑,
+  at any moments before it next starts to fall. No keys take it 0.04 storeys higher than that.
+- A miss returns the same gargoyle to the lowest ledge's takeoff point, costs five seconds, counts
+  as one miss, and moves nobody else. Nothing else adds to the misses, and only a tick of flight adds
+  to the clock.
+- A night begins with nobody at home, no time or misses, and its first flyer at the lowest ledge's
+  takeoff point. It's won exactly when the flyer comes down on the roof with every ledge holding its
+  owner, and that flyer is Pip.
+- A pause changes nothing in the game, and a restart begins the same night afresh. A night's best
+  time changes only when that night is won for the first time, or faster.
 
 ## What's only tested
-- The launch formula's exact numbers, and the shape of a flight.
-- That each night can be won within par, and can still be won after random keys or a long muddle.
-- The keys, the screen, the forecast, the stars and the best times.
+- That each night can be won within par, and can still be won however badly you've flown. The tests
+  win the first five nights from every arrangement of their gargoyles, and the sixth from about one
+  in a hundred, and show that you can get to such a start by missing on purpose.
+- That the clock keeps real time, on a simulated terminal that's never slow.
+- What each key does in each mode, and that only q works while the terminal is too small.
+- The screen. The forecast's words, the news of each landing and the chart's `▸` and `✗` are compared
+  with what then happens in the game. The round tower has only a few checks, and the colors none.
+- The stars, and how times are written.
+
+## What's checked as it runs
+- That no number overflows, and no index is out of range.
+
+The nights' towers are checked when the program is built: each ledge has its own bay and owner, the
+ledges go from lowest to highest, and nobody starts at home.
