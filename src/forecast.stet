@@ -15,7 +15,6 @@ pub fn forecast(game: Game) -> Forecast? {
   if game.is_won { return none }
   var future = game, path = List<Flight>()
   loop {
-    invariant not future.is_won
     decreases (future.flight.windup, future.flight.climb + top_fall_speed)
 
     if future.tick() is some(landing) { return Forecast { path, landing, next: future.flight } }

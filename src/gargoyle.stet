@@ -74,6 +74,6 @@ pub proof fn a_bump_makes_no_energy(arrival: Size, lander: Weight, sitter: Weigh
   if speed != min_launch {
     spec total = lander + sitter
     prove speed * total <= 2 * lander * arrival
-    prove sitter * speed * speed <= lander * arrival * arrival by { cases lander }
+    prove sitter * speed * speed <= lander * arrival * arrival
   }
 }

@@ -13,11 +13,7 @@ pub fn highest_point(start: Flight, waits: [Size; beats_per_flight]) -> Int {
     invariant flight.ceiling() <= start.ceiling() and flight.reach() >= start.reach()
     invariant flight.beats <= beats_per_flight - beat
 
-    spec beats = flight.beats
     for _ in 0..waits[beat] {
-      invariant flight.ceiling() <= start.ceiling() and flight.reach() >= start.reach()
-      invariant flight.beats == beats
-
       if flight.windup > 0 or flight.rise() > 0 { flight.tick() }
     }
 
