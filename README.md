@@ -42,11 +42,12 @@ action, how often a tick comes and all that's drawn are only tested.
   least launch, 7, 8 and 9 can't gain a storey.
 - A flyer waits 0.4 seconds of the game's clock and then follows a parabola. Left alone, it always
   comes down.
-- The flyer gets at least as high as the reach that `▸` is drawn from, if all its wingbeats go on ↑,
-  at any moments before it next starts to fall. No keys take it 0.04 storeys higher than that.
+- The flyer gets at least as high as the reach that `▸` is drawn from, if you press only ↑ and
+  spend every wingbeat, at any moments before it next starts to fall. No keys take it 0.04 storeys
+  higher than that reach.
 - A miss returns the same gargoyle to the lowest ledge's takeoff point, costs five seconds, counts
-  as one miss, and moves nobody else. Nothing else adds to the misses, and only a tick of flight adds
-  to the clock.
+  as one miss, and moves nobody else. Nothing else adds to the misses, and the clock moves only with
+  the ticks of a flight.
 - A night begins with nobody at home, no time or misses, and its first flyer at the lowest ledge's
   takeoff point. It's won exactly when the flyer comes down on the roof with every ledge holding its
   owner, and that flyer is Pip.
