@@ -12,21 +12,17 @@ with Env = FakeEnv.new(),
   Stdout, Console = FakeStdout.new(),
   Terminal = FakeTerminal.new()
 
-// A terminal that takes no output between two times, as when a connection stalls.
-type StalledTerminal { from: MonotonicTime, until: MonotonicTime }
+// A terminal that takes so long over each of its first writes, and then keeps up.
+type SlowTerminal { delays: List<Duration> }
 
-StalledTerminal is Stdout {
+SlowTerminal is Stdout {
   forward write, flush
 
   fn write_unbuffered(self, data: [u8], more_ms: Int) -> Stdout.write_unbuffered {
-    now = Clock.monotonic()
-    if @from <= now < @until and tasks.sleep(@until - now) is not :woke { return :canceled }
+    delay = @delays.get(Stdout.write_unbuffered.calls.size)
+    if delay is some(time) and tasks.sleep(time) is not :woke { return :canceled }
     Stdout.write_unbuffered(data, more_ms)
   }
-}
-
-fn stall(from: Duration, until: Duration) -> StalledTerminal {
-  StalledTerminal { from: Clock.monotonic() + from, until: Clock.monotonic() + until }
 }
 
 // What was on the screen just before the program left it.
@@ -35,6 +31,19 @@ fn last_screen() -> Text {
   var pane = tui.Pane.new(80, 24, 0)
   _ = pane.push(drawn)
   pane.frame(0).text()
+}
+
+// Each time that the heading's clock has shown, in tenths of a second. They're all under a minute.
+fn times_shown() -> List<Int> {
+  var pane = tui.Pane.new(80, 24, 0), times = List<Int>()
+  for call in Stdout.write_unbuffered.calls {
+    _ = pane.push(call.args.data)
+    (_, some(clock)) = pane.frame(0).text().cut_text(" 0:") else continue
+    times.push(clock[..4].replace(".", "").to_int() else panic("the clock reads {clock}"))
+  }
+
+  times.dedup()
+  times
 }
 
 test "q quits, and the terminal is put back" {
@@ -65,10 +74,36 @@ test "a flyer doesn't miss while the terminal is stalled" {
 
   // Wisp glides off to the right, and has 2.7 seconds before it hits the ground.
   Stdin.after(100ms, " l")
-  Stdin.after(5100ms, " ")
+  Stdin.after(5090ms, " ")
   Stdin.after(6s, "q")
-  with Stdout = stall(from: 590ms, until: 4590ms) { expect main() == 0 }
+  with Stdout = SlowTerminal { delays: List.filled(8, 0s) + [4s] } { expect main() == 0 }
   expect last_screen().contains("0:01.0") and last_screen().contains("Heading for the ground")
+}
+
+type DelayMs = Int where 0 <= it <= 1500
+
+test "however slow the terminal is, the game waits for it, and for no longer" (
+  delays_ms: [DelayMs; 4],
+  is_key_held: Bool,
+) {
+  run_as_written()
+  delays = List.filled(3, 0s) + delays_ms.map(ms => Duration.from_ms(ms))
+  end = 1100ms + Duration.from_ms(delays_ms.sum(ms => Int(ms)))
+
+  // With no glide there's no miss, so only ticks move the clock.
+  Stdin.after(100ms, "  ")
+  if is_key_held {
+    for ms in 130..end.ms() by 30 { Stdin.after(Duration.from_ms(ms), "k") }
+  }
+
+  Stdin.after(end, "q")
+  with Stdout = SlowTerminal { delays } { expect main() == 0 }
+
+  // No tenth of a second went unseen. The terminal was free for a second, and each delay may have
+  // gained or lost part of a tick.
+  times = times_shown()
+  expect times == List.filled_by(times.size, tenths => tenths)
+  expect 9 <= times.size - 1 <= 12
 }
 
 test "Ctrl-C isn't a success" {
