@@ -34,6 +34,7 @@
 - A win within par earns three stars, within twice par two, and any other win one.
 - Every night is open from the start. Best times last until the program ends, and nothing is saved.
 - The clock counts ticks of 40 ms. If the terminal can't keep up, the flight and the clock slow down
-  together.
+  together, and if it takes no output at all they stop. Frames that wait in a buffer on the way, as
+  over SSH, count as taken.
 - The clock stops during a pause. An arrow ends a pause, and steers as well.
 - While the terminal is too small, the clock stops and the game ignores every key but q.

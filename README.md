@@ -58,7 +58,8 @@ action, how often a tick comes and all that's drawn are only tested.
 - That each night can be won within par, and can still be won however badly you've flown. The tests
   win the first five nights from every arrangement of their gargoyles, and the sixth from about one
   in a hundred, and show that you can get to such a start by missing on purpose.
-- That the clock keeps real time, on a simulated terminal that's never slow.
+- That the clock keeps real time, and that the game waits for a slow or stalled terminal. The
+  terminal in these tests is simulated.
 - What each key does in each mode, and that only q works while the terminal is too small.
 - The screen. The forecast's words, the news of each landing and the chart's `▸` and `✗` are compared
   with what then happens in the game. The round tower has only a few checks, and the colors none.

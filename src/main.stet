@@ -7,6 +7,7 @@ import screen_io { ScreenIo }
 import terminal
 import extra/term_ui as ui
 import ./app { App }
+import ./display { Backlog, Display, WatchedScreen }
 import ./view
 
 // One Ledge Too Few: leap gargoyles around a tower until everyone is home.
@@ -15,13 +16,17 @@ data Options is cli.Cli {}
 // How long the program has to finish after a signal such as SIGTERM.
 const time_to_stop = 5s
 
+fn run_view(edit app: App) -> ui.Ending {
+  options = ui.Options { uses_mouse: false }
+  ui.run(edit app, options, (edit draft, edit provider) => with ui.View = edit provider {
+    view.show(edit draft, is_terminal_behind: Display.is_behind())
+  })
+}
+
 // Takes over the terminal, runs the view until it ends, and then puts the terminal back.
 fn run_on_screen(edit app: App) -> ui.Ending {
   (ending, received) = terminal.full_screen(time_to_stop, screen => with ScreenIo = screen.io() {
-    options = ui.Options { uses_mouse: false }
-    ui.run(edit app, options, (edit draft, edit provider) => with ui.View = edit provider {
-      view.show(edit draft)
-    })
+    with Display = Backlog.new(), ScreenIo = WatchedScreen {} { run_view(edit app) }
   })
 
   // If a signal stopped the program, it exits by that signal once main has returned.

@@ -13,7 +13,7 @@ const min_columns = 72
 const min_rows = 23
 
 // This runs again after every key or timer, so change the state only inside a handler.
-pub fn show(edit app: App) {
+pub fn show(edit app: App, is_terminal_behind: Bool = false) {
   if ui.is_pressed(:char('q')) { ui.quit() }
   ui.with_size((columns, rows) => {
     if columns < min_columns or rows < min_rows {
@@ -21,7 +21,9 @@ pub fn show(edit app: App) {
       ui.text("Make the terminal at least {min_columns} by {min_rows}, or press q to quit.")
     } else {
       handle_keys(edit app)
-      if ui.every("tick", tick_time) { app.tick() }
+
+      // The game waits for a slow terminal, so that nobody flies on behind a frozen screen.
+      if ui.every("tick", tick_time) and not is_terminal_behind { app.tick() }
       ui.canvas((edit frame) => draw(edit frame, app, columns, rows))
     }
   })
