@@ -45,6 +45,32 @@ test "a long fall on a lighter gargoyle launches it faster than the lander came"
   expect game.flight.flyer == :pip and 1140 <= game.flight.climb <= 1170
 }
 
+// On the second night, Clink beats upward three times, stops climbing after so many ticks, and
+// falls on Pip. This gives the height that Clink fell from, and Pip's launch speed.
+fn drop_on_pip(ticks: Int) -> (Int, Int) {
+  var game = Game.new(nights[1].tower)
+  for _ in 0..3 { game.steer(:up) }
+  for _ in 0..ticks { _ = game.tick() }
+  game.steer(:down)
+  top = game.flight.height
+  expect land(edit game) == :bumped(0)
+  (top, game.flight.climb)
+}
+
+test "Clink doesn't launch Pip slower by falling from higher up" {
+  (low_top, low_launch) = drop_on_pip(41)
+  (high_top, high_launch) = drop_on_pip(45)
+  expect high_top > low_top and high_launch >= low_launch
+}
+
+test "a flyer that's left alone arrives as fast as it took off" {
+  var game = Game.new(nights[1].tower)
+  _ = land(edit game)
+
+  // That's 1.8 × 5 ÷ (5 + 1) of Clink's 400.
+  expect game.flight.flyer == :pip and game.flight.climb == 600
+}
+
 test "a ledge catches a flyer up to its edges, and no further" {
   ticks = each(8..=22)
   var game = Game.new(two_ledges)
