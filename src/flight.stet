@@ -81,6 +81,12 @@ pub spec fn Flight.energy(self) -> Int {
   @climb * @climb + 2 * gravity * (@height + @beats * @flyer.lift)
 }
 
+// The square of the flyer's speed where its parabola passes `height`. The higher the top of the
+// parabola, the greater this is.
+pub spec fn Flight.squared_speed_at(self, height: Int) -> Int {
+  @climb * @climb + 2 * gravity * (@height - height)
+}
+
 // A height that the flyer is sure to get to, by spending every wingbeat on lift before it falls.
 pub fn Flight.reach(self) -> Int {
   claim result >= @height
@@ -183,6 +189,11 @@ pub fn Flight.tick(edit self) {
       and turn(old @bearing, @bearing) == @glide.speed
       and @climb == old @climb - gravity
       and 2 * (@height - old @height) == old @climb + @climb
+  }
+
+  // It stays on the same parabola, so it makes no difference where in a fall the ticks come.
+  claim every height: Int {
+    @squared_speed_at(height) == (old self).squared_speed_at(height)
   }
 
   // The reach stays as it is until the flyer begins to fall.

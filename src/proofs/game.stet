@@ -36,6 +36,23 @@ pub fn record_leap(start: Game, moves: [Move]) -> LeapRecord {
   LeapRecord { boosts, top }
 }
 
+spec fn after_tick(game: Game) -> Game {
+  var later = game
+  _ = later.tick()
+  later
+}
+
+// Two games differ only in how the flyer came to be landing on this ledge.
+pub proof fn a_higher_fall_never_launches_slower(low: Game, high: Game, index: Size) {
+  require not low.is_won and not high.is_won and index < low.sitters.size
+  require low.tower == high.tower and low.sitters == high.sitters
+  require low.flight.flyer == high.flight.flyer
+  require comes_down_on(low.tower.ledges[index], low.flight, one_tick_later(low.flight))
+  require comes_down_on(high.tower.ledges[index], high.flight, one_tick_later(high.flight))
+  require low.flight.squared_speed_at(0) <= high.flight.squared_speed_at(0)
+  claim after_tick(low).flight.climb <= after_tick(high).flight.climb
+}
+
 // This is Game's own claim again, without the helpers that it counts with.
 pub proof fn nobody_is_lost_or_doubled(game: Game) {
   spec (sitters, flyer) = (game.sitters, game.flight.flyer)
