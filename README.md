@@ -34,9 +34,9 @@ action, how often a tick comes and all that's drawn are only tested.
 - Each ledge holds one gargoyle, one more is airborne, and nobody is lost or doubled.
 - Nobody falls through a ledge. The lander takes it, its sitter takes off from it at the speed that
   the arrival and the two weights give, and nobody else moves.
-- That speed follows the formula in NOTES.md. Arriving faster or heavier never launches slower, and
-  a heavier sitter never goes faster. Apart from the least launch, a bump gives no more energy than
-  it was brought.
+- That speed follows the formula in NOTES.md. Arriving faster or heavier, or from higher up, never
+  launches slower, and a heavier sitter never goes faster. Apart from the least launch, a bump gives
+  no more energy than it was brought.
 - A leap starts with four wingbeats. While any are left, ↑ climbs and ← or → glides, and each climb
   or new glide costs one. No keys get more than four out of a leap, and nor does a pause. From the
   least launch, 7, 8 and 9 can't gain a storey.

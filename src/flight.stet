@@ -87,6 +87,15 @@ pub spec fn Flight.squared_speed_at(self, height: Int) -> Int {
   @climb * @climb + 2 * gravity * (@height - height)
 }
 
+// How fast the flyer will be going as it falls past `height`, rounded down.
+pub fn Flight.speed_at(self, height: Int) -> Size {
+  proved require height <= @height
+  claim result * result <= @squared_speed_at(height) < (result + 1) * (result + 1)
+
+  drop = @height - height
+  (@climb * @climb + 2 * gravity * drop).isqrt()
+}
+
 // A height that the flyer is sure to get to, by spending every wingbeat on lift before it falls.
 pub fn Flight.reach(self) -> Int {
   claim result >= @height

@@ -120,7 +120,11 @@ pub fn Game.tick(edit self) -> Landing? {
         (old @sitters)[i],
         ledges[i].bearing(),
         ledges[i].height(),
-        launch_speed(after.climb.abs(), before.flyer.weight, (old @sitters)[i].weight),
+        launch_speed(
+          before.speed_at(ledges[i].height()),
+          before.flyer.weight,
+          (old @sitters)[i].weight,
+        ),
       )
   }
 
@@ -158,7 +162,7 @@ pub fn Game.tick(edit self) -> Landing? {
   landing = @landing(moved)
   match landing {
     none => @flight = moved
-    some(:bumped(ledge)) => @bump(ledge, moved.climb.abs())
+    some(:bumped(ledge)) => @bump(ledge)
     some(:missed) => @miss()
     some(:perched) => (@flight, @is_won) = (moved, true)
   }
@@ -178,12 +182,16 @@ fn Game.landing(self, moved: Flight) -> Landing? {
   if moved.height <= 0 { :missed } else { none }
 }
 
-fn Game.bump(edit self, index: Size, arrival: Size) {
+fn Game.bump(edit self, index: Size) {
   require not @is_won
+  proved require @tower.ledges[index].height() <= @flight.height
 
   ledge = @tower.ledges[index]
   lander = @flight.flyer
   sitter = @sitters[index]
+
+  // This is the speed at the ledge itself, which the flyer reaches partway through a tick.
+  arrival = @flight.speed_at(ledge.height())
   speed = launch_speed(arrival, lander.weight, sitter.weight)
   @sitters[index] = lander
   @flight = Flight.new(sitter, ledge.bearing(), ledge.height(), speed)

@@ -41,8 +41,8 @@ test "a long fall on a lighter gargoyle launches it faster than the lander came"
   for _ in 0..4 { game.steer(:up) }
   _ = land(edit game)
 
-  // Clink, who weighs 5, arrives at about 760.
-  expect game.flight.flyer == :pip and 1140 <= game.flight.climb <= 1170
+  // Clink, who weighs 5, arrives at 757.
+  expect game.flight.flyer == :pip and game.flight.climb == 1135
 }
 
 // On the second night, Clink beats upward three times, stops climbing after so many ticks, and

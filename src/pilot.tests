@@ -42,9 +42,9 @@ pub const routes: List<Text> = [
   "2 4 3^ 3^",
   "5^ 3 6^ 2^ 9 9^",
   "5^ 3 6 2 6 5 4^ 4^",
-  "2 4 3^ 8^ 6 4^ 6^ 6^ 8^ 8^",
-  "3 7^ 2 5^ 4^ 2^ 4^ 9 7 5^ 5^ 9^ 9^",
-  "3^ 6^ 4^ 2^ 7^ 9^ 5^ 7^ 7^ 7^ 9^ 2^ 8^ 6^ 6 4^ 4^",
+  "2 4 3^ 8^ 6^ 4^ 6^ 6^ 8^ 2^",
+  "3 7^ 2 5^ 9^ 7 5^ 4^ 2^ 4^ 5^ 9^ 3^",
+  "3^ 2 8^ 6^ 7^ 2 8^ 8 6^ 4^ 8 7^ 9^ 5^ 7^ 7^ 7^ 9^ 2^",
 ]
 
 // A game that isn't won yet: part of a night's route, a few stray leaps, and then a few stray keys.

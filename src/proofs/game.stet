@@ -51,6 +51,14 @@ pub proof fn a_higher_fall_never_launches_slower(low: Game, high: Game, index: S
   require comes_down_on(high.tower.ledges[index], high.flight, one_tick_later(high.flight))
   require low.flight.squared_speed_at(0) <= high.flight.squared_speed_at(0)
   claim after_tick(low).flight.climb <= after_tick(high).flight.climb
+
+  spec height = low.tower.ledges[index].height()
+  spec (slow, fast) = (low.flight.speed_at(height), high.flight.speed_at(height))
+  spec (lander, sitter) = (low.flight.flyer.weight, low.sitters[index].weight)
+  prove slow <= fast
+  prove after_tick(low).flight.climb == launch_speed(slow, lander, sitter)
+  prove after_tick(high).flight.climb == launch_speed(fast, lander, sitter)
+  gargoyle.arriving_faster_never_launches_slower(slow, fast, lander, sitter)
 }
 
 // This is Game's own claim again, without the helpers that it counts with.
