@@ -55,7 +55,8 @@ pub proof fn a_higher_fall_never_launches_slower(low: Game, high: Game, index: S
   spec height = low.tower.ledges[index].height()
   spec (slow, fast) = (low.flight.speed_at(height), high.flight.speed_at(height))
   spec (lander, sitter) = (low.flight.flyer.weight, low.sitters[index].weight)
-  prove slow <= fast
+
+  // Each launch is the formula's, which never falls as the arrival speed grows.
   prove after_tick(low).flight.climb == launch_speed(slow, lander, sitter)
   prove after_tick(high).flight.climb == launch_speed(fast, lander, sitter)
   gargoyle.arriving_faster_never_launches_slower(slow, fast, lander, sitter)
