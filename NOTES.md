@@ -5,6 +5,10 @@
   roof takes nobody until every ledge holds its owner, and a flyer just passes in front of it.
 - **Does time run out?** The spec says that a miss costs time, and names no deadline. Here time is
   the score, and a night can't be lost.
+- **Should `▸` keep a wingbeat back for gliding?** Here it's only about height. A higher ledge is
+  always in another bay, so at takeoff it can mark a storey whose ledges are out of reach.
+- **Should the game pause after an interruption?** Here a flight goes on as soon as a terminal that
+  was too small is enlarged, or a stalled one catches up, with no time to find the keys again.
 
 ## Rules that must always hold
 1. Nobody is lost or doubled. During play one gargoyle is airborne, and each ledge holds one.
@@ -21,6 +25,7 @@
 ## Other rules
 - A sitter leaves at 1.8 × lander ÷ (lander + sitter) of the arrival speed, but always fast enough
   to rise 0.4 storeys, and never for more than about 5.3.
+- The arrival speed is the lander's speed at the height of the ledge, wherever the ticks fall.
 - A new flyer hangs at its takeoff point for 0.4 seconds. The clock runs and wingbeats count, but
   ↓ can't cancel the launch yet.
 - A flyer that's left alone comes back down on the ledge that it left, and bumps its sitter, unless
@@ -30,7 +35,7 @@
   and four wingbeats. If two ledges are lowest, it's the one at the chart's left edge.
 - Asking for the glide that's already under way costs no wingbeat.
 - `▸` never promises too much, so a storey that would be cleared by less than 0.04 may have no mark
-  until the wingbeats are spent. It's only about height, and leaves no wingbeat for gliding there.
+  until the wingbeats are spent.
 - A win within par earns three stars, within twice par two, and any other win one.
 - Every night is open from the start. Best times last until the program ends, and nothing is saved.
 - The clock counts ticks of 40 ms. If the terminal can't keep up, the flight and the clock slow down

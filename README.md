@@ -25,7 +25,7 @@ It needs a UTF-8 terminal of at least 72 by 23, and looks best in 24-bit color.
 - A miss puts you back at the lowest ledge, and five seconds on the clock.
 - The chart shows the tower unrolled. `(3)` is a gargoyle, `━4━` a ledge and `♥` someone at home.
   Dots show where you're heading, and `▸` marks the storeys that you're sure to reach if you spend
-  the rest of your wingbeats on ↑ before you start to fall.
+  the rest of your wingbeats on ↑ before you fall any further. That leaves none for a new glide.
 
 ## What's proved
 These hold for any tower and any keys, unless a number overflows, which is checked as the game runs.
@@ -43,8 +43,8 @@ action, how often a tick comes and all that's drawn are only tested.
 - A flyer waits 0.4 seconds of the game's clock and then follows a parabola. Left alone, it always
   comes down.
 - The flyer gets at least as high as the reach that `▸` is drawn from, if you press only ↑ and
-  spend every wingbeat, at any moments before it next starts to fall. No keys take it 0.04 storeys
-  higher than that reach.
+  spend every wingbeat before it falls any further. No keys take it 0.04 storeys higher than that
+  reach. This is only about height, and doesn't say that you can land on a ledge there.
 - A miss returns the same gargoyle to the lowest ledge's takeoff point, costs five seconds, counts
   as one miss, and moves nobody else. Nothing else adds to the misses, and the clock moves only with
   the ticks of a flight.
