@@ -25,10 +25,48 @@ SlowTerminal is Stdout {
   }
 }
 
-// What was on the screen just before the program left it.
+// A terminal that takes no output from one time until another, counted from when it's made.
+type StalledTerminal { start: MonotonicTime, end: MonotonicTime }
+
+fn StalledTerminal.new(start: Duration, end: Duration) -> StalledTerminal {
+  StalledTerminal { start: Clock.monotonic() + start, end: Clock.monotonic() + end }
+}
+
+StalledTerminal is Stdout {
+  forward write, flush
+
+  fn write_unbuffered(self, data: [u8], more_ms: Int) -> Stdout.write_unbuffered {
+    now = Clock.monotonic()
+    if @start <= now < @end and tasks.sleep(@end - now) is not :woke { return :canceled }
+    Stdout.write_unbuffered(data, more_ms)
+  }
+}
+
+fn resize_after(time: Duration, columns: Int, rows: Int) {
+  Terminal.after(time, columns, rows)
+  Signals.after(time, :winch)
+}
+
+// Begins the first night with a glide to the right. At 580 ms the clock reads 0:00.5.
+fn glide_and_quit_after(time: Duration) {
+  run_as_written()
+  Stdin.after(100ms, " \x1b[C")
+  Stdin.after(time, "q")
+}
+
+// Whether the last screen has that glide, with its three wingbeats.
+fn ends_gliding(clock: Str, is_paused: Bool) -> Bool {
+  screen = last_screen()
+  [clock, "2>", "◆ ◆ ◆ ◇", if is_paused { "PAUSED" } else { "space: pause" }].all(
+    text => screen.contains(text)
+  )
+}
+
+// What was on the screen just before the program left it for the last time.
 fn last_screen() -> Text {
-  (drawn, _) = Stdout.out.cut_bytes("\x1b[?1049l")
-  var pane = tui.Pane.new(80, 24, 0)
+  output = Stdout.out.utf8() else panic("the output isn't UTF-8")
+  drawn = output.split_text("\x1b[?1049l").reversed()[1]
+  var pane = tui.Pane.new(100, 30, 0)
   _ = pane.push(drawn)
   pane.frame(0).text()
 }
@@ -104,6 +142,51 @@ test "however slow the terminal is, the game waits for it, and for no longer" (
   times = times_shown()
   expect times == List.filled_by(times.size, tenths => tenths)
   expect 9 <= times.size - 1 <= 12
+}
+
+test "a flight comes back paused after the terminal was too small" {
+  glide_and_quit_after(6s)
+  resize_after(580ms, 40, 10)
+  resize_after(1s, 80, 24)
+  expect main() == 0 and ends_gliding("0:00.5", is_paused: true)
+}
+
+test "space then goes on with the same glide" {
+  glide_and_quit_after(6500ms)
+  resize_after(580ms, 40, 10)
+  resize_after(1s, 80, 24)
+  Stdin.after(6020ms, " ")
+  expect main() == 0 and ends_gliding("0:01.0", is_paused: false)
+}
+
+test "a resize that leaves enough room pauses nothing" {
+  (columns, rows) = each((100, 30), (72, 23), (80, 24))
+  glide_and_quit_after(1060ms)
+  resize_after(580ms, columns, rows)
+  expect main() == 0 and ends_gliding("0:01.0", is_paused: false)
+}
+
+test "a flight comes back paused after a stall of two seconds or more, and ↑ in it is lost" {
+  // The terminal stalls on the frame of the next tick, at 600 ms.
+  end = 600ms + each(2s, 4s)
+  glide_and_quit_after(end + 1s)
+  Stdin.after(end - 500ms, "\x1b[A")
+  with Stdout = StalledTerminal(580ms, end) { expect main() == 0 }
+  expect ends_gliding("0:00.6", is_paused: true)
+}
+
+test "a flight goes on by itself after a shorter stall" {
+  end = 600ms + each(1s, 1960ms)
+  glide_and_quit_after(end + 460ms)
+  with Stdout = StalledTerminal(580ms, end) { expect main() == 0 }
+  expect ends_gliding("0:01.0", is_paused: false)
+}
+
+test "a flight comes back paused after Ctrl-Z" {
+  glide_and_quit_after(2s)
+  Stdin.after(580ms, "\x1a")
+  Signals.after(1s, :cont)
+  expect main() == 0 and ends_gliding("0:00.5", is_paused: true)
 }
 
 test "Ctrl-C isn't a success" {
