@@ -4,6 +4,8 @@ import system { FakeEnv, FakeLog, FakeStdin, FakeStdout }
 import tasks
 import unix { FakeTerminal }
 import extra/tui
+import ./app { Mode, NightNumber }
+import ./pilot { keys_for, read_route, routes }
 
 with Env = FakeEnv.new(),
   Log = FakeLog.new(),
@@ -20,8 +22,10 @@ SlowTerminal is Stdout {
 
   fn write_unbuffered(self, data: [u8], more_ms: Int) -> Stdout.write_unbuffered {
     delay = @delays.get(Stdout.write_unbuffered.calls.size)
-    if delay is some(time) and tasks.sleep(time) is not :woke { return :canceled }
-    Stdout.write_unbuffered(data, more_ms)
+    tasks.uncanceled(1m, () => {
+      if delay is some(time) { _ = tasks.sleep(time) }
+      Stdout.write_unbuffered(data, more_ms)
+    })
   }
 }
 
@@ -187,6 +191,221 @@ test "a flight comes back paused after Ctrl-Z" {
   Stdin.after(580ms, "\x1a")
   Signals.after(1s, :cont)
   expect main() == 0 and ends_gliding("0:00.5", is_paused: true)
+}
+
+// A night in any mode. If it's under way, the flyer has just set off to the right.
+fn app_in(night: NightNumber, mode: Mode) -> App {
+  var app = App.new()
+  for _ in 0..night { app.press_arrow(:down) }
+  if mode == :choosing { return app }
+  for _ in 0..2 { app.proceed() }
+  if mode == :won {
+    for leap in read_route(app.game, routes[night]) {
+      flyer = app.game.flight.flyer
+      while app.game.flight.flyer == flyer and not app.game.is_won {
+        for key in keys_for(app.game, leap) { app.press_arrow(key) }
+        app.tick()
+      }
+    }
+  }
+
+  app.press_arrow(:right)
+  if mode == :paused { app.proceed() }
+  app
+}
+
+table Interruption | least_time: Duration {
+  too_small        | 100ms
+  ctrl_z           | 100ms
+  stall            | 2020ms
+}
+
+// Interrupts the game from `start` until `end`. Returns the terminal to use, which then takes no
+// output until `redrawn`.
+fn interrupt(
+  interruption: Interruption,
+  start: Duration,
+  end: Duration,
+  redrawn: Duration,
+) -> StalledTerminal {
+  match interruption {
+    :too_small => {
+      resize_after(start, 71, 24)
+      resize_after(end, 80, 24)
+    }
+    :ctrl_z => {
+      Stdin.after(start, "\x1a")
+      Signals.after(end, :cont)
+    }
+    // A paused game draws nothing, so this gives the terminal a frame to stall on.
+    :stall => resize_after(start, 80, 24)
+  }
+
+  StalledTerminal(if interruption == :stall { start } else { end }, redrawn)
+}
+
+// The last two have a q in them, and aren't that key.
+table Key | bytes: Str {
+  up      | "\x1b[A"
+  down    | "j"
+  left    | "h"
+  space   | " "
+  escape  | "\x1b"
+  restart | "r"
+  f2      | "\x1bOQ"
+  paste   | "\x1b[200~quick\x1b[201~"
+}
+
+type Keys = List<Key> where it.size <= 6
+type Ticks = Int where 0 <= it <= 12
+
+fn expect_no_harm(
+  interruption: Interruption,
+  night: NightNumber,
+  mode: Mode,
+  ticks: Ticks,
+  extra_ms: u8,
+  redraw_ms: DelayMs,
+  keys: Keys,
+) {
+  run_as_written()
+  start = 40ms * ticks + 30ms
+  end = start + interruption.least_time + Duration.from_ms(extra_ms)
+  redrawn = end + Duration.from_ms(redraw_ms)
+  terminal = interrupt(interruption, start, end, redrawn)
+
+  // The keys are spread out, with the last just before the screen is back.
+  for index, key in keys {
+    Stdin.after(start + (redrawn - 5ms - start) * (index + 1) / keys.size, key.bytes)
+  }
+
+  Stdin.after(redrawn + 400ms, "q")
+  var app = app_in(night, mode)
+  var expected = copy app
+  with Stdout = terminal { expect run_on_screen(edit app) == :quit }
+
+  for _ in 0..ticks { expected.tick() }
+  if mode == :flying { expected.proceed() }
+  expect app.game == expected.game and app.mode == expected.mode and app.night_number == night
+  expect Stdin.scheduled.is_empty() and Stdin.input.is_empty()
+}
+
+test "after any interruption, with any keys in it, all is as it was and a flight is paused" (
+  night: NightNumber,
+  mode: Mode,
+  ticks: Ticks,
+  extra_ms: u8,
+  redraw_ms: DelayMs,
+  keys: Keys,
+) {
+  set_time_limit(120s)
+  expect_no_harm(each(Interruption.all), night, mode, ticks, extra_ms, redraw_ms, keys)
+}
+
+test "a key that only just beats the screen back is lost too, in every mode" {
+  (interruption, mode) = (each(Interruption.all), each(Mode.all))
+  expect_no_harm(interruption, 0, mode, 0, 0, each(0, 11), [each(Key.left, :escape)])
+}
+
+test "the keys that quit work in any interruption" {
+  run_as_written()
+  interruption = each(Interruption.all)
+  (key, ending) = each(("q", ui.Ending.quit), ("\x03", ui.Ending.interrupted))
+  end = 30ms + interruption.least_time
+  terminal = interrupt(interruption, 30ms, end, end)
+  Stdin.after(50ms, "\x1b")
+  Stdin.after(110ms, key)
+  Stdin.after(end + 1s, "q")  // This is only read if that key was lost.
+  var app = app_in(0, :flying)
+  with Stdout = terminal { expect run_on_screen(edit app) == ending }
+  expect Stdin.scheduled.size == 1
+}
+
+// A player who presses ↑ the instant that the terminal is given the word PAUSED.
+type QuickPlayer {}
+
+QuickPlayer is Stdout {
+  forward write, flush
+
+  fn write_unbuffered(self, data: [u8], more_ms: Int) -> Stdout.write_unbuffered {
+    ending = Stdout.write_unbuffered(data, more_ms)
+    if data.contains("PAUSED") { Stdin.input.extend("\x1b[A") }
+    ending
+  }
+}
+
+test "once the screen is back it's an ordinary pause, from the very first key" {
+  run_as_written()
+  interruption = each(Interruption.all)
+  end = 30ms + interruption.least_time
+  terminal = interrupt(interruption, 30ms, end, end)
+  Stdin.after(end + 200ms, "q")
+  var app = app_in(0, :flying)
+  with Stdout = terminal, Stdout = QuickPlayer {} { expect run_on_screen(edit app) == :quit }
+  expect app.mode == :flying and app.game.flight.beats == 2
+}
+
+test "a terminal that was too small only during a short stall still pauses the flight" {
+  glide_and_quit_after(2500ms)
+  resize_after(700ms, 40, 10)
+  resize_after(900ms, 80, 24)
+  with Stdout = StalledTerminal(580ms, 1600ms) { expect main() == 0 }
+  expect ends_gliding("0:00.6", is_paused: true)
+}
+
+test "an Esc that comes just before a long stall doesn't end the night after it" {
+  glide_and_quit_after(4s)
+  Stdin.after(590ms, "\x1b")
+  with Stdout = StalledTerminal(580ms, 3s) { expect main() == 0 }
+  expect ends_gliding("0:00.6", is_paused: true)
+}
+
+// To the program, being stopped from outside is a wait for keys that overruns.
+type StoppedInput { time: MonotonicTime }
+
+StoppedInput is Stdin {
+  forward read_into, open_file, stat_file
+
+  fn read(self, max_bytes: Int) -> Stdin.read {
+    if @time <= Clock.monotonic() < @time + 2s { _ = tasks.uncanceled(1m, () => tasks.sleep(2s)) }
+    Stdin.read(max_bytes)
+  }
+}
+
+test "a program that was stopped from outside for two seconds comes back paused" {
+  glide_and_quit_after(3500ms)
+  Stdin.after(2s, "k")
+  with Stdin = StoppedInput { time: Clock.monotonic() + 560ms } { expect main() == 0 }
+  expect ends_gliding("0:00.5", is_paused: true)
+}
+
+// A terminal that never stops taking output, at up to 1,500 bytes a second.
+type TricklingTerminal {}
+
+TricklingTerminal is Stdout {
+  forward write, flush
+
+  fn write_unbuffered(self, data: [u8], _more_ms: Int) -> Stdout.write_unbuffered {
+    var taken = 0
+    for piece in data.chunks(15) {
+      if tasks.sleep(10ms) is not :woke {
+        return if taken == 0 { :timed_out } else { :torn(taken) }
+      }
+
+      Stdout.write(piece)
+      taken += piece.size
+    }
+
+    :done
+  }
+}
+
+test "a terminal that takes seconds over each frame, but never stops, pauses nothing" {
+  run_as_written()
+  Stdin.after(20s, "q")
+  var app = app_in(0, :flying)
+  with Stdout = TricklingTerminal {} { expect run_on_screen(edit app) == :quit }
+  expect app.mode == :flying and app.game.time > 0s
 }
 
 test "Ctrl-C isn't a success" {
