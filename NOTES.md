@@ -7,8 +7,6 @@
   the score, and a night can't be lost.
 - **Should `▸` keep a wingbeat back for gliding?** Here it's only about height. A higher ledge is
   always in another bay, so at takeoff it can mark a storey whose ledges are out of reach.
-- **Should the game pause after an interruption?** Here a flight goes on as soon as a terminal that
-  was too small is enlarged, or a stalled one catches up, with no time to find the keys again.
 
 ## Rules that must always hold
 1. Nobody is lost or doubled. During play one gargoyle is airborne, and each ledge holds one.
@@ -21,6 +19,8 @@
 6. A night begins with nobody at home, and I win only by perching on the roof with everyone else
    at home.
 7. However badly I've flown, the night can still be won.
+8. After an interruption, my flight is exactly as it was when the pause began, and the clock doesn't
+   move until I press a key that goes on.
 
 ## Other rules
 - A sitter leaves at 1.8 × lander ÷ (lander + sitter) of the arrival speed, but always fast enough
@@ -42,4 +42,12 @@
   together, and if it takes no output at all they stop. Frames that wait in a buffer on the way, as
   over SSH, count as taken.
 - The clock stops during a pause. An arrow ends a pause, and steers as well.
-- While the terminal is too small, the clock stops and the game ignores every key but q.
+- An interruption is a terminal that's too small, Ctrl-Z, or two seconds or more in which the
+  terminal takes no output, as when it stalls or the program is stopped from outside. It pauses a
+  flight, and leaves the list of nights and a won night as they were.
+- From the start of an interruption until the screen is back, only q, Ctrl-C and Ctrl-Z work. No
+  key is read during a stall, so those three act when it ends, and the others are lost from its
+  first moment. After a shorter stall they all act.
+- A stall is counted from the first frame that the terminal doesn't take, so one that comes while a
+  paused game has nothing to draw isn't an interruption. Linux reports progress in steps of about
+  3.5 KB, so a terminal that takes under 2 KB a second counts as stalled.

@@ -22,6 +22,8 @@ It needs a UTF-8 terminal of at least 72 by 23, and looks best in 24-bit color.
 - A gargoyle's number is its weight, and its home is the ledge with that number.
 - The faster and heavier the lander, the higher the sitter flies. Brute (9) can send Pip (1) to the
   spire. But 7, 8 and 9 can't climb a storey on their wings, so drop someone weighty on them.
+- A flight comes back paused after Ctrl-Z, after the terminal was too small, and after it has been
+  frozen for two seconds. Until the screen is back, you can quit, but other keys do nothing.
 - A miss puts you back at the lowest ledge, and five seconds on the clock.
 - The chart shows the tower unrolled. `(3)` is a gargoyle, `━4━` a ledge and `♥` someone at home.
   Dots show where you're heading, and `▸` marks the storeys that you're sure to reach if you spend
@@ -60,7 +62,8 @@ action, how often a tick comes and all that's drawn are only tested.
   in a hundred, and show that you can get to such a start by missing on purpose.
 - That the clock keeps real time, and that the game waits for a slow or stalled terminal. The
   terminal in these tests is simulated.
-- What each key does in each mode, and that only q works while the terminal is too small.
+- That each kind of interruption pauses a flight, and that keys in one can only quit.
+- What each key does in each mode.
 - The screen. The forecast's words, the news of each landing and the chart's `▸` and `✗` are compared
   with what then happens in the game. The round tower has only a few checks, and the colors none.
 - The stars, and how times are written.

@@ -78,6 +78,16 @@ pub fn App.leave_night(edit self) {
   @set_up(@night_number, :choosing)
 }
 
+pub fn App.pause(edit self) {
+  claim if old @mode == :flying {
+    identical(self, App { ..old self, mode: :paused })
+  } else {
+    identical(self, old self)
+  }
+
+  if @mode == :flying { @mode = :paused }
+}
+
 // Goes on to whatever comes next: a night, a pause, or the end of one.
 pub fn App.proceed(edit self) {
   claim identical(@best_times, old @best_times)

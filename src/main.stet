@@ -7,7 +7,7 @@ import screen_io { ScreenIo }
 import terminal
 import extra/term_ui as ui
 import ./app { App }
-import ./display { Backlog, Display, WatchedScreen }
+import ./display { Display, DisplayState, WatchedScreen }
 import ./view
 
 // One Ledge Too Few: leap gargoyles around a tower until everyone is home.
@@ -19,14 +19,14 @@ const time_to_stop = 5s
 fn run_view(edit app: App) -> ui.Ending {
   options = ui.Options { uses_mouse: false }
   ui.run(edit app, options, (edit draft, edit provider) => with ui.View = edit provider {
-    view.show(edit draft, is_terminal_behind: Display.is_behind())
+    view.show(edit draft, Display.sight_for_view())
   })
 }
 
 // Takes over the terminal, runs the view until it ends, and then puts the terminal back.
 fn run_on_screen(edit app: App) -> ui.Ending {
   (ending, received) = terminal.full_screen(time_to_stop, screen => with ScreenIo = screen.io() {
-    with Display = Backlog.new(), ScreenIo = WatchedScreen {} { run_view(edit app) }
+    with Display = DisplayState.new(), ScreenIo = WatchedScreen {} { run_view(edit app) }
   })
 
   // If a signal stopped the program, it exits by that signal once main has returned.

@@ -117,8 +117,8 @@ test "a flyer doesn't miss while the terminal is stalled" {
   // Wisp glides off to the right, and has 2.7 seconds before it hits the ground.
   Stdin.after(100ms, " l")
   Stdin.after(5090ms, " ")
-  Stdin.after(6s, "q")
-  with Stdout = SlowTerminal { delays: List.filled(8, 0s) + [4s] } { expect main() == 0 }
+  Stdin.after(5850ms, "q")
+  with Stdout = StalledTerminal(300ms, 4300ms) { expect main() == 0 }
   expect last_screen().contains("0:01.0") and last_screen().contains("Heading for the ground")
 }
 

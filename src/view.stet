@@ -2,6 +2,7 @@
 import extra/term_ui as ui
 import extra/tui { Frame }
 import ./app { App }
+import ./display { Sight, has_room, min_columns, min_rows, quits_or_suspends }
 import ./flight { tick_time }
 import ./menu { draw_menu }
 import ./palette { blank_panel, bright, gold, ink, plain }
@@ -9,21 +10,23 @@ import ./panel { draw_panel, panel_columns }
 import ./scene { draw_scene }
 import ./score { stopwatch }
 
-const min_columns = 72
-const min_rows = 23
-
-// This runs again after every key or timer, so change the state only inside a handler.
-pub fn show(edit app: App, is_terminal_behind: Bool = false) {
+// This runs again after every key or timer, so change the state only inside a handler. A pause is
+// the exception, since a second one changes nothing.
+pub fn show(edit app: App, sight: Sight = :clear) {
   if ui.is_pressed(:char('q')) { ui.quit() }
+  if sight == :interrupted { app.pause() }
+
+  // The other handlers stay in place, or the first key after the interruption would miss them.
+  ui.intercept_keys(event => sight == :interrupted and not quits_or_suspends(event))
   ui.with_size((columns, rows) => {
-    if columns < min_columns or rows < min_rows {
-      // The game stands still, since the player can't see it.
+    if not has_room(columns, rows) {
+      app.pause()
       ui.text("Make the terminal at least {min_columns} by {min_rows}, or press q to quit.")
     } else {
       handle_keys(edit app)
 
       // The game waits for a slow terminal, so that nobody flies on behind a frozen screen.
-      if ui.every("tick", tick_time) and not is_terminal_behind { app.tick() }
+      if ui.every("tick", tick_time) and sight == :clear { app.tick() }
       ui.canvas((edit frame) => draw(edit frame, app, columns, rows))
     }
   })

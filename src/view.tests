@@ -291,7 +291,8 @@ test "the game stands still while the terminal is too small" {
 
 test "keys do nothing while the terminal is too small, then or later" {
   var player = Player.in_mode(1, each(Mode.all))
-  before = player.app
+  var before = copy player.app
+  if before.mode == :flying { before.proceed() }
   player.session.resize(each((71, 23), (72, 22)))
   expect player.screen().contains("at least 72 by 23")
   for key in all_keys {
@@ -300,11 +301,17 @@ test "keys do nothing while the terminal is too small, then or later" {
     expect player.app == before
   }
 
-  // The time that passed isn't made up for either.
   player.session.resize((72, 23))
   expect not player.screen().contains("at least 72 by 23") and player.app == before
   player.wait(1)
-  expect player.app.game.time == before.game.time + if before.mode == :flying { 40ms } else { 0s }
+  expect player.app.game == before.game
+
+  // The time that passed isn't made up for either.
+  if before.mode == :paused {
+    player.press(" ")
+    player.wait(1)
+    expect player.app.game.time == before.game.time + 40ms
+  }
 }
 
 test "a screen of any size can be drawn" (columns: u8, rows: u8) {
