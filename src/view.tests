@@ -213,6 +213,19 @@ test "the arrows choose a night, and Esc goes back to the list" {
   expect player.screen().contains("Night 2: The Spire")
 }
 
+test "Esc pauses a flight, and a second goes back to the list" {
+  var player = Player.new()
+  player.press(arrow(:right))
+  player.wait(12)
+  flying = player.app
+  player.press("\x1b")
+  expect player.screen().contains("PAUSED")
+  player.press(" ")
+  expect player.app == flying
+  for _ in 0..2 { player.press("\x1b") }
+  expect player.screen().contains("choose a night")
+}
+
 test "each win leads to the next night, and the last to the list of best times" {
   var player = Player.new()
   for route in routes {
