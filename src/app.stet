@@ -72,6 +72,8 @@ pub fn App.restart(edit self) {
 }
 
 pub fn App.leave_night(edit self) {
+  // One stray key in flight mustn't cost the player the night.
+  proved require @mode != :flying
   claim identical(@best_times, old @best_times)
   claim @is_at_dusk(old @night_number, :choosing)
 

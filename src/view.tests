@@ -185,6 +185,16 @@ test "each key does its own job and no other, in every mode" {
   expect player.session.has_quit()
 }
 
+test "in flight, no one key but r loses what's been played" {
+  var player = Player.in_mode(each(0..nights.size), :flying)
+  start = player.app
+  for key in all_keys.filter(key => key != "r") {
+    player.app = start
+    player.press(key)
+    expect player.app.mode is :flying | :paused and player.app.game.time == start.game.time
+  }
+}
+
 test "misses can cost a star" {
   var player = Player.new()
   for _ in 0..2 {
