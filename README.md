@@ -16,7 +16,8 @@ It needs a UTF-8 terminal of at least 72 by 23, and looks best in 24-bit color.
 | ↑ or k | Spends a wingbeat to climb, or to stop a fall |
 | ↓ or j | Stops gliding. If you weren't gliding, it stops climbing. Both are free |
 | Space or Enter | Begins, pauses, or goes on to the next night |
-| r, Esc, q | Restarts the night, goes back to the list of nights, quits |
+| Esc | Pauses a flight. While paused, or after a win, goes back to the list of nights |
+| r, q | Restarts the night, quits |
 
 - Each leap has four wingbeats. You land only on the way down.
 - A gargoyle's number is its weight, and its home is the ledge with that number.
@@ -53,8 +54,9 @@ action, how often a tick comes and all that's drawn are only tested.
 - A night begins with nobody at home, no time or misses, and its first flyer at the lowest ledge's
   takeoff point. It's won exactly when the flyer comes down on the roof with every ledge holding its
   owner, and that flyer is Pip.
-- A pause changes nothing in the game, and a restart begins the same night afresh. A night's best
-  time changes only when that night is won for the first time, or faster.
+- A pause changes nothing in the game, and a restart begins the same night afresh. Going back from
+  a flight only pauses it. A night's best time changes only when that night is won for the first
+  time, or faster.
 
 ## What's only tested
 - That each night can be won within par, and can still be won however badly you've flown. The tests

@@ -71,7 +71,7 @@ pub fn App.restart(edit self) {
   if @mode != :choosing { @set_up(@night_number, :paused) }
 }
 
-pub fn App.leave_night(edit self) {
+fn App.leave_night(edit self) {
   // One stray key in flight mustn't cost the player the night.
   proved require @mode != :flying
   claim identical(@best_times, old @best_times)
@@ -88,6 +88,18 @@ pub fn App.pause(edit self) {
   }
 
   if @mode == :flying { @mode = :paused }
+}
+
+// Takes one step back: from a flight to a pause, and otherwise to the list of nights.
+pub fn App.go_back(edit self) {
+  claim identical(@best_times, old @best_times)
+  claim if old @mode == :flying {
+    identical(self, App { ..old self, mode: :paused })
+  } else {
+    @is_at_dusk(old @night_number, :choosing)
+  }
+
+  if @mode == :flying { @pause() } else { @leave_night() }
 }
 
 // Goes on to whatever comes next: a night, a pause, or the end of one.

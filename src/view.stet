@@ -38,7 +38,7 @@ fn handle_keys(edit app: App) {
   if ui.is_pressed(:up) or ui.is_pressed(:char('k')) { app.press_arrow(:up) }
   if ui.is_pressed(:down) or ui.is_pressed(:char('j')) { app.press_arrow(:down) }
   if ui.is_pressed(:char(' ')) or ui.is_pressed(:enter) { app.proceed() }
-  if ui.is_pressed(:escape) { app.leave_night() }
+  if ui.is_pressed(:escape) { app.go_back() }
   if ui.is_pressed(:char('r')) { app.restart() }
 }
 

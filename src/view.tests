@@ -171,7 +171,7 @@ test "each key does its own job and no other, in every mode" {
       "k" | "\x1b[A" => expected.press_arrow(:up)
       "l" | "\x1b[C" => expected.press_arrow(:right)
       " " | "\r" => expected.proceed()
-      "\x1b" => expected.leave_night()
+      "\x1b" => expected.go_back()
       "r" => expected.restart()
       else => {}
     }
@@ -264,7 +264,7 @@ test "the heading counts those at home, and the list shows each night's own best
   expect player.screen().contains("home 1/3") and player.screen().contains("par 0:20.0")
 
   // A slow win on the third night, which is over twice the first night's par.
-  player.press("\x1b")
+  for _ in 0..2 { player.press("\x1b") }
   player.press(arrow(:down).repeat(2) + " ")
   for _ in 0..4 {
     player.press(arrow(:right))
