@@ -111,3 +111,22 @@ test "home means the flyer's own ledge, and not the sitter's" {
   while app.last_landing is none { app.tick() }
   expect lines_of(app)[1..3] == ["Heading for ledge 2", "to send Wisp up 0.6 storeys"]
 }
+
+test "a glide says when ↓ would land, tick by tick, in flight or in a pause" {
+  is_paused = each(false, true)
+  var app = begin_night(0)
+  app.press_arrow(:right)
+  for ticks in 0..40 {
+    if is_paused { app.proceed() }
+    expect lines_of(app)[1..3] == match ticks {
+      0..=16 => ["↓ now lands on ledge 4", "to send Fenn up 0.4 storeys"]
+      19..=31 => ["↓ now lands at home", "to send Moss up 0.4 storeys"]
+      else => ["Heading for the ground", ""]
+    }
+
+    // The chart is still about the flight with no key pressed.
+    expect lines_of(app).any(line => line.contains("✗"))
+    if is_paused { app.proceed() }
+    app.tick()
+  }
+}
