@@ -1,5 +1,6 @@
 // These compare the panel's words with what really happens in the game.
 import random
+import ./flight { Steer }
 import ./nights { nights }
 import ./pilot { Leap, keys_for, read_route, routes }
 
@@ -20,15 +21,34 @@ fn is_over_home(game: Game) -> Bool {
   })
 }
 
-// Leaves the flyer alone, and the next one too, to see what the forecast should have said.
-fn true_forecast(start: Game) -> List<Text> {
+fn after_landing(start: Game) -> Game {
   var game = copy start
   while game.tick() is none {}
+  game
+}
+
+// Flies on with no key, and with one ↓, to see what the forecast should have said.
+fn true_forecast(start: Game) -> List<Text> {
+  flyer = start.flight.flyer
+  var dropping = copy start
+  dropping.steer(:down)
+  (left_alone, dropped) = (after_landing(start), after_landing(dropping))
+  is_time_to_drop = start.flight.glide != :still
+    and dropped.sitters.has(flyer)
+    and dropped.sitters != left_alone.sitters
+  game = if is_time_to_drop { dropped } else { left_alone }
   if game.is_won { return ["Heading for the roof", ""] }
   if game.misses > start.misses { return ["Heading for the ground", ""] }
 
-  ledge = game.tower.ledges[game.sitters.find(start.flight.flyer) else panic("it didn't land")]
-  place = if ledge.owner == start.flight.flyer { "home" } else { "ledge {ledge.owner.weight}" }
+  ledge = game.tower.ledges[game.sitters.find(flyer) else panic("it didn't land")]
+  first_line = match (is_time_to_drop, ledge.owner == flyer) {
+    (true, true) => "↓ now lands at home"
+    (true, false) => "↓ now lands on ledge {ledge.owner.weight}"
+    (false, true) => "Heading for home"
+    (false, false) => "Heading for ledge {ledge.owner.weight}"
+  }
+
+  // The next flyer is left alone too.
   var next = copy game.flight, top = ledge.height()
   while next.climb > 0 {
     next.tick()
@@ -36,7 +56,7 @@ fn true_forecast(start: Game) -> List<Text> {
   }
 
   storeys = (F64(top - ledge.height()) / 10_000.0).to_fixed(1)
-  ["Heading for {place}", "to send {next.flyer.title} up {storeys} storeys"]
+  [first_line, "to send {next.flyer.title} up {storeys} storeys"]
 }
 
 // What should be said of the landing that came between these two.
@@ -64,11 +84,15 @@ fn expect_true_status(app: App) {
   expect lines[1..3] == true_forecast(app.game)
 }
 
-// Flies a leap, and reads the panel every second, and after the landing.
+// Flies a leap, and reads the panel every second, before each key, and after the landing.
 fn fly_and_read(edit app: App, leap: Leap) {
   var ticks = 0
   loop {
-    for key in keys_for(app.game, leap) { app.press_arrow(key) }
+    for key in keys_for(app.game, leap) {
+      expect_true_status(app)
+      app.press_arrow(key)
+    }
+
     if ticks % 25 == 0 { expect_true_status(app) }
     before = app.game
     app.tick()
@@ -97,6 +121,17 @@ test "the panel tells the truth in a muddle" (seed: u64) {
       ledge: rng.below(app.game.sitters.size),
       climbs: rng.below(2) == 0,
     })
+  }
+}
+
+test "the panel tells the truth after any keys, at any times" (seed: u64) {
+  var rng = random.new(seed)
+  var app = begin_night(rng.below(nights.size))
+  for _ in 0..20 {
+    app.press_arrow(Steer.all[rng.below(Steer.all.size)])
+    for _ in 0..rng.below(30) { app.tick() }
+    if app.game.is_won { break }
+    expect_true_status(app)
   }
 }
 

@@ -1,6 +1,7 @@
 // A Session runs the view with no terminal.
+import random
 import ./app { Mode }
-import ./flight { Steer }
+import ./flight { Steer, windup_ticks }
 import ./game { Game }
 import ./nights { nights }
 import ./pilot { keys_for, read_route, routes }
@@ -142,6 +143,32 @@ test "the panel says where the flyer is heading, and what came of it" {
   expect player.screen().contains("Wisp was home!")
   player.fly("2 4 3^")
   expect player.screen().contains("The roof is open")
+}
+
+test "if the screen says where ↓ lands, that key lands there, with the launch shown" (seed: u64) {
+  var rng = random.new(seed)
+  var player = Player.at_menu()
+  for _ in 0..rng.below(nights.size) { player.app.press_arrow(:down) }
+  player.app.proceed()
+  for step in 0..200 {
+    player.app.press_arrow(Steer.all[rng.below(Steer.all.size)])
+    for _ in 0..rng.below(30) { player.app.tick() }
+    if step >= 5 and draw_panel(player.app, 22).text().contains("↓ now") { break }
+  }
+
+  expect player.screen().contains("↓ now")
+  if rng.below(2) == 0 { player.press(" ") }
+  (screen, lander) = (player.screen(), player.app.game.flight.flyer)
+  player.press(arrow(:down))
+  player.app.tick()
+  while player.app.game.flight.windup < windup_ticks { player.app.tick() }
+
+  game = player.app.game
+  owner = game.tower.ledges[game.sitters.find(lander) else panic("it missed")].owner
+  place = if owner == lander { "at home" } else { "on ledge {owner.weight}" }
+  storeys = (F64(game.flight.rise()) / 10_000.0).to_fixed(1)
+  expect screen.contains("↓ now lands {place}")
+  expect screen.contains("to send {game.flight.flyer.title} up {storeys} storeys")
 }
 
 test "the first night can be won with the arrow keys, and r begins it again" {
