@@ -21,6 +21,8 @@
 7. However badly I've flown, the night can still be won.
 8. After an interruption, my flight is exactly as it was when the pause began, and the clock doesn't
    move until I press a key that goes on.
+9. If the screen says where ↓ lands, then one ↓ at that moment, and no other key, lands there with
+   the launch shown.
 
 ## Other rules
 - A sitter leaves at 1.8 × lander ÷ (lander + sitter) of the arrival speed, but always fast enough

@@ -25,10 +25,13 @@ It needs a UTF-8 terminal of at least 72 by 23, and looks best in 24-bit color.
   spire. But 7, 8 and 9 can't climb a storey on their wings, so drop someone weighty on them.
 - A flight comes back paused after Ctrl-Z, after the terminal was too small, and after it has been
   frozen for two seconds. Until the screen is back, you can quit, but other keys do nothing.
+- The panel says where you're heading. While you glide over a ledge that you'd otherwise pass, it
+  reads "↓ now lands on ledge 4" or "↓ now lands at home" instead, with that landing's launch.
 - A miss puts you back at the lowest ledge, and five seconds on the clock.
 - The chart shows the tower unrolled. `(3)` is a gargoyle, `━4━` a ledge and `♥` someone at home.
-  Dots show where you're heading, and `▸` marks the storeys that you're sure to reach if you spend
-  the rest of your wingbeats on ↑ before you fall any further. That leaves none for a new glide.
+  Dots show your path with no key pressed, and `▸` marks the storeys that you're sure to reach if
+  you spend the rest of your wingbeats on ↑ before you fall any further. That leaves none for a new
+  glide.
 
 ## What's proved
 These hold for any tower and any keys, unless a number overflows, which is checked as the game runs.
@@ -66,8 +69,9 @@ action, how often a tick comes and all that's drawn are only tested.
   terminal in these tests is simulated.
 - That each kind of interruption pauses a flight, and that keys in one can only quit.
 - What each key does in each mode.
-- The screen. The forecast's words, the news of each landing and the chart's `▸` and `✗` are compared
-  with what then happens in the game. The round tower has only a few checks, and the colors none.
+- The screen. The forecast's words, including where ↓ lands, the news of each landing and the
+  chart's `▸` and `✗` are compared with what then happens in the game. The round tower has only a
+  few checks.
 - The stars, and how times are written.
 
 ## What's checked as it runs

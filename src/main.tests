@@ -119,7 +119,7 @@ test "a flyer doesn't miss while the terminal is stalled" {
   Stdin.after(5090ms, " ")
   Stdin.after(5850ms, "q")
   with Stdout = StalledTerminal(300ms, 4300ms) { expect main() == 0 }
-  expect last_screen().contains("0:01.0") and last_screen().contains("Heading for the ground")
+  expect last_screen().contains("0:01.0") and last_screen().contains("✗")
 }
 
 type DelayMs = Int where 0 <= it <= 1500

@@ -3,7 +3,7 @@ import extra/tui { Frame, Run }
 import ./app { App }
 import ./chart { chart_columns, draw_chart }
 import ./flight { Flight, beats_per_flight, storey_height }
-import ./forecast { Forecast, forecast }
+import ./forecast { forecast, forecast_drop }
 import ./game { Game, Landing, miss_penalty }
 import ./palette { Rgb, alarm, badge, blank_panel, bright, color_of, faint, gold, ink, plain }
 import ./score { star_row, stopwatch }
@@ -16,7 +16,7 @@ const note_rows = 4
 pub fn draw_panel(app: App, rows: Size) -> Frame {
   var frame = blank_panel(panel_columns, rows)
   draw_flyer(edit frame, app.game.flight)
-  if forecast(app.game) is some(ahead) { draw_forecast(edit frame, app.game, ahead) }
+  draw_forecast(edit frame, app.game)
   frame.put_frame(1, status_rows, draw_chart(app.game, rows - status_rows - note_rows))
   match app.mode {
     :choosing | :paused => put_paragraph(edit frame, rows - note_rows, app.night().hint, plain)
@@ -38,13 +38,23 @@ fn draw_flyer(edit frame: Frame, flight: Flight) {
   frame.put(27, 0, "◆ ".repeat(flight.beats), ink(bright))
 }
 
-fn draw_forecast(edit frame: Frame, game: Game, ahead: Forecast) {
+fn draw_forecast(edit frame: Frame, game: Game) {
+  drop = forecast_drop(game)
+  ahead = (drop else forecast(game)) else return
   match ahead.landing {
     :bumped(index) => {
       owner = game.tower.ledges[index].owner
       is_home = owner == game.flight.flyer
       place = if is_home { "home" } else { "ledge {owner.weight}" }
-      frame.put(1, 1, "Heading for {place}", ink(if is_home { gold } else { bright }))
+      lead = if drop is none {
+        "Heading for"
+      } else if is_home {
+        "↓ now lands at"
+      } else {
+        "↓ now lands on"
+      }
+
+      frame.put(1, 1, "{lead} {place}", ink(if is_home { gold } else { bright }))
       storeys = (F64(ahead.next.rise()) / F64(storey_height)).to_fixed(1)
       frame.put(1, 2, "to send {ahead.next.flyer.title} up {storeys} storeys", ink(plain))
     }

@@ -165,3 +165,11 @@ test "a glide says when ↓ would land, tick by tick, in flight or in a pause" {
     app.tick()
   }
 }
+
+test "a drop is gold at home, and never in the color of a crash" {
+  (ticks, color) = each((0, bright), (17, alarm), (25, gold))
+  var app = begin_night(0)
+  app.press_arrow(:right)
+  for _ in 0..ticks { app.tick() }
+  expect draw_panel(app, 22).runs()[1].all(run => run.text.is_blank() or run.style == ink(color))
+}

@@ -134,8 +134,9 @@ test "the panel says where the flyer is heading, and what came of it" {
   expect player.screen().contains("Heading for ledge 4")
   expect player.screen().contains("to send Fenn up 0.4 storeys")
   player.press(arrow(:right))
+  player.wait(17)
   expect player.screen().contains("Heading for the ground")
-  player.wait(70)
+  player.wait(53)
   expect player.screen().contains("Missed!")
   player.fly("2")
   expect player.screen().contains("Wisp is home.")
