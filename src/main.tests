@@ -408,6 +408,14 @@ test "a terminal that takes seconds over each frame, but never stops, pauses not
   expect app.mode == :flying and app.game.time > 0s
 }
 
+test "Q quits too" {
+  run_as_written()
+  Stdin.after(100ms, " ")
+  Stdin.after(200ms, "Q")
+  Stdin.after(1s, "\x03")  // This is only read if Q did nothing.
+  expect main() == 0
+}
+
 test "Ctrl-C isn't a success" {
   run_as_written()
   Stdin.after(1s, "\x03")

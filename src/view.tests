@@ -123,6 +123,14 @@ test "h, j, k and l do what the arrows do" {
   expect by_letter.app == by_arrow.app and by_letter.app.mode == :flying
 }
 
+test "with Caps Lock on, K climbs and R restarts" {
+  var player = Player.new()
+  player.press("K")
+  expect player.screen().contains("◆ ◆ ◆ ◇")
+  player.press("R")
+  expect player.screen().contains("◆ ◆ ◆ ◆")
+}
+
 test "the panel counts the wingbeats that are left" {
   var player = Player.new()
   player.press(arrow(:up))
