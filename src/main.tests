@@ -310,7 +310,8 @@ test "a key that only just beats the screen back is lost too, in every mode" {
 test "the keys that quit work in any interruption" {
   run_as_written()
   interruption = each(Interruption.all)
-  (key, ending) = each(("q", ui.Ending.quit), ("\x03", ui.Ending.interrupted))
+  (key, ending) =
+    each(("q", ui.Ending.quit), ("Q", ui.Ending.quit), ("\x03", ui.Ending.interrupted))
   end = 30ms + interruption.least_time
   terminal = interrupt(interruption, 30ms, end, end)
   Stdin.after(50ms, "\x1b")

@@ -131,6 +131,22 @@ test "with Caps Lock on, K climbs and R restarts" {
   expect player.screen().contains("◆ ◆ ◆ ◆")
 }
 
+test "every letter does the same in either case, in every mode and on a small terminal" {
+  var lower = Player.in_mode(1, each(Mode.all))
+  lower.session.resize(each((80, 24), (40, 10)))
+  _ = lower.screen()
+  var upper = copy lower
+  start = lower.app
+
+  // Nothing follows a quit, so q comes last.
+  for letter in "abcdefghijklmnoprstuvwxyzq".chars {
+    (lower.app, upper.app) = (start, start)
+    lower.press("{letter}")
+    upper.press("{letter}".upper_ascii())
+    expect upper.app == lower.app and upper.session.has_quit() == lower.session.has_quit()
+  }
+}
+
 test "the panel counts the wingbeats that are left" {
   var player = Player.new()
   player.press(arrow(:up))
