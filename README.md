@@ -19,6 +19,7 @@ It needs a UTF-8 terminal of at least 72 by 23, and looks best in 24-bit color.
 | Esc | Pauses a flight. While paused, or after a win, goes back to the list of nights |
 | r, q | Restarts the night, quits |
 
+- Letters work in either case.
 - Each leap has four wingbeats. You land only on the way down.
 - A gargoyle's number is its weight, and its home is the ledge with that number.
 - The faster and heavier the lander, the higher the sitter flies. Brute (9) can send Pip (1) to the

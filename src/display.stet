@@ -25,7 +25,7 @@ pub fn has_room(columns: Int, rows: Int) -> Bool { columns >= min_columns and ro
 
 // These are the only keys that work during an interruption.
 pub fn quits_or_suspends(event: tui.Event) -> Bool {
-  event is :key(:char('q'), :plain) | :key(:char('c' | 'z'), :ctrl)
+  event is :key(:char('q' | 'Q'), :plain) | :key(:char('c' | 'z'), :ctrl)
 }
 
 // `behind` means that the terminal hasn't taken the last frame yet.

@@ -13,7 +13,7 @@ import ./score { stopwatch }
 // This runs again after every key or timer, so change the state only inside a handler. A pause is
 // the exception, since a second one changes nothing.
 pub fn show(edit app: App, sight: Sight = :clear) {
-  if ui.is_pressed(:char('q')) { ui.quit() }
+  if is_letter_pressed('q') { ui.quit() }
   if sight == :interrupted { app.pause() }
 
   // The other handlers stay in place, or the first key after the interruption would miss them.
@@ -33,13 +33,18 @@ pub fn show(edit app: App, sight: Sight = :clear) {
 }
 
 fn handle_keys(edit app: App) {
-  if ui.is_pressed(:left) or ui.is_pressed(:char('h')) { app.press_arrow(:left) }
-  if ui.is_pressed(:right) or ui.is_pressed(:char('l')) { app.press_arrow(:right) }
-  if ui.is_pressed(:up) or ui.is_pressed(:char('k')) { app.press_arrow(:up) }
-  if ui.is_pressed(:down) or ui.is_pressed(:char('j')) { app.press_arrow(:down) }
+  if ui.is_pressed(:left) or is_letter_pressed('h') { app.press_arrow(:left) }
+  if ui.is_pressed(:right) or is_letter_pressed('l') { app.press_arrow(:right) }
+  if ui.is_pressed(:up) or is_letter_pressed('k') { app.press_arrow(:up) }
+  if ui.is_pressed(:down) or is_letter_pressed('j') { app.press_arrow(:down) }
   if ui.is_pressed(:char(' ')) or ui.is_pressed(:enter) { app.proceed() }
   if ui.is_pressed(:escape) { app.go_back() }
-  if ui.is_pressed(:char('r')) { app.restart() }
+  if is_letter_pressed('r') { app.restart() }
+}
+
+// A letter works in either case, so that Caps Lock makes no difference.
+fn is_letter_pressed(letter: Char) -> Bool {
+  ui.is_pressed(:char(letter)) or ui.is_pressed(:char(letter.upper_ascii()))
 }
 
 fn draw(edit frame: Frame, app: App, columns: Size, rows: Size) {
