@@ -25,6 +25,9 @@
    the launch shown.
 
 ## Other rules
+- A climbing wingbeat adds a fixed height, which the pars depend on. With a storey as 10,000, the
+  lifts are Pip 3600, Wisp 3300, Fenn 3000, Moss 2800, Clink 2600, Husk 2400, Drum 1400, Ogg 1200
+  and Brute 1000. Speeds are whole numbers, so a beat can add up to 85 less.
 - A sitter leaves at 1.8 × lander ÷ (lander + sitter) of the arrival speed, but always fast enough
   to rise 0.4 storeys, and never for more than about 5.3.
 - The arrival speed is the lander's speed at the height of the ledge, wherever the ticks fall.

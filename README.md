@@ -47,6 +47,8 @@ action, how often a tick comes and all that's drawn are only tested.
 - A leap starts with four wingbeats. While any are left, ↑ climbs and ← or → glides, and each climb
   or new glide costs one. No keys get more than four out of a leap, and nor does a pause. From the
   least launch, 7, 8 and 9 can't gain a storey.
+- A climbing wingbeat adds the flyer's lift to the top of its leap, less what's lost in rounding the
+  speed down. The nine lifts themselves are only tested.
 - A flyer waits 0.4 seconds of the game's clock and then follows a parabola. Left alone, it always
   comes down.
 - The flyer gets at least as high as the reach that `▸` is drawn from, if you press only ↑ and

@@ -144,6 +144,13 @@ pub fn Flight.steer(edit self, steer: Steer) {
     @beats == old @beats - 1
   }
 
+  // A climbing wingbeat raises the top of the parabola by the flyer's lift, as nearly as a whole
+  // speed can.
+  claim if steer == :up and old @beats > 0 {
+    spec rising = max(old @climb, 0)
+    @climb * @climb <= rising * rising + 2 * gravity * @flyer.lift < (@climb + 1) * (@climb + 1)
+  }
+
   // Each key does its own job and no other, and only ↓ works once the wingbeats are gone.
   claim match steer {
     :down => @beats == old @beats

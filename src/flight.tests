@@ -38,6 +38,23 @@ test "at any launch speed, a flyer that's left alone goes just as high as `rise`
   }
 }
 
+test "each gargoyle's wingbeat adds the height that NOTES.md gives, from any launch" {
+  lifts = [3600, 3300, 3000, 2800, 2600, 2400, 1400, 1200, 1000]
+  expect Gargoyle.all.map(gargoyle => gargoyle.lift) == lifts
+  for index, flyer in Gargoyle.all {
+    for speed in min_launch..=max_launch by 50 {
+      var flight = after_windup(flyer, speed)
+      for _ in 0..4 {
+        before = peak(flight)
+        flight.steer(:up)
+
+        // Whole speeds lose a little, and the ticks may miss the very top by 2.
+        expect -rounding_loss <= peak(flight) - before - lifts[index] <= 2
+      }
+    }
+  }
+}
+
 test "an upward beat adds its lift, early or late in the climb" {
   var flight = after_windup(:moss, 400)
   for _ in 0..each(0, 10, 20) { flight.tick() }

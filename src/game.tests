@@ -191,3 +191,11 @@ test "each night can be won from a random arrangement and launch" (seed: u64) {
     expect can_be_won(game)
   }
 }
+
+test "four wingbeats at dusk bring Wisp down hard enough to launch Fenn at 595" {
+  var game = Game.new(nights[0].tower)
+  for _ in 0..4 { game.steer(:up) }
+  while game.tick() is none {}
+  expect game.tower.ledges[0].owner.weight == 4 and game.sitters[0] == :wisp
+  expect game.flight.flyer == :fenn and game.flight.climb == 595
+}

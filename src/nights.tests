@@ -16,6 +16,18 @@ test "each night can be won without a miss, with a quarter of its par to spare" 
   expect game.time * 4 <= nights[night].par * 3
 }
 
+test "the pars, and the flight times that they were set from, stay as they are" {
+  var times_ms = List<Int>()
+  for number, night in nights {
+    var game = Game.new(night.tower)
+    for leap in read_route(game, routes[number]) { _ = fly(edit game, leap) }
+    times_ms.push(game.time.ms())
+  }
+
+  expect times_ms == [10160, 18560, 20800, 30440, 37040, 53280]
+  expect nights.map(night => night.par) == [20s, 30s, 35s, 45s, 55s, 75s]
+}
+
 test "each night's first takeoff is from the ledge at the chart's left edge" {
   takeoff = Game.new(nights[each(0..nights.size)].tower).flight
   expect takeoff.bearing == 0 and takeoff.height == flight.storey_height
