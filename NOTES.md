@@ -41,6 +41,8 @@
 - Asking for the glide that's already under way costs no wingbeat.
 - `▸` never promises too much, so a storey that would be cleared by less than 0.04 may have no mark
   until the wingbeats are spent.
+- Every character of the heading, the panel and the line of keys has a contrast of at least 2.5 to 1
+  with its background, in 24-bit color.
 - A win within par earns three stars, within twice par two, and any other win one.
 - Every night is open from the start. Best times last until the program ends, and nothing is saved.
 - The clock counts ticks of 40 ms. If the terminal can't keep up, the flight and the clock slow down

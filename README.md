@@ -75,6 +75,8 @@ action, how often a tick comes and all that's drawn are only tested.
 - The screen. The forecast's words, including where ↓ lands, the news of each landing and the
   chart's `▸` and `✗` are compared with what then happens in the game. The round tower has only a
   few checks.
+- That the heading, the panel and the line of keys can be read against their background, in 24-bit
+  color. With fewer colors that isn't tested.
 - The stars, and how times are written.
 
 ## What's checked as it runs

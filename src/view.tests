@@ -342,6 +342,73 @@ test "each hint can be read to its end on the smallest screen" {
   expect lines.join(" ").contains(nights[number].hint)
 }
 
+// WCAG's relative luminance. A color that's left to the terminal could be anything.
+fn luminance(color: tui.Color) -> F64 {
+  :rgb(red, green, blue) = color else panic("{color} isn't one of the game's own colors")
+  linear = [red, green, blue].map(channel => {
+    level = F64(channel) / 255.0
+    if level <= 0.04045 { level / 12.92 } else { ((level + 0.055) / 1.055).pow(2.4) }
+  })
+
+  0.2126 * linear[0] + 0.7152 * linear[1] + 0.0722 * linear[2]
+}
+
+fn contrast(style: tui.Style) -> F64 {
+  (text, background) = (luminance(style.color) + 0.05, luminance(style.background) + 0.05)
+  max(text / background, background / text)
+}
+
+// Looks at every character of the heading, the panel and the line of keys.
+fn Player.expect_readable(edit self) {
+  frame = @session.render((edit provider) => with ui.View = edit provider { show(edit @app) })
+  for row, runs in frame.runs() {
+    var column = 0
+    for run in runs {
+      for character in run.text.chars {
+        is_scene = 0 < row < frame.rows - 1 and column < frame.columns - panel_columns
+        if not is_scene and character != ' ' {
+          expect contrast(run.style) >= 2.5 and not run.style.dim
+        }
+
+        column += 1
+      }
+    }
+  }
+}
+
+test "all text can be read against its background, all through each night" {
+  number = each(0..nights.size)
+  var player = Player.in_mode(number, :choosing)
+  player.expect_readable()
+  player.press(" ")
+  player.expect_readable()
+  for leap in routes[number].words() {
+    player.fly(leap)
+    player.expect_readable()
+  }
+
+  // The list now has a best time, which is looked at both chosen and not.
+  expect player.app.mode == :won
+  for key in ["\x1b", "j"] {
+    player.press(key)
+    player.expect_readable()
+  }
+}
+
+test "so can each forecast of a glide, and the news of a miss or a mistake" {
+  var player = Player.new()
+  player.press(arrow(each(Steer.left, :right)))
+  while player.app.game.misses == 0 {
+    player.expect_readable()
+    for _ in 0..6 { player.app.tick() }
+  }
+
+  player.expect_readable()
+  player.fly("2 2")
+  expect player.screen().contains("Wisp was home!")
+  player.expect_readable()
+}
+
 test "any keys can be pressed, at any time" (choices: List<(u8, u8)>) {
   var player = Player.at_menu()
   for (choice, wait) in choices.first_items(30) {
