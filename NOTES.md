@@ -1,13 +1,5 @@
 # Notes
 
-## Open questions about the spec
-- **What if someone comes down on the roof too early?** It could end the night as a loss. Here the
-  roof takes nobody until every ledge holds its owner, and a flyer just passes in front of it.
-- **Does time run out?** The spec says that a miss costs time, and names no deadline. Here time is
-  the score, and a night can't be lost.
-- **Should `▸` keep a wingbeat back for gliding?** Here it's only about height. A higher ledge is
-  always in another bay, so at takeoff it can mark a storey whose ledges are out of reach.
-
 ## Rules that must always hold
 1. Nobody is lost or doubled. During play one gargoyle is airborne, and each ledge holds one.
 2. When I come down on a ledge I land on it, and its occupant is the one that I steer next.
@@ -35,14 +27,17 @@
   ↓ can't cancel the launch yet.
 - A flyer that's left alone comes back down on the ledge that it left, and bumps its sitter, unless
   it's Pip coming down on the open roof.
+- The roof takes nobody until every ledge holds its owner. Until then a flyer passes in front of it.
 - Someone who is at home can be bumped out again.
 - The first flyer, and one that has missed, takes off above the lowest ledge with the least launch
   and four wingbeats. If two ledges are lowest, it's the one at the chart's left edge.
 - Asking for the glide that's already under way costs no wingbeat.
+- `▸` is only about height, so it can mark a storey whose ledges are out of reach.
 - `▸` never promises too much, so a storey that would be cleared by less than 0.04 may have no mark
   until the wingbeats are spent.
 - Every character of the heading, the panel and the line of keys has a contrast of at least 2.5 to 1
   with its background, in 24-bit color.
+- Time is the score. There's no deadline, and a night can't be lost.
 - A win within par earns three stars, within twice par two, and any other win one.
 - Every night is open from the start. Best times last until the program ends, and nothing is saved.
 - The clock counts ticks of 40 ms. If the terminal can't keep up, the flight and the clock slow down
