@@ -70,7 +70,7 @@ action, how often a tick comes and all that's drawn are only tested.
   in a hundred, and show that you can get to such a start by missing on purpose.
 - That the clock keeps real time, and that the game waits for a slow or stalled terminal. The
   terminal in these tests is simulated.
-- That each kind of interruption pauses a flight, and that keys in one can only quit.
+- That each kind of interruption pauses a flight, and that keys in one can only quit or suspend.
 - What each key does in each mode.
 - The screen. The forecast's words, including where ↓ lands, the news of each landing and the
   chart's `▸` and `✗` are compared with what then happens in the game. The round tower has only a

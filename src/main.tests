@@ -354,6 +354,18 @@ test "a terminal that was too small only during a short stall still pauses the f
   expect ends_gliding("0:00.6", is_paused: true)
 }
 
+test "keys stay lost until the paused frame is taken, and not just the one that stalled" {
+  glide_and_quit_after(3s)
+  resize_after(700ms, 40, 10)
+  resize_after(900ms, 80, 24)
+  Stdin.after(1900ms, "k")
+  with Stdout = StalledTerminal(1604ms, 2200ms), Stdout = StalledTerminal(580ms, 1600ms) {
+    expect main() == 0
+  }
+
+  expect ends_gliding("0:00.6", is_paused: true)
+}
+
 test "an Esc that comes just before a long stall doesn't end the night after it" {
   glide_and_quit_after(4s)
   Stdin.after(590ms, "\x1b")
