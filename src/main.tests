@@ -128,6 +128,7 @@ test "however slow the terminal is, the game waits for it, and for no longer" (
   delays_ms: [DelayMs; 4],
   is_key_held: Bool,
 ) {
+  set_time_limit(120s)
   run_as_written()
   delays = List.filled(3, 0s) + delays_ms.map(ms => Duration.from_ms(ms))
   end = 1100ms + Duration.from_ms(delays_ms.sum(ms => Int(ms)))

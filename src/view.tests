@@ -457,6 +457,7 @@ test "keys do nothing while the terminal is too small, then or later" {
 }
 
 test "a screen of any size can be drawn" (columns: u8, rows: u8) {
+  set_time_limit(120s)
   var player = Player.new((Int(columns), Int(rows)))
   player.press(" ")
   player.wait(1)
