@@ -15,6 +15,10 @@
    move until I press a key that goes on.
 9. If the screen says where ↓ lands, then one ↓ at that moment, and no other key, lands there with
    the launch shown.
+10. Every wild night can be won within par, and its number always gives the same night.
+11. Watching changes nothing in my own night.
+12. A best time is always one that I flew myself, from dusk to the roof. Once saved, it's never lost
+    or made worse.
 
 ## Other rules
 - A climbing wingbeat adds a fixed height, which the pars depend on. With a storey as 10,000, the
@@ -37,19 +41,53 @@
   until the wingbeats are spent.
 - Every character of the heading, the panel and the line of keys has a contrast of at least 2.5 to 1
   with its background, in 24-bit color.
+- On the chart, the roof's words move aside while the flyer would touch them.
 - Time is the score. There's no deadline, and a night can't be lost.
 - A win within par earns three stars, within twice par two, and any other win one.
-- Every night is open from the start. Best times last until the program ends, and nothing is saved.
+- Every night is open from the start.
 - The clock counts ticks of 40 ms. If the terminal can't keep up, the flight and the clock slow down
   together, and if it takes no output at all they stop. Frames that wait in a buffer on the way, as
   over SSH, count as taken.
 - The clock stops during a pause. An arrow ends a pause, and steers as well.
 - An interruption is a terminal that's too small, Ctrl-Z, or two seconds or more in which the
   terminal takes no output, as when it stalls or the program is stopped from outside. It pauses a
-  flight, and leaves the list of nights and a won night as they were.
+  flight, whether it's mine or one that I'm watching, and leaves any other screen as it was.
 - From the start of an interruption until the screen is back, only q, Ctrl-C and Ctrl-Z work. No
   key is read during a stall, so those three act when it ends, and the others are lost from its
   first moment. After a shorter stall they all act.
 - A stall is counted from the first frame that the terminal doesn't take, so one that comes while a
   paused game has nothing to draw isn't an interruption. Linux reports progress in steps of about
   3.5 KB, so a terminal that takes under 2 KB a second counts as stalled.
+
+### Wild nights
+- No two of the 999 have the same ledges. Nights 1 to 5 have four, and each further five add one, up
+  to eight. They're on at least three storeys.
+- Nights 1 to 5 have none of 7, 8 and 9. From night 6, one of those sits at least a storey below its
+  home at dusk, and Husk is there to lift it.
+- The par is the watched flight's time × 1.5, rounded up to a multiple of five seconds. It's never
+  over two minutes.
+- When the game starts, the seventh row has the lowest number that I haven't won, or 1 if I've won
+  them all. After that it keeps the number that I last chose or played.
+- On that row ← and → wrap round. On the other rows they move as ↑ and ↓ do, and digits do nothing.
+- Digits typed in a row make a number, a fourth starts afresh, and a leading 0 is ignored. Any other
+  key ends the number, but waiting doesn't. A tower appears within a fifth of a second.
+- After a win, space goes on to the next number. From 999, and from Full House, it goes to the list.
+
+### Watching
+- The flight is the same every time, never misses, and wins within par. It needn't be the fastest.
+- It presses at most five keys a second, and the panel lists each leap's keys as they're pressed.
+- The panel says where the leap will really end, and never where ↓ lands, since my ↓ does nothing
+  (rule 9). The chart's dots and `✗` are still about the flight with no key pressed.
+- The news never calls a move a mistake, even if it bumps someone out of their home.
+- Once Pip has perched, it waits and shows its time, with no stars.
+
+### Records
+- A win is saved before its screen is drawn. Nothing is written before a win, or outside the
+  records' folder, apart from making the folders above it.
+- Two copies may run at once, and the better time for each night is kept. A copy learns of the
+  other's times when it starts and at each of its own wins.
+- Being killed while saving leaves the old records or the new.
+- Records that are damaged or unreadable are left untouched, and the list says "Records can't be
+  read". So it does if neither XDG_STATE_HOME nor HOME is set.
+- Every win tries to save all my best times, even a win that betters none. It says "Not saved" if
+  any of them is still unsaved, as when another copy holds the records for three seconds.
