@@ -58,17 +58,21 @@ fn draw_path(edit frame: Frame, game: Game, ahead: Forecast, scale: Scale) {
 }
 
 fn draw_roof(edit frame: Frame, game: Game, scale: Scale) {
-  row = scale.row(game.tower.roof_height())
-  if game.is_roof_open() {
-    frame.put(
-      margin,
-      row,
-      "━━━━━━━━━━━ roof: 1 ━━━━━━━━━━━━",
-      ink(color_of(roof_owner), bold: true),
-    )
+  (line, words, style) = if game.is_roof_open() {
+    ("━━", " roof: 1 ", ink(color_of(roof_owner), bold: true))
   } else {
-    frame.put(margin, row, "- - - - - - roof shut - - - - - ", ink(faint))
+    ("- ", " roof shut ", ink(faint))
   }
+
+  row = scale.row(game.tower.roof_height())
+  frame.put(margin, row, line.repeat(wall_columns / 2), style)
+
+  // The words move aside for the flyer and its arrow, or they'd read as "roof: 11".
+  (flyer_column, flyer_row) = flyer_cell(game, scale)
+  usual = margin + 11
+  is_in_the_way = flyer_row == row and usual - 1 <= flyer_column <= usual + words.size
+  aside = if flyer_column < margin + wall_columns / 2 { chart_columns - words.size } else { margin }
+  frame.put(if is_in_the_way { aside } else { usual }, row, words, style)
 }
 
 fn draw_ledge(edit frame: Frame, game: Game, index: Size, scale: Scale) {
@@ -87,15 +91,19 @@ fn draw_ledge(edit frame: Frame, game: Game, index: Size, scale: Scale) {
 
 // A flyer that's above the chart stays on its top row, and one that would hide a sitter goes above
 // it.
-fn draw_flyer(edit frame: Frame, game: Game, scale: Scale) {
+fn flyer_cell(game: Game, scale: Scale) -> (Int, Int) {
   flight = game.flight
   height = if game.is_won { game.tower.roof_height() } else { flight.height }
   is_at_a_ledge = game.tower.ledges.any(ledge => {
     ledge.spans(flight.bearing) and scale.row(ledge.height()) == scale.row(height)
   })
 
-  column = column_of(flight.bearing)
-  row = max(scale.row(height) - if is_at_a_ledge { 2 } else { 1 }, 0)
+  (column_of(flight.bearing), max(scale.row(height) - if is_at_a_ledge { 2 } else { 1 }, 0))
+}
+
+fn draw_flyer(edit frame: Frame, game: Game, scale: Scale) {
+  flight = game.flight
+  (column, row) = flyer_cell(game, scale)
   frame.put(column, row, "{flight.flyer.weight}", badge(color_of(flight.flyer)))
   match flight.glide {
     :left => frame.put(column - 1, row, "<", ink(color_of(flight.flyer)))

@@ -148,3 +148,25 @@ test "the cross stays until the miss, even on the last tick" {
     _ = game.tick()
   }
 }
+
+test "the flyer never runs into the roof's words, wherever it crosses their row" {
+  (route, words) = each(("3^", " roof shut "), ("2 4 3^", " roof: 1 "))
+  var game = Game.new(nights[0].tower), places = Set<Int>()
+  for leap in read_route(game, route) { _ = fly(edit game, leap) }
+  game.steer(:right)
+
+  // Each wait before climbing takes Pip through the roof's row at another place.
+  for wait in 0..45 by 3 {
+    var trial = copy game
+    for ticks in 0..200 {
+      if ticks >= wait { trial.steer(:up) }
+      (before, after) = (lines_of(trial, 14)[1] + " ").cut_text(words)
+      expect after is not none
+      places.add(before.char_count())
+      if trial.tick() is not none { break }
+    }
+  }
+
+  // The words have been in the middle, and at each end.
+  expect places.size == 3
+}
