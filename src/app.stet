@@ -3,6 +3,7 @@ import ./camera { Camera }
 import ./flight { Steer }
 import ./game { Game, Landing }
 import ./nights { Night, nights }
+import ./watch { Watch }
 
 pub type NightNumber = Int where 0 <= it < nights.size
 
@@ -16,6 +17,7 @@ pub type App {
   pub readonly mode: Mode = :choosing,
   pub readonly last_landing: Landing? = none,
   pub readonly best_times: Map<NightNumber, Duration> = Map(),
+  pub readonly watch: Watch? = none,  // While there is one, the rest waits behind it.
 }
   claim @game.tower == nights[@night_number].tower
   claim (@mode == :won) == @game.is_won
@@ -23,11 +25,18 @@ pub type App {
   // While the player is choosing, the night on show hasn't begun.
   claim if @mode == :choosing { @game == Game.new(@game.tower) }
 
+  // What's watched is the player's own night, and nothing in that changes meanwhile.
+  claim if @watch is some(watch) { watch.game.tower == @game.tower and @mode != :flying }
+  claim every method {
+    (old @watch) is none or identical(self, App { ..old self, watch: @watch })
+  }
+
 spec fn App.is_at_dusk(self, night_number: Int, mode: Mode) -> Bool {
   @night_number == night_number
     and @mode == mode
     and @game == Game.new(@game.tower)
     and @last_landing is none
+    and @watch is none
 }
 
 spec fn after_key(game: Game, arrow: Steer) -> Game {
@@ -52,7 +61,7 @@ pub fn App.new() -> App {
 pub fn App.night(self) -> read Night { nights[@night_number] }
 
 fn App.set_up(edit self, night_number: NightNumber, mode: Mode) {
-  proved require mode != :won
+  proved require mode != :won and @watch is none
 
   @night_number = night_number
   @game = Game.new(nights[night_number].tower)
@@ -62,54 +71,86 @@ fn App.set_up(edit self, night_number: NightNumber, mode: Mode) {
 
 pub fn App.restart(edit self) {
   claim identical(@best_times, old @best_times)
-  claim if old @mode == :choosing {
+  claim if old @mode == :choosing or (old @watch) is not none {
     identical(self, old self)
   } else {
     @is_at_dusk(old @night_number, :paused)
   }
 
-  if @mode != :choosing { @set_up(@night_number, :paused) }
+  if @mode != :choosing and @watch is none { @set_up(@night_number, :paused) }
 }
 
 fn App.leave_night(edit self) {
   // One stray key in flight mustn't cost the player the night.
-  proved require @mode != :flying
+  proved require @mode != :flying and @watch is none
   claim identical(@best_times, old @best_times)
   claim @is_at_dusk(old @night_number, :choosing)
 
   @set_up(@night_number, :choosing)
 }
 
+pub fn App.begin_watching(edit self) {
+  claim identical(self, App { ..old self, watch: @watch })
+  claim if @mode == :flying or (old @watch) is not none {
+    @watch == old @watch
+  } else {
+    @watch is some(watch) and watch.game == Game.new(@game.tower) and not watch.is_paused
+  }
+
+  if @mode != :flying and @watch is none { @watch = Watch.new(@game.tower) }
+}
+
 pub fn App.pause(edit self) {
-  claim if old @mode == :flying {
+  claim if (old @watch) is some(before) {
+    @watch is some(watch) and watch.is_paused and watch.game == before.game
+  } else if old @mode == :flying {
     identical(self, App { ..old self, mode: :paused })
   } else {
     identical(self, old self)
   }
 
+  if edit @watch is some(watch) { watch.set_paused(true) }
   if @mode == :flying { @mode = :paused }
 }
 
-// Takes one step back: from a flight to a pause, and otherwise to the list of nights.
+// Takes one step back: out of watching, from a flight to a pause, or else to the list of nights.
 pub fn App.go_back(edit self) {
   claim identical(@best_times, old @best_times)
-  claim if old @mode == :flying {
+  claim if (old @watch) is not none {
+    @watch is none
+  } else if old @mode == :flying {
     identical(self, App { ..old self, mode: :paused })
   } else {
     @is_at_dusk(old @night_number, :choosing)
   }
 
-  if @mode == :flying { @pause() } else { @leave_night() }
+  if @watch is not none {
+    @watch = none
+  } else if @mode == :flying {
+    @pause()
+  } else {
+    @leave_night()
+  }
 }
 
 // Goes on to whatever comes next: a night, a pause, or the end of one.
 pub fn App.proceed(edit self) {
   claim identical(@best_times, old @best_times)
   claim match old @mode {
+    _ if (old @watch) is some(before) => if before.game.is_won {
+      @watch is none
+    } else {
+      @watch is some(watch) and watch.is_paused != before.is_paused and watch.game == before.game
+    }
     :choosing | :flying => identical(self, App { ..old self, mode: :paused })
     :paused => identical(self, App { ..old self, mode: :flying })
     :won if old @night_number + 1 < nights.size => @is_at_dusk(old @night_number + 1, :paused)
     :won => @is_at_dusk(old @night_number, :choosing)
+  }
+
+  if edit @watch is some(watch) {
+    if watch.game.is_won { @watch = none } else { watch.set_paused(not watch.is_paused) }
+    return
   }
 
   match @mode {
@@ -123,12 +164,14 @@ pub fn App.proceed(edit self) {
 pub fn App.press_arrow(edit self, arrow: Steer) {
   claim identical(@best_times, old @best_times)
   claim match old @mode {
+    _ if (old @watch) is not none => identical(self, old self)
     :choosing => @mode == :choosing
     :paused | :flying =>
       identical(self, App { ..old self, mode: :flying, game: after_key(old @game, arrow) })
     :won => identical(self, old self)
   }
 
+  if @watch is not none { return }
   match @mode {
     :choosing => {
       step = if arrow is :up | :left { -1 } else { 1 }
@@ -158,6 +201,7 @@ pub fn App.tick(edit self) {
     }
   }
 
+  if edit @watch is some(watch) { return watch.tick() }
   if @mode == :flying and @game.tick() is some(landing) {
     @last_landing = landing
     if landing == :perched {

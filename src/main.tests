@@ -447,3 +447,16 @@ test "it says so if there's no terminal" {
   Terminal.attached = false
   expect main() == 1 and Log.lines.any(line => line.contains("can't use the terminal"))
 }
+
+test "any interruption pauses the watching, and an Esc in it is lost" {
+  run_as_written()
+  interruption = each(Interruption.all)
+  end = 430ms + interruption.least_time
+  terminal = interrupt(interruption, 430ms, end, end)
+  Stdin.after(450ms, "\x1b")
+  Stdin.after(end + 1s, "q")
+  var app = app_in(0, :paused)
+  app.begin_watching()
+  with Stdout = terminal { expect run_on_screen(edit app) == :quit }
+  expect app.watch is some(watch) and watch.is_paused and watch.game.time == 400ms
+}

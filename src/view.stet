@@ -4,9 +4,10 @@ import extra/tui { Frame }
 import ./app { App }
 import ./display { Sight, has_room, min_columns, min_rows, quits_or_suspends }
 import ./flight { tick_time }
+import ./game { Game }
 import ./menu { draw_menu }
 import ./palette { blank_panel, bright, gold, ink, plain }
-import ./panel { draw_panel, panel_columns }
+import ./panel { draw_panel, draw_watch_panel, panel_columns }
 import ./scene { draw_scene }
 import ./score { stopwatch }
 
@@ -40,6 +41,7 @@ fn handle_keys(edit app: App) {
   if ui.is_pressed(:char(' ')) or ui.is_pressed(:enter) { app.proceed() }
   if ui.is_pressed(:escape) { app.go_back() }
   if is_letter_pressed('r') { app.restart() }
+  if is_letter_pressed('w') { app.begin_watching() }
 }
 
 // A letter works in either case, so that Caps Lock makes no difference.
@@ -49,31 +51,49 @@ fn is_letter_pressed(letter: Char) -> Bool {
 
 fn draw(edit frame: Frame, app: App, columns: Size, rows: Size) {
   frame.put_frame(0, 0, blank_panel(columns, rows))
-  frame.put_frame(0, 1, draw_scene(app.game, app.camera, columns - panel_columns, rows - 2))
-  if app.mode == :choosing {
+  (game, camera) = if app.watch is some(watch) {
+    (watch.game, watch.camera)
+  } else {
+    (app.game, app.camera)
+  }
+
+  frame.put_frame(0, 1, draw_scene(game, camera, columns - panel_columns, rows - 2))
+  if app.watch is some(watch) {
+    draw_heading(edit frame, app, game)
+    frame.put_frame(columns - panel_columns, 1, draw_watch_panel(watch, rows - 2))
+  } else if app.mode == :choosing {
     frame.put(1, 0, "One Ledge Too Few", ink(gold, bold: true))
     frame.put_frame(columns - panel_columns, 1, draw_menu(app, rows - 2))
   } else {
-    draw_heading(edit frame, app)
+    draw_heading(edit frame, app, game)
     frame.put_frame(columns - panel_columns, 1, draw_panel(app, rows - 2))
   }
 
   frame.put(1, rows - 1, key_help(app), ink(plain))
 }
 
-fn draw_heading(edit frame: Frame, app: App) {
+fn draw_heading(edit frame: Frame, app: App, game: Game) {
   frame.put(1, 0, "Night {app.night_number + 1}: {app.night().title}", ink(gold, bold: true))
   left = frame.columns - panel_columns + 1
-  frame.put(left, 0, "home {app.game.home_count()}/{app.game.sitters.size}", ink(bright))
-  frame.put(left + 11, 0, stopwatch(app.game.time), ink(bright, bold: true))
+  frame.put(left, 0, "home {game.home_count()}/{game.sitters.size}", ink(bright))
+  frame.put(left + 11, 0, stopwatch(game.time), ink(bright, bold: true))
   frame.put(left + 23, 0, "par {stopwatch(app.night().par)}", ink(plain))
 }
 
 fn key_help(app: App) -> Str {
+  if app.watch is some(watch) {
+    if watch.game.is_won { return "WATCHING   space or esc: back   q: quit" }
+    if watch.is_paused {
+      return "WATCHING   PAUSED   space: go on   esc: back   q: quit"
+    }
+
+    return "WATCHING   space: pause   esc: back   q: quit"
+  }
+
   match app.mode {
-    :choosing => "↑↓: choose a night   space: begin   q: quit"
-    :paused => "PAUSED   space or an arrow: fly   r: restart   esc: nights   q: quit"
+    :choosing => "↑↓: choose a night   space: begin   w: watch   q: quit"
+    :paused => "PAUSED  space or arrow: fly  w: watch  r: restart  esc: nights  q: quit"
     :flying => "←→: glide   ↑: climb   ↓: stop, then drop   space: pause   r: restart"
-    :won => "space: go on   r: again   esc: nights   q: quit"
+    :won => "space: go on   r: again   w: watch   esc: nights   q: quit"
   }
 }
