@@ -3,6 +3,8 @@ import ./flight { bay_width, storey_height }
 import ./gargoyle { max_launch }
 import ./nights { nights }
 import ./patient_player { play_to_the_end }
+import ./pilot { Leap, fly }
+import ./wild { wild_night }
 
 // Clink is above Moss's ledge, and Moss above Clink's, one bay to the right.
 const two_ledges = Tower {
@@ -189,6 +191,73 @@ test "each night can be won from a random arrangement and launch" (seed: u64) {
     speed = min_launch + rng.below(max_launch - min_launch + 1)
     game.flight = Flight.new(game.flight.flyer, ledge.bearing(), ledge.height(), speed)
     expect can_be_won(game)
+  }
+}
+
+test "the first ten wild nights can be won from every arrangement" {
+  set_time_limit(120s)
+  tower = wild_night(each(1..=10)).tower
+  for number in 0..arrangement_count(tower) { expect can_be_won(arrangement(tower, number)) }
+}
+
+// `flyer` has the least launch from a ledge on which `partner` sits.
+fn takeoff(tower: Tower, from: Size, flyer: Gargoyle, partner: Gargoyle) -> Game {
+  everyone = tower.sitters_at_dusk + [tower.first_flyer]
+  var sitters = everyone.filter(other => other != flyer and other != partner)
+  sitters.insert(from, partner)
+  ledge = tower.ledges[from]
+  Game { tower, sitters, flight: Flight.new(flyer, ledge.bearing(), ledge.height(), min_launch) }
+}
+
+// Whether the flyer gets to ledge `to`, after trading at most so many bumps with its partner.
+fn can_step(start: Game, from: Size, to: Size, trades: Int) -> Bool {
+  var game = copy start
+  for _ in 0..=trades {
+    var trial = copy game
+    if fly(edit trial, Leap { ledge: to, climbs: true }) == :bumped(to) or trial.is_won {
+      return true
+    }
+
+    for _ in 0..2 { _ = fly(edit game, Leap { ledge: from, climbs: true }) }
+  }
+
+  false
+}
+
+// This is why nobody gets stuck. A flyer that steps to the next ledge, and is bumped straight off
+// it, has moved along the stairs and left everyone else in place. So Husk can be fetched to lift
+// the heavy ones home, from the top down, and then the light ones can walk home.
+fn expect_usable_stairs(tower: Tower) {
+  everyone = tower.sitters_at_dusk + [tower.first_flyer]
+  for upper in 1..tower.ledges.size {
+    lower = upper - 1
+    is_level = tower.ledges[lower].storey == tower.ledges[upper].storey
+    for flyer in everyone {
+      others = everyone.filter(other => other != flyer)
+      expect can_step(takeoff(tower, upper, flyer, others[0]), upper, lower, trades: 0)
+      if is_level or flyer.weight < 7 {
+        expect can_step(takeoff(tower, lower, flyer, others[0]), lower, upper, trades: 0)
+        continue
+      }
+
+      expect others.has(:husk)
+      for lifter in others.filter(other => other.weight >= 6) {
+        expect can_step(takeoff(tower, lower, flyer, lifter), lower, upper, trades: 5)
+      }
+    }
+  }
+}
+
+test "every wild night has stairs that anyone can use, and can be won from a spread of arrangements" {
+  set_time_limit(240s)
+  first = each(1..=3)
+  var rng = random.new(first)
+  for number in first..=999 by 3 {
+    tower = wild_night(number).tower
+    expect_usable_stairs(tower)
+    for _ in 0..20 {
+      expect can_be_won(arrangement(tower, rng.below(arrangement_count(tower))))
+    }
   }
 }
 
