@@ -14,7 +14,9 @@ pub type WildNumber = Int where 1 <= it <= wild_night_count
 
 const first_heavy_night = 6
 const min_storeys = 3
-const max_par = 2m
+
+// A longer flight would give a par of over two minutes.
+const max_flight_time = 80s
 
 const light_hint = "Send each gargoyle to the ledge with its number, and Pip to the roof. If you're stuck, press w to watch a way."
 
@@ -32,15 +34,17 @@ pub fn wild_night(number: WildNumber) -> Night {
     tower = draw_dusk(edit rng, ledges) else continue
     if has_heavy and not has_a_heavy_to_lift(tower) { continue }
     route = find_route(tower) else continue
-    par = par_for(route.time)
-    if par <= max_par {
+    if route.time <= max_flight_time {
       hint = if has_heavy { heavy_hint } else { light_hint }
-      return Night { title: wild_title(number), hint, par, tower }
+      return Night { title: wild_title(number), hint, par: par_for(route.time), tower }
     }
   }
 }
 
 fn par_for(flight_time: Duration) -> Duration {
+  require 0s <= flight_time <= max_flight_time
+  claim result <= 2m
+
   // It's the least multiple of five seconds that's at least 1.5 times the flight.
   claim result.ms() % 5000 == 0
   claim 2 * (result.ms() - 5000) < 3 * flight_time.ms() <= 2 * result.ms()
