@@ -2,24 +2,25 @@
 import ./camera { Camera }
 import ./flight { Steer }
 import ./game { Game, Landing }
+import ./night_id { NightId }
 import ./nights { Night, nights }
+import ./records { Records, Win, better }
 import ./watch { Watch }
-
-pub type NightNumber = Int where 0 <= it < nights.size
 
 // A night begins paused, so that the player can study the tower.
 pub type Mode = choosing | paused | flying | won
 
 pub type App {
-  pub readonly night_number: NightNumber,
+  pub readonly night_id: NightId,
+  pub readonly night: Night,
   pub readonly game: Game,  // While the player is choosing, this is the night that's on show.
   pub readonly camera: Camera,
   pub readonly mode: Mode = :choosing,
   pub readonly last_landing: Landing? = none,
-  pub readonly best_times: Map<NightNumber, Duration> = Map(),
+  pub readonly records: Records = Records.new(),
   pub readonly watch: Watch? = none,  // While there is one, the rest waits behind it.
 }
-  claim @game.tower == nights[@night_number].tower
+  claim @night == @night_id.night() and @game.tower == @night.tower
   claim (@mode == :won) == @game.is_won
 
   // While the player is choosing, the night on show hasn't begun.
@@ -31,8 +32,8 @@ pub type App {
     (old @watch) is none or identical(self, App { ..old self, watch: @watch })
   }
 
-spec fn App.is_at_dusk(self, night_number: Int, mode: Mode) -> Bool {
-  @night_number == night_number
+spec fn App.is_at_dusk(self, night_id: NightId, mode: Mode) -> Bool {
+  @night_id == night_id
     and @mode == mode
     and @game == Game.new(@game.tower)
     and @last_landing is none
@@ -52,41 +53,40 @@ spec fn one_tick_later(game: Game) -> Game {
 }
 
 pub fn App.new() -> App {
-  claim result.is_at_dusk(0, :choosing) and result.best_times.is_empty()
+  claim result.is_at_dusk(:named(0), :choosing) and result.records.best.is_empty()
 
   game = Game.new(nights[0].tower)
-  App { night_number: 0, camera: Camera.on(game.flight), game }
+  App { night_id: :named(0), night: nights[0], camera: Camera.on(game.flight), game }
 }
 
-pub fn App.night(self) -> read Night { nights[@night_number] }
-
-fn App.set_up(edit self, night_number: NightNumber, mode: Mode) {
+fn App.set_up(edit self, night_id: NightId, mode: Mode) {
   proved require mode != :won and @watch is none
 
-  @night_number = night_number
-  @game = Game.new(nights[night_number].tower)
+  @night_id = night_id
+  @night = night_id.night()
+  @game = Game.new(@night.tower)
   @mode = mode
   @last_landing = none
 }
 
 pub fn App.restart(edit self) {
-  claim identical(@best_times, old @best_times)
+  claim identical(@records, old @records)
   claim if old @mode == :choosing or (old @watch) is not none {
     identical(self, old self)
   } else {
-    @is_at_dusk(old @night_number, :paused)
+    @is_at_dusk(old @night_id, :paused)
   }
 
-  if @mode != :choosing and @watch is none { @set_up(@night_number, :paused) }
+  if @mode != :choosing and @watch is none { @set_up(@night_id, :paused) }
 }
 
 fn App.leave_night(edit self) {
   // One stray key in flight mustn't cost the player the night.
   proved require @mode != :flying and @watch is none
-  claim identical(@best_times, old @best_times)
-  claim @is_at_dusk(old @night_number, :choosing)
+  claim identical(@records, old @records)
+  claim @is_at_dusk(old @night_id, :choosing)
 
-  @set_up(@night_number, :choosing)
+  @set_up(@night_id, :choosing)
 }
 
 pub fn App.begin_watching(edit self) {
@@ -115,13 +115,13 @@ pub fn App.pause(edit self) {
 
 // Takes one step back: out of watching, from a flight to a pause, or else to the list of nights.
 pub fn App.go_back(edit self) {
-  claim identical(@best_times, old @best_times)
+  claim identical(@records, old @records)
   claim if (old @watch) is not none {
     @watch is none
   } else if old @mode == :flying {
     identical(self, App { ..old self, mode: :paused })
   } else {
-    @is_at_dusk(old @night_number, :choosing)
+    @is_at_dusk(old @night_id, :choosing)
   }
 
   if @watch is not none {
@@ -135,7 +135,7 @@ pub fn App.go_back(edit self) {
 
 // Goes on to whatever comes next: a night, a pause, or the end of one.
 pub fn App.proceed(edit self) {
-  claim identical(@best_times, old @best_times)
+  claim identical(@records, old @records)
   claim match old @mode {
     _ if (old @watch) is some(before) => if before.game.is_won {
       @watch is none
@@ -144,8 +144,8 @@ pub fn App.proceed(edit self) {
     }
     :choosing | :flying => identical(self, App { ..old self, mode: :paused })
     :paused => identical(self, App { ..old self, mode: :flying })
-    :won if old @night_number + 1 < nights.size => @is_at_dusk(old @night_number + 1, :paused)
-    :won => @is_at_dusk(old @night_number, :choosing)
+    :won if (old @night_id).next() is some(next) => @is_at_dusk(next, :paused)
+    :won => @is_at_dusk(old @night_id, :choosing)
   }
 
   if edit @watch is some(watch) {
@@ -156,13 +156,13 @@ pub fn App.proceed(edit self) {
   match @mode {
     :choosing | :flying => @mode = :paused
     :paused => @mode = :flying
-    :won if NightNumber.of(@night_number + 1) is some(next) => @set_up(next, :paused)
+    :won if @night_id.next() is some(next) => @set_up(next, :paused)
     :won => @leave_night()
   }
 }
 
 pub fn App.press_arrow(edit self, arrow: Steer) {
-  claim identical(@best_times, old @best_times)
+  claim identical(@records, old @records)
   claim match old @mode {
     _ if (old @watch) is not none => identical(self, old self)
     :choosing => @mode == :choosing
@@ -175,7 +175,9 @@ pub fn App.press_arrow(edit self, arrow: Steer) {
   match @mode {
     :choosing => {
       step = if arrow is :up | :left { -1 } else { 1 }
-      @set_up((@night_number + step).floor_mod(nights.size), :choosing)
+      if @night_id is :named(row) {
+        @set_up(:named((row + step).floor_mod(nights.size)), :choosing)
+      }
     }
     // Steering also ends a pause, so that no time is lost between two keys.
     :paused | :flying => {
@@ -187,17 +189,18 @@ pub fn App.press_arrow(edit self, arrow: Steer) {
 }
 
 pub fn App.tick(edit self) {
-  claim @night_number == old @night_number
+  claim @night_id == old @night_id
   claim @game == if old @mode == :flying { one_tick_later(old @game) } else { old @game }
   claim @mode == old @mode or @game.is_won
 
   // Only a win changes a best time: its own night's, and never for the worse.
-  claim every night: NightNumber {
-    spec best = (old @best_times).get(night)
-    if night == @night_number and @mode == :won and old @mode != :won {
-      @best_times.get(night) == some(min(best else @game.time, @game.time))
+  claim every night: NightId {
+    spec best = (old @records).best.get(night)
+    if night == @night_id and @mode == :won and old @mode != :won {
+      @records.best.get(night)
+        == better(best, Win { time: @game.time, stars: @night.stars(@game.time) })
     } else {
-      @best_times.get(night) == best
+      @records.best.get(night) == best
     }
   }
 
@@ -206,8 +209,7 @@ pub fn App.tick(edit self) {
     @last_landing = landing
     if landing == :perched {
       @mode = :won
-      edit best = @best_times.get_or_insert(@night_number, @game.time)
-      if @game.time < best { best = @game.time }
+      @records.add(@night_id, Win { time: @game.time, stars: @night.stars(@game.time) })
     }
   }
 

@@ -4,7 +4,8 @@ import system { FakeEnv, FakeLog, FakeStdin, FakeStdout }
 import tasks
 import unix { FakeTerminal }
 import extra/tui
-import ./app { Mode, NightNumber }
+import ./app { Mode }
+import ./night_id { NightNumber }
 import ./pilot { keys_for, read_route, routes }
 
 with Env = FakeEnv.new(),
@@ -287,7 +288,7 @@ fn expect_no_harm(
 
   for _ in 0..ticks { expected.tick() }
   if mode == :flying { expected.proceed() }
-  expect app.game == expected.game and app.mode == expected.mode and app.night_number == night
+  expect app.game == expected.game and app.mode == expected.mode and app.night_id == :named(night)
   expect Stdin.scheduled.is_empty() and Stdin.input.is_empty()
 }
 

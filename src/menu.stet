@@ -1,6 +1,7 @@
 // The panel that lists the nights, and says how to play.
 import extra/tui { Frame }
 import ./app { App }
+import ./night_id { NightId }
 import ./nights { nights }
 import ./palette { badge, blank_panel, bright, faint, gold, ink, plain }
 import ./panel { panel_columns }
@@ -19,17 +20,20 @@ const instructions: List<Text> = [
 
 pub fn draw_menu(app: App, rows: Size) -> Frame {
   var frame = blank_panel(panel_columns, rows)
-  for number, night in nights {
-    row = 1 + number
-    style = if number == app.night_number { badge(bright) } else { ink(plain) }
-    frame.put(1, row, " {night.title.pad_end(19)}", style)
-    if app.best_times.get(number) is some(best) {
-      frame.put(22, row, "{star_row(night.stars(best))} {stopwatch(best)}", ink(gold))
+  listed: List<NightId> = List.filled_by(nights.size, number => :named(number))
+  for index, night in listed {
+    row = 1 + index
+    style = if night == app.night_id { badge(bright) } else { ink(plain) }
+    frame.put(1, row, " {night.title().pad_end(19)}", style)
+    if app.records.best.get(night) is some(best) {
+      frame.put(22, row, "{star_row(best.stars)} {stopwatch(best.time)}", ink(gold))
     } else {
       frame.put(22, row, star_row(0), ink(faint))
     }
   }
 
-  for offset, line in instructions { frame.put(1, nights.size + 3 + offset, line, ink(plain)) }
+  total = app.records.total_stars().with_noun("star", "stars")
+  frame.put(2, listed.size + 2, "Total: {total}", ink(gold))
+  for offset, line in instructions { frame.put(1, listed.size + 5 + offset, line, ink(plain)) }
   frame
 }

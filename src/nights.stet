@@ -3,7 +3,9 @@ import ./tower { Ledge, Tower }
 
 pub data Night { title: Text, hint: Text, par: Duration, tower: Tower }
 
-pub fn Night.stars(self, time: Duration) -> Size {
+pub type Stars = Int where 1 <= it <= 3
+
+pub fn Night.stars(self, time: Duration) -> Stars {
   if time <= @par { 3 } else if time <= @par * 2 { 2 } else { 1 }
 }
 

@@ -20,7 +20,7 @@ pub fn draw_panel(app: App, rows: Size) -> Frame {
   draw_forecast(edit frame, app.game)
   frame.put_frame(1, status_rows, draw_chart(app.game, rows - status_rows - note_rows))
   match app.mode {
-    :choosing | :paused => put_paragraph(edit frame, rows - note_rows, app.night().hint, plain)
+    :choosing | :paused => put_paragraph(edit frame, rows - note_rows, app.night.hint, plain)
     :flying => if app.last_landing is some(landing) {
       (text, color) = news(app.game, landing, is_watched: false)
       put_paragraph(edit frame, rows - note_rows, text, color)
@@ -121,7 +121,7 @@ fn news(game: Game, landing: Landing, is_watched: Bool) -> (Text, Rgb) {
 }
 
 fn verdict(app: App) -> Text {
-  stars = star_row(app.night().stars(app.game.time))
+  stars = star_row(app.night.stars(app.game.time))
   misses = app.game.misses.with_noun("miss", "misses")
   "Everyone is home!  {stars}\n{stopwatch(app.game.time)}, with {misses}."
 }

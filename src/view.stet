@@ -73,11 +73,12 @@ fn draw(edit frame: Frame, app: App, columns: Size, rows: Size) {
 }
 
 fn draw_heading(edit frame: Frame, app: App, game: Game) {
-  frame.put(1, 0, "Night {app.night_number + 1}: {app.night().title}", ink(gold, bold: true))
+  lead = if app.night_id is :named(number) { "Night {number + 1}: " } else { "" }
+  frame.put(1, 0, lead + app.night.title, ink(gold, bold: true))
   left = frame.columns - panel_columns + 1
   frame.put(left, 0, "home {game.home_count()}/{game.sitters.size}", ink(bright))
   frame.put(left + 11, 0, stopwatch(game.time), ink(bright, bold: true))
-  frame.put(left + 23, 0, "par {stopwatch(app.night().par)}", ink(plain))
+  frame.put(left + 23, 0, "par {stopwatch(app.night.par)}", ink(plain))
 }
 
 fn key_help(app: App) -> Str {

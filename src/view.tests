@@ -51,7 +51,7 @@ fn Player.in_mode(number: Int, mode: Mode) -> Player {
     }
   }
 
-  expect player.app.night_number == number and player.app.mode == mode
+  expect player.app.night_id == :named(number) and player.app.mode == mode
   player
 }
 
@@ -298,6 +298,7 @@ test "each win leads to the next night, and the last to the list of best times" 
   }
 
   expect player.app.mode == :choosing and player.screen().count("★★★") == nights.size
+  expect player.screen().contains("Total: 18 stars")
 }
 
 test "only a faster win replaces the best time" {
@@ -305,7 +306,7 @@ test "only a faster win replaces the best time" {
   for route in ["2^ 4^ 3^ 3^", routes[0], "2^ 4 3^ 3^"] {
     player.fly(route)
     times.push(player.app.game.time)
-    expect player.app.best_times.get(0) == times.min()
+    expect player.app.records.best.get(:named(0))?.time == times.min()
     player.press("r")
   }
 
@@ -333,7 +334,7 @@ test "the heading counts those at home, and the list shows each night's own best
   expect player.screen().contains("★★☆") and player.screen().contains("par 0:35.0")
   player.press("\x1b")
   expect player.screen().contains("The Long Way Round  ★★☆ {stopwatch(time)}")
-  expect player.screen().count("☆☆☆") == 5
+  expect player.screen().count("☆☆☆") == 5 and player.screen().contains("Total: 2 stars")
 }
 
 test "each hint can be read to its end on the smallest screen" {
