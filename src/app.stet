@@ -2,13 +2,16 @@
 import ./camera { Camera }
 import ./flight { Steer }
 import ./game { Game, Landing }
-import ./night_id { NightId }
+import ./night_id { NightId, NightNumber }
 import ./nights { Night, nights }
 import ./records { Records, Win, better }
 import ./watch { Watch }
+import ./wild { WildNumber, wild_night_count }
 
 // A night begins paused, so that the player can study the tower.
 pub type Mode = choosing | paused | flying | won
+
+pub type Digit = Int where 0 <= it <= 9
 
 pub type App {
   pub readonly night_id: NightId,
@@ -18,9 +21,12 @@ pub type App {
   pub readonly mode: Mode = :choosing,
   pub readonly last_landing: Landing? = none,
   pub readonly records: Records = Records.new(),
-  pub readonly watch: Watch? = none,  // While there is one, the rest waits behind it.
+  pub readonly wild_number: WildNumber = 1,  // The one on the list's last row.
+  is_typing_number: Bool = false,            // The next digit goes on the end of that.
+  pub readonly watch: Watch? = none,         // While there is one, the rest waits behind it.
 }
   claim @night == @night_id.night() and @game.tower == @night.tower
+  claim if @night_id is :wild(number) { number == @wild_number }
   claim (@mode == :won) == @game.is_won
 
   // While the player is choosing, the night on show hasn't begun.
@@ -63,6 +69,7 @@ fn App.set_up(edit self, night_id: NightId, mode: Mode) {
   proved require mode != :won and @watch is none
 
   @night_id = night_id
+  if night_id is :wild(number) { @wild_number = number }
   @night = night_id.night()
   @game = Game.new(@night.tower)
   @mode = mode
@@ -161,6 +168,46 @@ pub fn App.proceed(edit self) {
   }
 }
 
+// Where an arrow leads in the list of nights.
+fn App.night_beside(self, arrow: Steer) -> NightId {
+  step = if arrow is :up | :left { -1 } else { 1 }
+  if @night_id is :wild(number) and arrow is :left | :right {
+    return :wild((number - 1 + step).floor_mod(wild_night_count) + 1)
+  }
+
+  row = if @night_id is :named(number) { Int(number) } else { nights.size }
+  match NightNumber.of((row + step).floor_mod(nights.size + 1)) {
+    some(number) => :named(number)
+    none => :wild(@wild_number)
+  }
+}
+
+pub fn App.type_digit(edit self, digit: Digit) {
+  claim identical(@records, old @records)
+  claim if old @mode == :choosing and (old @night_id) is :wild(_) {
+    @mode == :choosing
+  } else {
+    identical(self, old self)
+  }
+
+  if @mode != :choosing or @watch is not none or @night_id is :named(_) { return }
+  typed = if @is_typing_number and @wild_number < 100 {
+    @wild_number * 10 + digit
+  } else {
+    Int(digit)
+  }
+
+  @is_typing_number = typed > 0
+  if typed > 0 { @set_up(:wild(typed), :choosing) }
+}
+
+// The next digit will start a new number.
+pub fn App.end_number(edit self) {
+  claim identical(self, App { ..old self, is_typing_number: @is_typing_number })
+
+  if @watch is none { @is_typing_number = false }
+}
+
 pub fn App.press_arrow(edit self, arrow: Steer) {
   claim identical(@records, old @records)
   claim match old @mode {
@@ -173,12 +220,7 @@ pub fn App.press_arrow(edit self, arrow: Steer) {
 
   if @watch is not none { return }
   match @mode {
-    :choosing => {
-      step = if arrow is :up | :left { -1 } else { 1 }
-      if @night_id is :named(row) {
-        @set_up(:named((row + step).floor_mod(nights.size)), :choosing)
-      }
-    }
+    :choosing => @set_up(@night_beside(arrow), :choosing)
     // Steering also ends a pause, so that no time is lost between two keys.
     :paused | :flying => {
       @mode = :flying

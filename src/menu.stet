@@ -20,7 +20,8 @@ const instructions: List<Text> = [
 
 pub fn draw_menu(app: App, rows: Size) -> Frame {
   var frame = blank_panel(panel_columns, rows)
-  listed: List<NightId> = List.filled_by(nights.size, number => :named(number))
+  var listed = List.filled_by(nights.size, number => NightId.named(number))
+  listed.push(:wild(app.wild_number))
   for index, night in listed {
     row = 1 + index
     style = if night == app.night_id { badge(bright) } else { ink(plain) }

@@ -34,6 +34,16 @@ pub fn show(edit app: App, sight: Sight = :clear) {
 }
 
 fn handle_keys(edit app: App) {
+  ui.intercept_keys(event => {
+    if event is :key(:char(key), :plain) and key.to_digit(10) is some(digit) {
+      app.type_digit(digit)
+      return true
+    }
+
+    app.end_number()
+    false
+  })
+
   if ui.is_pressed(:left) or is_letter_pressed('h') { app.press_arrow(:left) }
   if ui.is_pressed(:right) or is_letter_pressed('l') { app.press_arrow(:right) }
   if ui.is_pressed(:up) or is_letter_pressed('k') { app.press_arrow(:up) }
@@ -92,6 +102,8 @@ fn key_help(app: App) -> Str {
   }
 
   match app.mode {
+    :choosing if app.night_id is :wild(_) =>
+      "↑↓: row  ←→ or 0-9: choose a number  space: begin  w: watch  q: quit"
     :choosing => "↑↓: choose a night   space: begin   w: watch   q: quit"
     :paused => "PAUSED  space or arrow: fly  w: watch  r: restart  esc: nights  q: quit"
     :flying => "←→: glide   ↑: climb   ↓: stop, then drop   space: pause   r: restart"

@@ -3,8 +3,10 @@ import random
 import ./app { Mode }
 import ./flight { Steer, windup_ticks }
 import ./game { Game }
+import ./night_id { NightId }
 import ./nights { nights }
 import ./pilot { keys_for, read_route, routes }
+import ./route { find_route }
 
 table arrow(steer: Steer) -> Str {
   :up    => "\x1b[A"
@@ -13,9 +15,9 @@ table arrow(steer: Steer) -> Str {
   :left  => "\x1b[D"
 }
 
-// Every key but q, and two that mean nothing.
+// Every key but q, with one of the digits, and two keys that mean nothing.
 const all_keys: List<Text> = [
-  "h", "j", "k", "l", "\x1b[A", "\x1b[B", "\x1b[C", "\x1b[D", " ", "\r", "\x1b", "r", "w", "x",
+  "h", "j", "k", "l", "\x1b[A", "\x1b[B", "\x1b[C", "\x1b[D", " ", "\r", "\x1b", "r", "w", "7", "x",
   "\t",
 ]
 
@@ -270,10 +272,10 @@ test "the verdict counts a single miss" {
 
 test "the arrows choose a night, and Esc goes back to the list" {
   var player = Player.at_menu()
-  player.press(arrow(:up) + "\r")
+  player.press(arrow(:up).repeat(2) + "\r")
   expect player.screen().contains("Night 6: Full House")
   player.press("\x1b")
-  player.press(arrow(:down) + arrow(:down) + " ")
+  player.press(arrow(:down).repeat(3) + " ")
   expect player.screen().contains("Night 2: The Spire")
 }
 
@@ -334,7 +336,7 @@ test "the heading counts those at home, and the list shows each night's own best
   expect player.screen().contains("★★☆") and player.screen().contains("par 0:35.0")
   player.press("\x1b")
   expect player.screen().contains("The Long Way Round  ★★☆ {stopwatch(time)}")
-  expect player.screen().count("☆☆☆") == 5 and player.screen().contains("Total: 2 stars")
+  expect player.screen().count("☆☆☆") == 6 and player.screen().contains("Total: 2 stars")
 }
 
 test "each hint can be read to its end on the smallest screen" {
@@ -601,4 +603,143 @@ test "each line of keys can be read to its end on the smallest screen" {
     player.press(key)
     expect player.line_of_keys() == key_help(player.app)
   }
+}
+
+// A player on the list's last row, who has typed a wild night's number.
+fn Player.at_wild_row(number: Int, size: (Int, Int) = (80, 24)) -> Player {
+  var player = Player.at_menu(size)
+  player.press(arrow(:up) + "{number}")
+  player
+}
+
+fn Player.expect_wild_row(edit self, number: Int) {
+  expect @screen().contains(" Wild night {number} ") and @app.night_id == :wild(number)
+  expect @app.mode == :choosing and @app.game == Game.new(NightId.wild(number).night().tower)
+}
+
+// Wins from dusk by pressing the keys that the watched flight does.
+fn Player.copy_the_watched_flight(edit self) {
+  if @app.mode == :paused { @press(" ") }
+  for leap in find_route(@app.night.tower)?.leaps else [] {
+    var ticks = 0
+    while not @app.game.is_won and (ticks == 0 or @app.game.flight.windup < windup_ticks) {
+      if leap.key(@app.game.flight, ticks) is some(key) { @press(arrow(key)) }
+      @app.tick()
+      ticks += 1
+    }
+  }
+}
+
+test "the last row's number is chosen by ← and →, or by digits" {
+  var player = Player.at_menu()
+  steps = [
+    (arrow(:up), 1),
+    (arrow(:left), 999),
+    (arrow(:right), 1),
+    ("0", 1),
+    ("42", 42),
+    ("7", 427),
+    ("5", 5),
+  ]
+  for (keys, number) in steps {
+    player.press(keys)
+    player.wait(30)
+    player.expect_wild_row(number)
+  }
+
+  expect player.line_of_keys().contains("←→ or 0-9: choose a number")
+  player.press(" ")
+  expect player.screen().starts_with(" Wild night 5 ") and player.screen().contains("home 0/4")
+  expect player.line_of_keys().starts_with("PAUSED")
+}
+
+test "only digits in a row make a number, and a leading 0 never counts" {
+  (keys, number) = each(
+    ("100", 100),
+    ("0000999", 999),
+    ("1230", 123),
+    ("123045", 45),
+    ("1l2", 2),
+    ("1h", 999),
+    ("1x2", 2),
+    ("1kj2", 2),
+    ("12kjjk", 12),
+    ("12k34j", 12),
+  )
+
+  var player = Player.at_menu()
+  player.press("k" + keys)
+  player.expect_wild_row(number)
+}
+
+test "digits do nothing once a wild night has begun, or while it's watched" {
+  var player = Player.at_wild_row(4)
+  player.press(each(" ", "  ", "w"))
+  before = player.app
+  player.press("12")
+  expect player.app == before
+}
+
+test "every five wild nights add a ledge, up to eight" {
+  (number, ledges) = each((6, 5), (11, 6), (16, 7), (20, 7), (21, 8), (999, 8))
+  var player = Player.at_wild_row(number)
+  player.press(" ")
+  expect player.screen().contains("home 0/{ledges}")
+}
+
+test "a wild night is the same whichever were looked at first" {
+  var first = Player.at_wild_row(500), second = Player.at_wild_row(777)
+  second.press("hh500")
+  first.press(" ")
+  second.press(" ")
+  expect first.app == second.app
+  expect draw_panel(first.app, 22).text() == draw_panel(second.app, 22).text()
+}
+
+test "a wild night's win leads to the next number, and 999's to the list" {
+  number = each(5, 999)
+  var player = Player.at_wild_row(number)
+  player.press(" ")
+  player.copy_the_watched_flight()
+  time = player.app.game.time
+  expect player.screen().contains("Everyone is home!  ★★★")
+  player.press(" ")
+  if number == 5 {
+    expect player.app.night_id == :wild(6) and player.app.mode == :paused
+    player.press("\x1b")
+    player.expect_wild_row(6)
+    player.press("h")
+  }
+
+  // The row keeps its stars when it isn't the chosen one.
+  player.expect_wild_row(number)
+  player.press("j")
+  expect player.screen().contains("{"Wild night {number}".pad_end(20)}★★★ {stopwatch(time)}")
+}
+
+test "watching wild night 21 from the list shows a time that fits the par, and earns nothing" {
+  var player = Player.at_wild_row(21)
+  player.press("w")
+  player.watch_to_the_end()
+  game = player.watched_game()
+  par = 5s * (game.time.ms() * 3 / 2).ceil_div(5000)
+  expect game.misses == 0 and player.screen().contains("par {stopwatch(par)}")
+  expect player.screen().contains("That flight took {stopwatch(game.time)}")
+  player.press(" ")
+  player.expect_wild_row(21)
+  expect player.screen().contains("Total: 0 stars") and not player.screen().contains("★")
+}
+
+test "a wild night's row, hint and chart fit the smallest screen, and can be read" {
+  var player = Player.at_wild_row(each(1, 6, 21, 999), (min_columns, min_rows))
+  player.expect_readable()
+  expect player.line_of_keys() == key_help(player.app)
+  expect player.screen().contains("stop gliding, then drop")
+  player.press(" ")
+  player.expect_readable()
+  lines = draw_panel(player.app, min_rows - 2).text().lines().map(line => Text(line.trim()))
+  expect lines.join(" ").contains(player.app.night.hint)
+  expect player.app.game.tower.ledges.all(
+    ledge => lines.any(line => line.contains("━{ledge.owner.weight}━"))
+  )
 }
