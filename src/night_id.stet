@@ -1,10 +1,12 @@
 // Which night it is: one of the six that have names, or a wild one.
+import bytes { Bytes }
 import ./nights { Night, nights }
 import ./wild { WildNumber, wild_night, wild_title }
 
 pub type NightNumber = Int where 0 <= it < nights.size
 
 pub type NightId = named(NightNumber) | wild(WildNumber)
+pub NightId is Bytes
 
 // This takes a few milliseconds for a wild night, so keep the result.
 pub fn NightId.night(self) -> Night {

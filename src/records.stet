@@ -1,4 +1,5 @@
 // The player's best time for each night that they've won.
+import bytes { Bytes }
 import ./night_id { NightId }
 import ./nights { Stars }
 
@@ -6,6 +7,7 @@ import ./nights { Stars }
 pub data Win { time: Duration, stars: Stars }
 
 pub type Records { pub readonly best: Map<NightId, Win> = Map() }
+pub Records is Bytes { is_saved = true }
 
 pub fn Records.new() -> Records { Records {} }
 
@@ -24,6 +26,14 @@ pub fn Records.add(edit self, night: NightId, win: Win) {
 
   edit best = @best.get_or_insert(night, win)
   if win.time < best.time { best = win }
+}
+
+pub fn Records.merge(edit self, other: Records) {
+  claim every night: NightId {
+    @best.get(night) == better((old @best).get(night), other.best.get(night))
+  }
+
+  for night, win in other.best { @add(night, win) }
 }
 
 pub fn Records.total_stars(self) -> Int { @best.values().sum(win => Int(win.stars)) }
