@@ -11,6 +11,9 @@ import ./wild { WildNumber, wild_night_count }
 // A night begins paused, so that the player can study the tower.
 pub type Mode = choosing | paused | flying | won
 
+// What came of saving the records at the latest win.
+pub type Saving = due | saved | not_saved
+
 pub type Digit = Int where 0 <= it <= 9
 
 pub type App {
@@ -20,10 +23,12 @@ pub type App {
   pub readonly camera: Camera,
   pub readonly mode: Mode = :choosing,
   pub readonly last_landing: Landing? = none,
-  pub readonly records: Records = Records.new(),
-  pub readonly wild_number: WildNumber = 1,  // The one on the list's last row.
-  is_typing_number: Bool = false,            // The next digit goes on the end of that.
-  pub readonly watch: Watch? = none,         // While there is one, the rest waits behind it.
+  pub readonly records: Records,
+  pub readonly can_read_records: Bool,
+  pub readonly saving: Saving = :saved,
+  pub readonly wild_number: WildNumber,  // The one on the list's last row.
+  is_typing_number: Bool = false,        // The next digit goes on the end of that.
+  pub readonly watch: Watch? = none,     // While there is one, the rest waits behind it.
 }
   claim @night == @night_id.night() and @game.tower == @night.tower
   claim if @night_id is :wild(number) { number == @wild_number }
@@ -34,7 +39,7 @@ pub type App {
 
   // What's watched is the player's own night, and nothing in that changes meanwhile.
   claim if @watch is some(watch) { watch.game.tower == @game.tower and @mode != :flying }
-  claim every method {
+  claim every method except [note_save] {
     (old @watch) is none or identical(self, App { ..old self, watch: @watch })
   }
 
@@ -58,11 +63,22 @@ spec fn one_tick_later(game: Game) -> Game {
   later
 }
 
-pub fn App.new() -> App {
-  claim result.is_at_dusk(:named(0), :choosing) and result.records.best.is_empty()
+// `saved` is none if the saved records can't be read.
+pub fn App.new(saved: Records? = Records.new()) -> App {
+  claim result.is_at_dusk(:named(0), :choosing) and result.saving != :due
+  claim result.records == (saved else Records.new())
 
+  records = saved else Records.new()
   game = Game.new(nights[0].tower)
-  App { night_id: :named(0), night: nights[0], camera: Camera.on(game.flight), game }
+  App {
+    night_id: :named(0),
+    night: nights[0],
+    camera: Camera.on(game.flight),
+    game,
+    wild_number: records.next_wild_number(),
+    records,
+    can_read_records: saved is not none,
+  }
 }
 
 fn App.set_up(edit self, night_id: NightId, mode: Mode) {
@@ -235,6 +251,9 @@ pub fn App.tick(edit self) {
   claim @game == if old @mode == :flying { one_tick_later(old @game) } else { old @game }
   claim @mode == old @mode or @game.is_won
 
+  // Every win calls for a save, and no other tick does.
+  claim @saving == if @mode == :won and old @mode != :won { :due } else { old @saving }
+
   // Only a win changes a best time: its own night's, and never for the worse.
   claim every night: NightId {
     spec best = (old @records).best.get(night)
@@ -251,6 +270,7 @@ pub fn App.tick(edit self) {
     @last_landing = landing
     if landing == :perched {
       @mode = :won
+      @saving = :due
       @records.add(@night_id, Win { time: @game.time, stars: @night.stars(@game.time) })
     }
   }
@@ -259,5 +279,33 @@ pub fn App.tick(edit self) {
     :choosing => @camera.circle(@game.tower.roof_height() * 3 / 4)
     :won => @camera.circle(@game.tower.roof_height())
     :paused | :flying => @camera.follow(@game.flight)
+  }
+}
+
+// Takes in the records that the file holds after a save, or none if it can't be read.
+pub fn App.note_save(edit self, saved: Records?) {
+  claim identical(self, App {
+    ..old self,
+    records: @records,
+    can_read_records: saved is not none,
+    saving: @saving,
+  })
+
+  claim every night: NightId {
+    @records.best.get(night) == better((old @records).best.get(night), saved?.best.get(night))
+  }
+
+  // It only passes for saved if the file has every best time.
+  claim @saving != :due
+  claim if @saving == :saved {
+    saved is some(file)
+      and every night: NightId { file.best.get(night)?.time == @records.best.get(night)?.time }
+  }
+
+  @can_read_records = saved is not none
+  @saving = :not_saved
+  if saved is some(file) {
+    if file.covers(@records) { @saving = :saved }
+    @records.merge(file)
   }
 }

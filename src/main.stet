@@ -8,7 +8,11 @@ import terminal
 import extra/term_ui as ui
 import ./app { App }
 import ./display { Display, DisplayState, WatchedScreen }
+import ./record_file
 import ./view
+
+// Saving the records is the only way in which the game writes a file.
+claim never uses files except [files.read, record_file.save]
 
 // One Ledge Too Few: leap gargoyles around a tower until everyone is home.
 data Options is cli.Cli {}
@@ -19,7 +23,7 @@ const time_to_stop = 5s
 fn run_view(edit app: App) -> ui.Ending {
   options = ui.Options { uses_mouse: false }
   ui.run(edit app, options, (edit draft, edit provider) => with ui.View = edit provider {
-    view.show(edit draft, Display.sight_for_view())
+    view.show(edit draft, Display.sight_for_view(), records => record_file.save(records))
   })
 }
 
@@ -34,9 +38,9 @@ fn run_on_screen(edit app: App) -> ui.Ending {
   ending
 }
 
-fn main() -> u8 {
+pub fn main() -> u8 {
   _ = cli.read<Options>("ledge") catch e { return cli.report(e) }
-  var app = App.new()
+  var app = App.new(record_file.load())
   ending = run_on_screen(edit app) catch e {
     return io.report(1, "ledge: can't use the terminal: {e}")
   }

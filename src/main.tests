@@ -1,6 +1,6 @@
 // These tests run the real main on a fake terminal. Time is simulated, so waiting takes no time.
 import sockets { FakeSignals }
-import system { FakeEnv, FakeLog, FakeStdin, FakeStdout }
+import system { FakeDisk, FakeEnv, FakeLog, FakeStdin, FakeStdout }
 import tasks
 import unix { FakeTerminal }
 import extra/tui
@@ -9,6 +9,7 @@ import ./night_id { NightNumber }
 import ./pilot { keys_for, read_route, routes }
 
 with Env = FakeEnv.new(),
+  Fs, Disk, FileInfo, FileControl = FakeDisk.new(),
   Log = FakeLog.new(),
   Signals = FakeSignals.new(),
   Stdin = FakeStdin { input: [], stays_open: true },
@@ -460,4 +461,43 @@ test "any interruption pauses the watching, and an Esc in it is lost" {
   app.begin_watching()
   with Stdout = terminal { expect run_on_screen(edit app) == :quit }
   expect app.watch is some(watch) and watch.is_paused and watch.game.time == 400ms
+}
+
+// A terminal that expects a win to have been saved, or else to say so, before it's shown.
+type WinInspector {}
+
+WinInspector is Stdout {
+  forward write, flush
+
+  fn write_unbuffered(self, data: [u8], more_ms: Int) -> Stdout.write_unbuffered {
+    // Later frames only have the rows that changed.
+    words = "Everyone is home!"
+    is_first = not Stdout.write_unbuffered.calls.any(call => call.args.data.contains(words))
+    if is_first and data.contains(words) {
+      expect data.contains("Not saved") != (record_file.load()?.best.size == 1)
+    }
+
+    Stdout.write_unbuffered(data, more_ms)
+  }
+}
+
+test "the very first frame of a win comes after the save, and says if that failed" {
+  run_as_written()
+  Env.vars["HOME"] = "/home/ann"
+  is_full = each(false, true)
+  if is_full { Fs.free_bytes = 0 }
+  var app = app_in(0, :paused)
+  app.restart()
+  for leap in read_route(app.game, routes[0]) {
+    flyer = app.game.flight.flyer
+    while app.game.flight.flyer == flyer and app.game.time < 10s {
+      for key in keys_for(app.game, leap) { app.press_arrow(key) }
+      app.tick()
+    }
+  }
+
+  Stdin.after(1s, "q")
+  with Stdout = WinInspector {} { expect run_on_screen(edit app) == :quit }
+  expect last_screen().contains("Everyone is home!")
+  expect last_screen().contains("Not saved") == is_full
 }

@@ -3,7 +3,7 @@ import extra/tui { Frame }
 import ./app { App }
 import ./night_id { NightId }
 import ./nights { nights }
-import ./palette { badge, blank_panel, bright, faint, gold, ink, plain }
+import ./palette { alarm, badge, blank_panel, bright, faint, gold, ink, plain }
 import ./panel { panel_columns }
 import ./score { star_row, stopwatch }
 
@@ -35,6 +35,10 @@ pub fn draw_menu(app: App, rows: Size) -> Frame {
 
   total = app.records.total_stars().with_noun("star", "stars")
   frame.put(2, listed.size + 2, "Total: {total}", ink(gold))
+  if not app.can_read_records {
+    frame.put(2, listed.size + 3, "Records can't be read", ink(alarm))
+  }
+
   for offset, line in instructions { frame.put(1, listed.size + 5 + offset, line, ink(plain)) }
   frame
 }

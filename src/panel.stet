@@ -25,7 +25,10 @@ pub fn draw_panel(app: App, rows: Size) -> Frame {
       (text, color) = news(app.game, landing, is_watched: false)
       put_paragraph(edit frame, rows - note_rows, text, color)
     }
-    :won => put_paragraph(edit frame, rows - note_rows, verdict(app), gold)
+    :won => {
+      put_paragraph(edit frame, rows - note_rows, verdict(app), gold)
+      if app.saving == :not_saved { frame.put(1, rows - 1, "Not saved", ink(alarm, bold: true)) }
+    }
   }
 
   frame

@@ -8,12 +8,15 @@ import ./game { Game }
 import ./menu { draw_menu }
 import ./palette { blank_panel, bright, gold, ink, plain }
 import ./panel { draw_panel, draw_watch_panel, panel_columns }
+import ./records { Records }
 import ./scene { draw_scene }
 import ./score { stopwatch }
 
 // This runs again after every key or timer, so change the state only inside a handler. A pause is
 // the exception, since a second one changes nothing.
-pub fn show(edit app: App, sight: Sight = :clear) {
+//
+// `save` saves the records, and returns what the file then holds.
+pub fn show(edit app: App, sight: Sight, save: fn(Records) -> Records?) {
   if is_letter_pressed('q') { ui.quit() }
   if sight == :interrupted { app.pause() }
 
@@ -27,7 +30,13 @@ pub fn show(edit app: App, sight: Sight = :clear) {
       handle_keys(edit app)
 
       // The game waits for a slow terminal, so that nobody flies on behind a frozen screen.
-      if ui.every("tick", tick_time) and sight == :clear { app.tick() }
+      if ui.every("tick", tick_time) and sight == :clear {
+        app.tick()
+
+        // This comes before the drawing, so a win that's on the screen has already been saved.
+        if app.saving == :due { app.note_save(save(app.records)) }
+      }
+
       ui.canvas((edit frame) => draw(edit frame, app, columns, rows))
     }
   })

@@ -57,9 +57,14 @@ fn Player.in_mode(number: Int, mode: Mode) -> Player {
   player
 }
 
-fn Player.screen(edit self) -> Text {
-  @session.render((edit provider) => with ui.View = edit provider { show(edit @app) }).text()
+// Every save works here. main.tests and whole_games.tests have a disk.
+fn Player.frame(edit self) -> Frame {
+  @session.render((edit provider) => with ui.View = edit provider {
+    show(edit @app, :clear, records => records)
+  })
 }
+
+fn Player.screen(edit self) -> Text { @frame().text() }
 
 fn Player.press(edit self, keys: Str) {
   @session.send_keys(keys)
@@ -83,6 +88,9 @@ fn Player.fly(edit self, route: Str) {
       @app.tick()
     }
   }
+
+  // The view saves a win on its own next tick.
+  if @app.game.is_won { @wait(1) }
 }
 
 test "a night waits for the player, and shows its hint" {
@@ -365,7 +373,7 @@ fn contrast(style: tui.Style) -> F64 {
 
 // Looks at every character of the heading, the panel and the line of keys.
 fn Player.expect_readable(edit self) {
-  frame = @session.render((edit provider) => with ui.View = edit provider { show(edit @app) })
+  frame = @frame()
   for row, runs in frame.runs() {
     var column = 0
     for run in runs {
@@ -742,4 +750,16 @@ test "a wild night's row, hint and chart fit the smallest screen, and can be rea
   expect player.app.game.tower.ledges.all(
     ledge => lines.any(line => line.contains("━{ledge.owner.weight}━"))
   )
+}
+
+test "the warnings about the records can be read on the smallest screen" {
+  var player = Player.at_menu((min_columns, min_rows))
+  player.app = App.new(none)
+  expect player.screen().contains("Records can't be read")
+  player.expect_readable()
+  player.press(" ")
+  player.fly(routes[0])
+  player.app.note_save(none)
+  expect player.screen().contains("Not saved") and player.screen().contains("with 0 misses")
+  player.expect_readable()
 }
