@@ -24,10 +24,11 @@ pub fn load() -> Records? {
   claim never uses files except [files.read]
 
   {
-    contents = io.read("{records_folder()}/records") catch io.Error { reason: :missing, .. } {
-      return Records.new()
-    }
+    file: Path = "{records_folder()}/records"
 
+    // Reading a pipe could wait forever.
+    if io.stat(file) is some(stat) and stat.kind != :file { return none }
+    contents = io.read(file) catch io.Error { reason: :missing, .. } { return Records.new() }
     decode(contents)
   } catch _ {
     none

@@ -113,3 +113,14 @@ test "copies that save at the same time lose nothing" {
 
   expect load() == records_of([(1, 12), (2, 18), (3, 30)])
 }
+
+test "anything but a file in the records' place isn't opened" {
+  io.make_folders(file)
+  expect load() is none and save(records_of([(1, 12)])) is none
+  expect Fs.read never called
+}
+
+test "a file in the folder's place isn't taken for having no records" {
+  Fs.files["/state/one-ledge-too-few"] = []
+  expect load() is none and save(records_of([(1, 12)])) is none
+}
