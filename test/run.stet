@@ -1,6 +1,7 @@
 // Types into the built program, PROGRAM, on a terminal of its own, and checks what it draws.
 //
-// Keep this to starting, a key or two and quitting. Test whole screens with a ui.Session.
+// Keep this to starting, a key or two, the whole list and quitting. Test whole screens with a
+// ui.Session.
 import exec
 import net
 import settings
@@ -25,6 +26,7 @@ fn main() {
     output: :terminal,
     rows: 24,
     columns: 80,
+    settings: [exec.EnvVar { name: "XDG_STATE_HOME", value: "state" }],
     input_permit: exec.any_input(),
   }
 
@@ -39,6 +41,20 @@ fn main() {
   terminal.add("\x1b[C".bytes)
   wait_for(terminal, edit screen, "◆ ◆ ◆ ◇")
   wait_for(terminal, edit screen, "Missed!")
+
+  // Every wild night can be shown, and the last can be watched.
+  terminal.add(" ".bytes)
+  wait_for(terminal, edit screen, "PAUSED")
+  terminal.add("\x1b".bytes)
+  wait_for(terminal, edit screen, "Total: 0 stars")
+  terminal.add("k".bytes)
+  for number in 2..=999 {
+    terminal.add("l".bytes)
+    wait_for(terminal, edit screen, "Wild night {number} ")
+  }
+
+  terminal.add("w".bytes)
+  wait_for(terminal, edit screen, "WATCHING")
   terminal.add("q".bytes)
 
   // Read to the end, since it can't end while the terminal's buffer is full.
