@@ -2,7 +2,8 @@
 
 A game for the terminal. At dusk the gargoyles are all on the wrong ledges of a round tower, and one
 is in the air. Steer it onto a ledge, and whoever sat there is bumped into flight, and is yours to
-steer. Get everyone home, and then perch Pip on the roof. There are six nights, each with a par time.
+steer. Get everyone home, and then perch Pip on the roof. There are six nights with names and 999
+wild ones, each with a par time.
 
     stet build
     tmp/main
@@ -17,6 +18,7 @@ It needs a UTF-8 terminal of at least 72 by 23, and looks best in 24-bit color.
 | ↓ or j | Stops gliding. If you weren't gliding, it stops climbing. Both are free |
 | Space or Enter | Begins, pauses, or goes on to the next night |
 | Esc | Pauses a flight. While paused, or after a win, goes back to the list of nights |
+| w | On the list, while paused or after a win, watches the game fly that night |
 | r, q | Restarts the night, quits |
 
 - Letters work in either case.
@@ -33,6 +35,16 @@ It needs a UTF-8 terminal of at least 72 by 23, and looks best in 24-bit color.
   Dots show your path with no key pressed, and `▸` marks the storeys that you're sure to reach if
   you spend the rest of your wingbeats on ↑ before you fall any further. That leaves none for a new
   glide.
+- The wild nights are on the list's last row. Choose one with ← and →, or type its number.
+- While you watch, the panel shows each key. Space pauses, and Esc takes you back to where you were.
+
+## Records
+Each night's best time is saved at the win, in the folder `one-ledge-too-few` under
+`$XDG_STATE_HOME`, or under `~/.local/state` if that's unset or empty. If a win says "Not saved",
+its time lasts until you quit, and the next win tries again.
+
+If the list says "Records can't be read", the game leaves them untouched and saves nothing. To start
+afresh, quit every copy of the game, and then remove that folder or move it away.
 
 ## What's proved
 These hold for any tower and any keys, unless a number overflows, which is checked as the game runs.
@@ -61,13 +73,30 @@ action, how often a tick comes and all that's drawn are only tested.
   takeoff point. It's won exactly when the flyer comes down on the roof with every ledge holding its
   owner, and that flyer is Pip.
 - A pause changes nothing in the game, and a restart begins the same night afresh. Going back from
-  a flight only pauses it. A night's best time changes only when that night is won for the first
-  time, or faster.
+  a flight only pauses it.
+- Watching begins the same night from dusk, and the watched game moves only by a player's keys and
+  the same ticks. No action or tick while you watch changes your night or your best times.
+- A night's best time changes only when you win that night for the first time or faster, or when a
+  save finds a better one in the file.
+- What a save writes reads back as the better time for each night, from the file's and yours, and
+  contents that can't be read are refused. A win only passes for saved if the records that the save
+  reports have all your best times. The reading and writing themselves are only tested.
+- No file is written except by saving the records.
+- The formula for a wild night's par gives 1.5 times a flight, rounded up to a multiple of five
+  seconds, and at most two minutes. That it's given the watched flight's time is only tested.
 
 ## What's only tested
-- That each night can be won within par, and can still be won however badly you've flown. The tests
-  win the first five nights from every arrangement of their gargoyles, and the sixth from about one
-  in a hundred, and show that you can get to such a start by missing on purpose.
+- That the watched flight wins within par with no miss, on all 1,005 nights.
+- That all 999 wild nights have different towers, with the ledges, storeys and pars that NOTES.md
+  gives, and that none of them ever changes.
+- That a night can still be won however badly you've flown. The tests win the first five nights and
+  wild nights 1 to 10 from every arrangement of their gargoyles, the sixth from about one in a
+  hundred, and each other wild night from 20. They show that you can get to such a start by missing
+  on purpose, and that on every wild tower everyone can get from each ledge to the next, the heavy
+  ones with a lift.
+- That a win is saved before it's shown and nothing is written before one, and that records outlast
+  a kill, a power cut, a failing disk and other copies of the game. The disk in these tests is
+  simulated. That a file which is cut short or has a bit changed is noticed, and left untouched.
 - That the clock keeps real time, and that the game waits for a slow or stalled terminal. The
   terminal in these tests is simulated.
 - That each kind of interruption pauses a flight, and that keys in one can only quit or suspend.
@@ -77,10 +106,10 @@ action, how often a tick comes and all that's drawn are only tested.
   few checks.
 - That the heading, the panel and the line of keys can be read against their background, in 24-bit
   color. With fewer colors that isn't tested.
-- The stars, and how times are written.
+- The stars and their total, and how times are written.
 
 ## What's checked as it runs
 - That no number overflows, and no index is out of range.
-
-The nights' towers are checked when the program is built: each ledge has its own bay and owner, the
-ledges go from lowest to highest, and nobody starts at home.
+- That a wild night's tower is sound, as it's drawn: each ledge has its own bay and owner, the
+  ledges go from lowest to highest, and nobody starts at home. The six named nights' towers are
+  checked for the same when the program is built.
