@@ -77,7 +77,7 @@ action, how often a tick comes and all that's drawn are only tested.
 - Watching begins the same night from dusk, and the watched game moves only by a player's keys and
   the same ticks. No action or tick while you watch changes your night or your best times.
 - A night's best time changes only when you win that night for the first time or faster, or when a
-  save finds a better one in the file.
+  save finds a new or better one in the file.
 - What a save writes reads back as the better time for each night, from the file's and yours, and
   contents that can't be read are refused. A win only passes for saved if the records that the save
   reports have all your best times. The reading and writing themselves are only tested.

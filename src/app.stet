@@ -63,6 +63,12 @@ spec fn one_tick_later(game: Game) -> Game {
   later
 }
 
+spec fn watched_a_tick_longer(watch: Watch?) -> Watch? {
+  var later = try watch
+  later.tick()
+  later
+}
+
 // `saved` is none if the saved records can't be read.
 pub fn App.new(saved: Records? = Records.new()) -> App {
   claim result.is_at_dusk(:named(0), :choosing) and result.saving != :due
@@ -250,6 +256,7 @@ pub fn App.tick(edit self) {
   claim @night_id == old @night_id
   claim @game == if old @mode == :flying { one_tick_later(old @game) } else { old @game }
   claim @mode == old @mode or @game.is_won
+  claim @watch == watched_a_tick_longer(old @watch)
 
   // Every win calls for a save, and no other tick does.
   claim @saving == if @mode == :won and old @mode != :won { :due } else { old @saving }
