@@ -150,15 +150,17 @@ fn can_be_won(start: Game) -> Bool {
 // on purpose from there, so every position leads to one of the arrangements below.
 test "from any ledge, at any launch speed, a flyer can drop between two bays" {
   tower = nights[each(0..nights.size)].tower
+  for speed in min_launch..=max_launch { expect_a_way_down(tower, speed) }
+}
+
+fn expect_a_way_down(tower: Tower, speed: Int) {
   for ledge in tower.ledges {
-    for speed in min_launch..=max_launch {
-      var game = Game.new(tower)
-      game.flight = Flight.new(tower.first_flyer, ledge.bearing(), ledge.height(), speed)
-      game.steer(:right)
-      for _ in 0..flight.windup_ticks + 7 { expect game.tick() is none }
-      for _ in 0..2 { game.steer(:down) }
-      expect land(edit game) == :missed
-    }
+    var game = Game.new(tower)
+    game.flight = Flight.new(tower.first_flyer, ledge.bearing(), ledge.height(), speed)
+    game.steer(:right)
+    for _ in 0..flight.windup_ticks + 7 { expect game.tick() is none }
+    for _ in 0..2 { game.steer(:down) }
+    expect land(edit game) == :missed
   }
 }
 
@@ -254,6 +256,7 @@ test "every wild night has stairs that anyone can use, and can be won from a spr
   var rng = random.new(first)
   for number in first..=999 by 3 {
     tower = wild_night(number).tower
+    for speed in [min_launch, max_launch] { expect_a_way_down(tower, speed) }
     expect_usable_stairs(tower)
     for _ in 0..20 {
       expect can_be_won(arrangement(tower, rng.below(arrangement_count(tower))))

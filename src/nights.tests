@@ -3,6 +3,7 @@ import ./flight { Steer }
 import ./game { Game }
 import ./patient_player { play_to_the_end }
 import ./pilot { Leap, fly, read_route, routes }
+import ./wild { WildNumber, wild_night }
 
 test "each night can be won without a miss, with a quarter of its par to spare" {
   night = each(0..nights.size)
@@ -49,8 +50,8 @@ test "on the second night, Brute's fall alone takes Pip from the lowest ledge to
   expect game.is_won
 }
 
-test "a night can still be won after any keys" (keys: List<(Steer, u8)>) {
-  for night in nights {
+test "a night can still be won after any keys" (keys: List<(Steer, u8)>, wild: WildNumber) {
+  for night in nights + [wild_night(wild)] {
     var game = Game.new(night.tower)
     for (key, wait) in keys {
       game.steer(key)
@@ -63,9 +64,9 @@ test "a night can still be won after any keys" (keys: List<(Steer, u8)>) {
 }
 
 // Random keys mostly miss, and leave the upper ledges alone. These leaps shuffle the whole tower.
-test "a night can still be won after a long muddle" (seed: u64) {
+test "a night can still be won after a long muddle" (seed: u64, wild: WildNumber) {
   var rng = random.new(seed)
-  for night in nights {
+  for night in nights + [wild_night(wild)] {
     var game = Game.new(night.tower)
     for _ in 0..100 {
       if game.is_won { break }

@@ -124,3 +124,9 @@ test "a file in the folder's place isn't taken for having no records" {
   Fs.files["/state/one-ledge-too-few"] = []
   expect load() is none and save(records_of([(1, 12)])) is none
 }
+
+test "a time for every night can be saved" {
+  var records = records_of(List.filled_by(999, index => (index + 1, 100_000)))
+  for number in 0..6 { records.add(:named(number), Win { time: 40ms, stars: 3 }) }
+  expect save(records) == records and load()?.total_stars() == 3015
+}
