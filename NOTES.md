@@ -1,5 +1,10 @@
 # Notes
 
+## Open question
+Should a win count for anything if I took the flight over? The ticket makes it like any other night,
+but rule 12 says that a best time is one that I flew myself from dusk, and the ticket doesn't lift
+that. So for now such a win sets no best time, and adds no stars to the list.
+
 ## Rules that must always hold
 1. Nobody is lost or doubled. During play one gargoyle is airborne, and each ledge holds one.
 2. When I come down on a ledge I land on it, and its occupant is the one that I steer next.
@@ -16,9 +21,12 @@
 9. If the screen says where ↓ lands, then one ↓ at that moment, and no other key, lands there with
    the launch shown.
 10. Every wild night can be won within par, and its number always gives the same night.
-11. Watching changes nothing in my own night.
+11. Watching changes nothing in my own night, unless I take the flight over, which gives it up.
 12. A best time is always one that I flew myself, from dusk to the roof. Once saved, it's never lost
     or made worse.
+13. A flight that I take over is exactly as the watched one was when I pressed `t`, and its clock
+    doesn't move until I go on.
+14. After `t`, only my keys steer.
 
 ## Other rules
 - A climbing wingbeat adds a fixed height, which the pars depend on. With a storey as 10,000, the
@@ -80,6 +88,15 @@
   (rule 9). The chart's dots and `✗` are still about the flight with no key pressed.
 - The news never calls a move a mistake, even if it bumps someone out of their home.
 - Once Pip has perched, it waits and shows its time, with no stars.
+
+### Taking over
+- `t` works until the watched Pip has perched, and the line of keys offers it for just that long.
+- From then on the keys, the panel and the news are those of any other night. So the news of the
+  last watched landing is worded as if I'd made it, even if it bumped someone out of their home.
+- A win shows its time and stars, and says that it isn't recorded (rule 12). Like any win, it tries
+  to save my other best times.
+- A flight that I take over before its clock has moved is all my own, so it counts. So does one that
+  I restart.
 
 ### Records
 - A win is saved before its screen is drawn. Nothing is written before a win, or outside the
