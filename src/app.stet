@@ -23,6 +23,7 @@ pub type App {
   pub readonly camera: Camera,
   pub readonly mode: Mode = :choosing,
   pub readonly last_landing: Landing? = none,
+  pub readonly has_head_start: Bool = false,  // Part of this game was watched, and not flown.
   pub readonly records: Records,
   pub readonly can_read_records: Bool,
   pub readonly saving: Saving = :saved,
@@ -37,9 +38,9 @@ pub type App {
   // While the player is choosing, the night on show hasn't begun.
   claim if @mode == :choosing { @game == Game.new(@game.tower) }
 
-  // What's watched is the player's own night, and nothing in that changes meanwhile.
+  // What's watched is the player's own night, and nothing in that changes unless they take over.
   claim if @watch is some(watch) { watch.game.tower == @game.tower and @mode != :flying }
-  claim every method except [note_save] {
+  claim every method except [note_save, take_over] {
     (old @watch) is none or identical(self, App { ..old self, watch: @watch })
   }
 
@@ -48,6 +49,7 @@ spec fn App.is_at_dusk(self, night_id: NightId, mode: Mode) -> Bool {
     and @mode == mode
     and @game == Game.new(@game.tower)
     and @last_landing is none
+    and not @has_head_start
     and @watch is none
 }
 
@@ -96,6 +98,7 @@ fn App.set_up(edit self, night_id: NightId, mode: Mode) {
   @game = Game.new(@night.tower)
   @mode = mode
   @last_landing = none
+  @has_head_start = false
 }
 
 pub fn App.restart(edit self) {
@@ -127,6 +130,32 @@ pub fn App.begin_watching(edit self) {
   }
 
   if @mode != :flying and @watch is none { @watch = Watch.new(@game.tower) }
+}
+
+// Gives up the player's own night for the watched one, as it is now.
+pub fn App.take_over(edit self) {
+  claim if (old @watch) is some(watched) and not watched.game.is_won {
+    identical(self, App {
+      ..old self,
+      game: watched.game,
+      camera: watched.camera,
+      last_landing: watched.last_landing,
+      has_head_start: watched.game != Game.new(watched.game.tower),
+      mode: :paused,
+      watch: none,
+    })
+  } else {
+    identical(self, old self)
+  }
+
+  watch = @watch else return
+  if watch.game.is_won { return }
+  @game = watch.game
+  @camera = watch.camera
+  @last_landing = watch.last_landing
+  @has_head_start = @game != Game.new(@game.tower)
+  @mode = :paused
+  @watch = none
 }
 
 pub fn App.pause(edit self) {
@@ -261,10 +290,10 @@ pub fn App.tick(edit self) {
   // Every win calls for a save, and no other tick does.
   claim @saving == if @mode == :won and old @mode != :won { :due } else { old @saving }
 
-  // Only a win changes a best time: its own night's, and never for the worse.
+  // Only a win with no head start changes a best time: its own night's, and never for the worse.
   claim every night: NightId {
     spec best = (old @records).best.get(night)
-    if night == @night_id and @mode == :won and old @mode != :won {
+    if night == @night_id and @mode == :won and old @mode != :won and not old @has_head_start {
       @records.best.get(night)
         == better(best, Win { time: @game.time, stars: @night.stars(@game.time) })
     } else {
@@ -278,7 +307,9 @@ pub fn App.tick(edit self) {
     if landing == :perched {
       @mode = :won
       @saving = :due
-      @records.add(@night_id, Win { time: @game.time, stars: @night.stars(@game.time) })
+      if not @has_head_start {
+        @records.add(@night_id, Win { time: @game.time, stars: @night.stars(@game.time) })
+      }
     }
   }
 

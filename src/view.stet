@@ -61,6 +61,7 @@ fn handle_keys(edit app: App) {
   if ui.is_pressed(:escape) { app.go_back() }
   if is_letter_pressed('r') { app.restart() }
   if is_letter_pressed('w') { app.begin_watching() }
+  if is_letter_pressed('t') { app.take_over() }
 }
 
 // A letter works in either case, so that Caps Lock makes no difference.

@@ -17,8 +17,8 @@ table arrow(steer: Steer) -> Str {
 
 // Every key but q, with one of the digits, and two keys that mean nothing.
 const all_keys: List<Text> = [
-  "h", "j", "k", "l", "\x1b[A", "\x1b[B", "\x1b[C", "\x1b[D", " ", "\r", "\x1b", "r", "w", "7", "x",
-  "\t",
+  "h", "j", "k", "l", "\x1b[A", "\x1b[B", "\x1b[C", "\x1b[D", " ", "\r", "\x1b", "r", "w", "t", "7",
+  "x", "\t",
 ]
 
 type Player { app: App, session: ui.Session }
@@ -520,7 +520,7 @@ test "space pauses the watching and goes on, and steering, r and w do nothing" {
   expect player.line_of_keys().starts_with("WATCHING")
   expect player.line_of_keys().contains("PAUSED") == is_paused
   before = player.app
-  for key in all_keys.filter(key => key is not " " | "\r" | "\x1b") {
+  for key in all_keys.filter(key => key is not " " | "\r" | "\x1b" | "t") {
     player.press(key)
     expect player.app == before
   }
@@ -546,7 +546,7 @@ test "after the perch it waits with no stars, and space or Esc returns to where 
   expect player.app == before and player.screen() == screen
 }
 
-test "whatever is pressed while watching, and for however long, my night is as it was" (
+test "whatever but t is pressed while watching, and for however long, my night is as it was" (
   mode: Mode,
   choices: List<(u8, u8)>,
 ) {
@@ -554,9 +554,10 @@ test "whatever is pressed while watching, and for however long, my night is as i
   if mode == :flying { player.press(" ") }
   before = player.app
   player.press("w")
+  keys = all_keys.filter(key => key != "t")
   for (choice, wait) in choices.first_items(10) {
     for _ in 0..wait { player.app.tick() }
-    player.press(all_keys[choice % all_keys.size])
+    player.press(keys[choice % keys.size])
     if player.app.watch is none { break }
   }
 
@@ -762,4 +763,137 @@ test "the warnings about the records can be read on the smallest screen" {
   player.app.note_save(none)
   expect player.screen().contains("Not saved") and player.screen().contains("with 0 misses")
   player.expect_readable()
+}
+
+fn Player.expect_paused(edit self, texts: [Text]) {
+  screen = @screen()
+  expect @line_of_keys().starts_with("PAUSED") and not screen.contains("Keys:")
+  for text in texts { expect screen.contains(text) }
+}
+
+fn Player.watch_for(edit self, ticks: Int) {
+  @press("w")
+  for _ in 0..ticks { @app.tick() }
+}
+
+// A player who has taken over The Porch, just as Wisp sets off to the right.
+fn Player.after_taking_over() -> Player {
+  var player = Player.at_menu()
+  player.press("w")
+  player.wait(10)
+  player.press("t")
+  player
+}
+
+test "t hands me the watched flight, which waits for me, and I can land it" {
+  var player = Player.after_taking_over()
+  game = player.app.game
+  expect game.flight.glide == :right
+  for ticks in [0, 125] {
+    player.wait(ticks)
+    player.expect_paused(["0:00.4", "2 Wisp", "◆ ◆ ◆ ◇"])
+    expect player.app.game == game
+  }
+
+  player.press(" ")
+  player.wait(15)
+  expect player.screen().contains("↓ now lands at home")
+  player.press(arrow(:down))
+  while player.app.last_landing is none { player.wait(1) }
+  expect ["Wisp is home.", "4 Moss", "home 1/3"].all(text => player.screen().contains(text))
+}
+
+test "after t the game presses no more keys, so Wisp glides past its home and misses" {
+  var player = Player.after_taking_over()
+  player.press(" ")
+  while player.app.last_landing is none { player.wait(1) }
+  expect player.app.game.flight == Game.new(nights[0].tower).flight
+  expect ["Missed!", "2 Wisp", "◆ ◆ ◆ ◆", "0:07.8", "home 0/3"].all(
+    text => player.screen().contains(text)
+  )
+}
+
+fn Player.halfway_through_wild_night_21() -> Player {
+  var player = Player.at_wild_row(21)
+  player.watch_for(750)
+  player.press(" T")
+  player
+}
+
+test "T takes over a wild night whose watching is paused, and an arrow goes on" {
+  var player = Player.halfway_through_wild_night_21()
+  player.expect_paused(["0:30.0", "home 5/8", "par 1:30.0", "6 Husk", "◆ ◆ ◆ ◇"])
+  player.press(arrow(:up))
+  expect player.app.mode == :flying and player.screen().contains("◆ ◆ ◇ ◇")
+}
+
+test "w returns me to the flight that I took over, and r restarts it from dusk" {
+  var player = Player.halfway_through_wild_night_21()
+  taken = player.app
+  player.press("w")
+  player.wait(50)
+  expect player.screen().contains("0:02.0")
+  player.press("\x1b")
+  player.expect_paused(["0:30.0", "6 Husk"])
+  expect player.app == taken
+  player.press("r")
+  player.expect_paused(["0:00.0", "home 0/8", "4 Moss", "◆ ◆ ◆ ◆"])
+}
+
+test "t gives up my own paused night, and Esc then shows the list" {
+  var player = Player.new()
+  player.press(arrow(:up).repeat(2) + " w")
+  player.wait(75)
+  player.press("t")
+  player.expect_paused(["0:03.0", "home 1/3", "4 Moss", "◆ ◆ ◆ ◇"])
+  expect player.app.game.flight.glide == :left
+  player.press("\x1b")
+  expect player.screen().contains("choose a night")
+}
+
+test "t does nothing unless I'm watching, or once Pip has perched" {
+  (mode, has_perched) = each(
+    (Mode.choosing, false),
+    (Mode.flying, false),
+    (Mode.paused, false),
+    (Mode.won, false),
+    (Mode.choosing, true),
+    (Mode.paused, true),
+  )
+
+  var player = Player.in_mode(0, mode)
+  if has_perched {
+    player.press("w")
+    player.watch_to_the_end()
+  }
+
+  before = player.app
+  player.press("tT")
+  expect player.app == before
+}
+
+test "a win that I took over is no best time, however little was watched, until I restart" {
+  var player = Player.new()
+  if each(false, true) { player.fly("2^ 4^ 3^ 3^") }  // This leaves a slow time to beat.
+  before = player.app.records
+  player.watch_for(each(1, 247))  // The watched Pip perches on tick 248.
+  player.press("t")
+  player.expect_paused([])
+
+  // Nor does watching again make it my own.
+  player.press("w")
+  player.press("\x1b")
+  player.fly(if player.app.game.is_roof_open() { "3" } else { routes[0] })
+  expect player.app.mode == :won and player.app.records == before
+  expect before.best.all((_, best) => player.app.game.time < best.time)
+  player.press("r")
+  player.fly(routes[0])
+  expect player.app.records.best.get(:named(0))?.time == player.app.game.time
+}
+
+test "a flight that I take over before its clock has moved is all my own" {
+  var player = Player.after_taking_over()
+  player.press("wt")
+  player.fly(routes[0])
+  expect player.app.records.best.get(:named(0))?.time == player.app.game.time
 }
