@@ -450,12 +450,12 @@ test "it says so if there's no terminal" {
   expect main() == 1 and Log.lines.any(line => line.contains("can't use the terminal"))
 }
 
-test "any interruption pauses the watching, and an Esc in it is lost" {
+test "any interruption pauses the watching, and an Esc or a t in it is lost" {
   run_as_written()
   interruption = each(Interruption.all)
   end = 430ms + interruption.least_time
   terminal = interrupt(interruption, 430ms, end, end)
-  Stdin.after(450ms, "\x1b")
+  Stdin.after(450ms, each("\x1b", "t"))
   Stdin.after(end + 1s, "q")
   var app = app_in(0, :paused)
   app.begin_watching()

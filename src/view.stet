@@ -105,10 +105,10 @@ fn key_help(app: App) -> Str {
   if app.watch is some(watch) {
     if watch.game.is_won { return "WATCHING   space or esc: back   q: quit" }
     if watch.is_paused {
-      return "WATCHING   PAUSED   space: go on   esc: back   q: quit"
+      return "WATCHING   PAUSED   space: go on   t: take over   esc: back   q: quit"
     }
 
-    return "WATCHING   space: pause   esc: back   q: quit"
+    return "WATCHING   space: pause   t: take over   esc: back   q: quit"
   }
 
   match app.mode {

@@ -897,3 +897,30 @@ test "a flight that I take over before its clock has moved is all my own" {
   player.fly(routes[0])
   expect player.app.records.best.get(:named(0))?.time == player.app.game.time
 }
+
+test "the line of keys offers t for just as long as it works" {
+  var player = Player.at_menu((min_columns, min_rows))
+  for (keys, is_offered) in [("", false), ("w", true), (" ", true), ("t", false), (" ", false)] {
+    player.press(keys)
+    expect player.line_of_keys().contains("t: take over") == is_offered
+  }
+
+  player.press(" ")
+  player.watch_for(247)
+  expect player.line_of_keys().contains("t: take over")
+  player.wait(1)
+  expect player.watched_game().is_won and not player.line_of_keys().contains("t: take over")
+}
+
+test "t is lost while the terminal is too small, and the paused watching still offers it" {
+  var player = Player.at_menu()
+  player.watch_for(10)
+  player.session.resize((40, 10))
+  _ = player.screen()
+  player.press("t")
+  player.session.resize((72, 23))
+  expect player.line_of_keys()
+    == "WATCHING   PAUSED   space: go on   t: take over   esc: back   q: quit"
+  player.wait(5)
+  expect player.watched_game().time == 400ms
+}
