@@ -27,6 +27,10 @@ pub fn draw_panel(app: App, rows: Size) -> Frame {
     }
     :won => {
       put_paragraph(edit frame, rows - note_rows, verdict(app), gold)
+      if app.has_head_start {
+        frame.put(1, rows - 2, "Taken over, so not recorded.", ink(plain))
+      }
+
       if app.saving == :not_saved { frame.put(1, rows - 1, "Not saved", ink(alarm, bold: true)) }
     }
   }

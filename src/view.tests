@@ -924,3 +924,17 @@ test "t is lost while the terminal is too small, and the paused watching still o
   player.wait(5)
   expect player.watched_game().time == 400ms
 }
+
+test "only a win that I took over says that it isn't recorded, and that fits the smallest screen" {
+  var player = Player.at_menu((min_columns, min_rows))
+  player.watch_for(247)
+  player.press("t ")
+  player.wait(1)
+  player.app.note_save(none)
+  texts = ["Everyone is home!  ★★★", "0:10.0, with 0 misses.", "Taken over, so not recorded."]
+  expect texts.all(text => player.screen().contains(text)) and player.screen().contains("Not saved")
+  player.expect_readable()
+  player.press(" ")
+  player.fly(routes[1])
+  expect player.app.mode == :won and not player.screen().contains("not recorded")
+}

@@ -221,3 +221,28 @@ test "a time that couldn't be saved is saved at the next win, even a slower one"
     quit(second)
   })
 }
+
+test "a faster win that I took over isn't saved, but saves my own slower time" with scenarios {
+  set_time_limit(120s)
+  on_a_machine(() => {
+    first = start_game()
+    main_host().edit_disk(disk => { disk.free_bytes = 0 })
+    press(first, " ")
+    play(first, porch_script(12s))
+    expect shows(first, ["Not saved"])
+    main_host().edit_disk(disk => { disk.free_bytes = 1_000_000 })
+
+    // By now Pip is dropping to the roof, and needs no more keys.
+    press(first, "w")
+    scenarios.wait(9600ms)
+    press(first, "t ")
+    scenarios.wait(1s)
+    expect shows(first, ["0:10.0, with 0 misses", "not recorded"])
+    expect not shows(first, ["Not saved"])
+    quit(first)
+
+    second = start_game()
+    expect shows(second, ["The Porch ★★★ 0:12.0", "Total: 3 stars"])
+    quit(second)
+  })
+}
