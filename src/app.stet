@@ -44,6 +44,13 @@ pub type App {
     (old @watch) is none or identical(self, App { ..old self, watch: @watch })
   }
 
+  // A game that can set a best time has come from dusk by the player's own keys and ticks alone.
+  claim every method {
+    @has_head_start
+      or @game == Game.new(@game.tower)
+      or (not old @has_head_start and is_within_a_move(old @game, @game))
+  }
+
 spec fn App.is_at_dusk(self, night_id: NightId, mode: Mode) -> Bool {
   @night_id == night_id
     and @mode == mode
@@ -63,6 +70,12 @@ spec fn one_tick_later(game: Game) -> Game {
   var later = game
   _ = later.tick()
   later
+}
+
+spec fn is_within_a_move(before: Game, after: Game) -> Bool {
+  after == before
+    or after == one_tick_later(before)
+    or Steer.all.any(arrow => after == after_key(before, arrow))
 }
 
 spec fn watched_a_tick_longer(watch: Watch?) -> Watch? {

@@ -938,3 +938,54 @@ test "only a win that I took over says that it isn't recorded, and that fits the
   player.fly(routes[1])
   expect player.app.mode == :won and not player.screen().contains("not recorded")
 }
+
+// Keeps up with a watched flight that's one tick ahead, by whichever key that takes.
+fn Player.catch_up_with(edit self, watched: Game) {
+  for key in [none, some(Steer.left), some(:right), some(:up), some(:down)] {
+    var game = copy @app.game
+    if key is some(steer) { game.steer(steer) }
+    _ = game.tick()
+    if game == watched {
+      if key is some(steer) { @app.press_arrow(steer) }
+      return @app.tick()
+    }
+  }
+
+  panic("no key does that")
+}
+
+test "on any night and at any moment, t leaves me as if I'd flown there myself" (seed: u64) {
+  set_time_limit(120s)
+  var rng = random.new(seed)
+  var taker = if rng.below(2) == 0 {
+    Player.in_mode(rng.below(nights.size), :choosing)
+  } else {
+    Player.at_wild_row(1 + rng.below(999))
+  }
+
+  var flier = copy taker
+  flier.press("  ")
+  taker.press("w")
+  route = find_route(taker.app.night.tower) else panic("it has no route")
+  for _ in 0..rng.below(route.time.ms() / 40) {
+    taker.app.tick()
+    flier.catch_up_with(taker.watched_game())
+  }
+
+  if rng.below(2) == 0 { taker.press(" ") }
+  taker.press("t")
+  flier.press(" ")
+  for _ in 0..5 {
+    expect taker.app.game == flier.app.game and taker.app.mode == flier.app.mode
+    if taker.app.mode == :won { break }
+    expect draw_panel(taker.app, 22).text() == draw_panel(flier.app, 22).text()
+    expect key_help(taker.app) == key_help(flier.app)
+    key = all_keys[rng.below(all_keys.size)]
+    taker.press(key)
+    flier.press(key)
+    for _ in 0..rng.below(60) {
+      taker.app.tick()
+      flier.app.tick()
+    }
+  }
+}
