@@ -19,6 +19,7 @@ It needs a UTF-8 terminal of at least 72 by 23, and looks best in 24-bit color.
 | Space or Enter | Begins, pauses, or goes on to the next night |
 | Esc | Pauses a flight. While paused, or after a win, goes back to the list of nights |
 | w | On the list, while paused or after a win, watches the game fly that night |
+| t | While you watch, takes over the flight where it is |
 | r, q | Restarts the night, quits |
 
 - Letters work in either case.
@@ -37,11 +38,13 @@ It needs a UTF-8 terminal of at least 72 by 23, and looks best in 24-bit color.
   glide.
 - The wild nights are on the list's last row. Choose one with ← and →, or type its number.
 - While you watch, the panel shows each key. Space pauses, and Esc takes you back to where you were.
+- A flight that you take over comes to you paused, and replaces any night of your own. Play it on to
+  the roof for practice: a best time has to be your own flight from dusk.
 
 ## Records
 Each night's best time is saved at the win, in the folder `one-ledge-too-few` under
 `$XDG_STATE_HOME`, or under `~/.local/state` if that's unset or empty. If a win says "Not saved",
-its time lasts until you quit, and the next win tries again.
+your best times last until you quit, and the next win tries again.
 
 If the list says "Records can't be read", the game leaves them untouched and saves nothing. To start
 afresh, quit every copy of the game, and then remove that folder or move it away.
@@ -75,9 +78,13 @@ action, how often a tick comes and all that's drawn are only tested.
 - A pause changes nothing in the game, and a restart begins the same night afresh. Going back from
   a flight only pauses it.
 - Watching begins the same night from dusk, and the watched game moves only by a player's keys and
-  the same ticks. No action or tick while you watch changes your night or your best times.
-- A night's best time changes only when you win that night for the first time or faster, or when a
-  save finds a new or better one in the file.
+  the same ticks. No action or tick while you watch changes your best times, and only taking over
+  changes your night.
+- Taking over gives you the watched game exactly as it is, paused, and ends the watching. The game
+  then moves only by your arrows and the ticks of a flight, until you leave it, restart or take over
+  again. Taking over does nothing once Pip has perched, or if you aren't watching.
+- A night's best time changes only when you win that night for the first time or faster, having
+  flown it yourself from dusk, or when a save finds a new or better one in the file.
 - What a save writes reads back as the better time for each night, from the file's and yours, and
   contents that can't be read are refused. A win only passes for saved if the records that the save
   reports have all your best times. The reading and writing themselves are only tested.
@@ -101,6 +108,8 @@ action, how often a tick comes and all that's drawn are only tested.
   terminal in these tests is simulated.
 - That each kind of interruption pauses a flight, and that keys in one can only quit or suspend.
 - What each key does in each mode.
+- That after taking over, the panel and the line of keys are as if you'd flown there yourself, until
+  the win.
 - The screen. The forecast's words, including where ↓ lands, the news of each landing and the
   chart's `▸` and `✗` are compared with what then happens in the game. The round tower has only a
   few checks.

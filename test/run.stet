@@ -42,7 +42,7 @@ fn main() {
   wait_for(terminal, edit screen, "◆ ◆ ◆ ◇")
   wait_for(terminal, edit screen, "Missed!")
 
-  // Every wild night can be shown, and the last can be watched.
+  // Every wild night can be shown, and the last can be watched and taken over.
   terminal.add(" ".bytes)
   wait_for(terminal, edit screen, "PAUSED")
   terminal.add("\x1b".bytes)
@@ -55,6 +55,9 @@ fn main() {
 
   terminal.add("w".bytes)
   wait_for(terminal, edit screen, "WATCHING")
+  wait_for(terminal, edit screen, "0:01.")
+  terminal.add("t".bytes)
+  wait_for(terminal, edit screen, "PAUSED  space or arrow: fly")
   terminal.add("q".bytes)
 
   // Read to the end, since it can't end while the terminal's buffer is full.
