@@ -36,7 +36,7 @@ pub type App {
   claim (@mode == :won) == @game.is_won
 
   // While the player is choosing, the night on show hasn't begun.
-  claim if @mode == :choosing { @game == Game.new(@game.tower) }
+  claim if @mode == :choosing { @game == Game.new(@game.tower) and not @has_head_start }
 
   // What's watched is the player's own night, and nothing in that changes unless they take over.
   claim if @watch is some(watch) { watch.game.tower == @game.tower and @mode != :flying }
@@ -295,7 +295,7 @@ pub fn App.press_arrow(edit self, arrow: Steer) {
 }
 
 pub fn App.tick(edit self) {
-  claim @night_id == old @night_id
+  claim @night_id == old @night_id and @has_head_start == old @has_head_start
   claim @game == if old @mode == :flying { one_tick_later(old @game) } else { old @game }
   claim @mode == old @mode or @game.is_won
   claim @watch == watched_a_tick_longer(old @watch)
