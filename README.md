@@ -51,46 +51,54 @@ afresh, quit every copy of the game, and then remove that folder or move it away
 
 ## What's proved
 These hold for any tower and any keys, unless a number overflows, which is checked as the game runs.
-The proofs stop at the player's actions and the game's ticks, in src/app.stet. Which key makes which
-action, how often a tick comes and all that's drawn are only tested.
+They're about what each action and each tick of the clock does. Which key makes which action, how
+often a tick comes and all that's drawn are only tested.
+
+### Leaps and landings
 - Each ledge holds one gargoyle, one more is airborne, and nobody is lost or doubled.
-- Nobody falls through a ledge. The lander takes it, its sitter takes off from it at the speed that
-  the arrival and the two weights give, and nobody else moves.
-- That speed follows the formula in NOTES.md. Arriving faster or heavier, or from higher up, never
-  launches slower, and a heavier sitter never goes faster. Apart from the least launch, a bump gives
-  no more energy than it was brought.
-- A leap starts with four wingbeats. While any are left, ↑ climbs and ← or → glides, and each climb
-  or new glide costs one. No keys get more than four out of a leap, and nor does a pause. From the
-  least launch, 7, 8 and 9 can't gain a storey.
-- A climbing wingbeat adds the flyer's lift to the top of its leap, less what's lost in rounding the
-  speed down. The nine lifts themselves are only tested.
-- A flyer waits 0.4 seconds of the game's clock and then follows a parabola. Left alone, it always
-  comes down.
-- The flyer gets at least as high as the reach that `▸` is drawn from, if you press only ↑ and
-  spend every wingbeat before it falls any further. No keys take it 0.04 storeys higher than that
-  reach. This is only about height, and doesn't say that you can land on a ledge there.
-- A miss returns the same gargoyle to the lowest ledge's takeoff point, costs five seconds, counts
-  as one miss, and moves nobody else. Nothing else adds to the misses, and the clock moves only with
-  the ticks of a flight.
+- Nobody falls through a ledge. The lander takes it, its sitter takes off from it, and nobody else
+  moves.
+- The sitter's speed comes from the arrival speed and the two weights, by the formula in NOTES.md.
+  Arriving faster or heavier, or from higher up, never launches slower, and a heavier sitter never
+  goes faster. A bump gives the sitter no more energy than the lander brought, except that there's a
+  least launch, which even the softest landing gives.
+- A leap has four wingbeats, and no keys or pauses get you more. While any are left, ↑ climbs and ←
+  or → glides, and each climb or new glide costs one. From the least launch, 7, 8 and 9 can't gain a
+  storey.
+- A climbing wingbeat adds a fixed height for each gargoyle, less a little for rounding. That these
+  are the nine heights in NOTES.md is only tested.
+- A new flyer waits 0.4 seconds of the game's clock and then follows a parabola. Left alone, it
+  always comes down.
+- `▸` is drawn from a height that the flyer is sure to reach, if you spend every wingbeat on ↑
+  before it falls any further, and press nothing else. No keys take it 0.04 storeys higher than
+  that. This doesn't say that you can land on a ledge there.
+- A miss returns the same gargoyle to the lowest ledge's takeoff point, costs five seconds, and
+  moves nobody else. Each miss is counted once, and nothing else counts as one.
+
+### A night
 - A night begins with nobody at home, no time or misses, and its first flyer at the lowest ledge's
   takeoff point. It's won exactly when the flyer comes down on the roof with every ledge holding its
   owner, and that flyer is Pip.
-- A pause changes nothing in the game, and a restart begins the same night afresh. Going back from
-  a flight only pauses it.
-- Watching begins the same night from dusk, and the watched game moves only by a player's keys and
-  the same ticks. No action or tick while you watch changes your best times, and only taking over
-  changes your night.
-- Taking over gives you the watched game exactly as it is, paused, and ends the watching. The game
-  then moves only by your arrows and the ticks of a flight, until you leave it, restart or take over
-  again. Taking over does nothing once Pip has perched, or if you aren't watching.
-- A night's best time changes only when you win that night for the first time or faster, having
-  flown it yourself from dusk, or when a save finds a new or better one in the file.
-- What a save writes reads back as the better time for each night, from the file's and yours, and
-  contents that can't be read are refused. A win only passes for saved if the records that the save
-  reports have all your best times. The reading and writing themselves are only tested.
+- The clock runs only during a flight, and a pause changes nothing in the game.
+- A restart begins the same night afresh. Going back (Esc) from your own flight only pauses it.
+- For a flight of up to 80 seconds, the formula for a wild night's par gives 1.5 times that, rounded
+  up to a multiple of five seconds. That it's given the watched flight's time is only tested.
+
+### Watching and taking over
+- The watched flight begins the same night from dusk. Each of its ticks follows the same rules as
+  yours, with at most one arrow pressed.
+- Nothing while you watch changes your best times, and only taking over changes your own night.
+- Taking over gives you the watched game exactly as it is, paused, and ends the watching. From then
+  on only your arrows steer it. Taking over does nothing once Pip has perched, or if you aren't
+  watching.
+
+### Best times
+- A night's best time changes only when you win it for the first time or faster, having flown it
+  yourself from dusk, or when a save finds a new or better time in the file.
+- A save keeps the better time for each night, yours or the file's, and won't replace records that
+  it finds damaged. A win counts as saved only if the save reports all your best times in the file.
+  Noticing damage, and reading and writing the file itself, are only tested.
 - No file is written except by saving the records.
-- The formula for a wild night's par gives 1.5 times a flight, rounded up to a multiple of five
-  seconds, and at most two minutes. That it's given the watched flight's time is only tested.
 
 ## What's only tested
 - That the watched flight wins within par with no miss, on all 1,005 nights.
