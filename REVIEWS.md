@@ -40,3 +40,48 @@ first.
    then shows the time and its stars with no warning, and they're gone after `q`.
 6. **Esc and a key within 50 ms are both lost**, since they're read as Alt and that key. In flight,
    Esc and then ↑ 30 ms later neither paused nor climbed.
+
+## 2027-01-09, second review, at 5d8df42
+**One bug found.**
+
+### The bug: in a short stall, Esc and the key after it are both lost
+- **Input.** At 80 by 24, begin The Porch and press →. After 0.3 seconds, stop the terminal's output
+  for 1.2 seconds, as `tcflow(fd, TCOOFF)` on the game's terminal does. Press Esc 0.3 seconds into
+  that stall, and `q` 0.6 seconds after the Esc.
+- **The right answer.** The game pauses and quits when the stall ends. NOTES.md says of keys typed
+  in a stall, "After a shorter stall they all act". It does quit with no stall, with space in place
+  of Esc, and after a stall of three seconds.
+- **What it did.** It neither paused nor quit. Wisp flew on and missed, which put five seconds on
+  the clock.
+- **Also seen** with ↓, ↑, space, `k`, `r`, `w`, Ctrl-C or Ctrl-Z as the second key, in a stall of
+  a quarter of a second, and with a terminal that just stopped reading for 1.6 seconds. Esc alone
+  pauses, and Esc twice goes to the list. Point 6 above needs two keys within 50 ms, but here they
+  can be as far apart as the stall is long.
+
+### What else I tried
+In the built program, on a terminal:
+- All six named nights at 72 by 23, won by a script that pressed ↓ when the panel said to, with
+  three copies sharing the records. Each won within par, and a new copy showed every time.
+- Saving on a real disk: a kill at each sync and at the rename, SIGTERM and SIGHUP during a save,
+  each sync failing, a failed rename, a limit on file size, and a temporary file left by a kill. No
+  saved time was lost, and every win that was shown but not saved said so.
+- Ctrl-Z, SIGTSTP and SIGSTOP under bash, starting in the background, and a hangup with SIGHUP
+  ignored. Piped input and output, a terminal with no size, `TERM=dumb` and `NO_COLOR`.
+- Other forms of the arrows and Enter, function keys, mouse reports, a terminal's replies, and a
+  resize between two digits.
+- 4,000 random keys with resizes over three minutes. There was no panic, and memory stayed near 6 MB.
+
+In tests that I didn't commit:
+- Full House was won from all 362,880 arrangements.
+- Each wild night was watched to the end at 72 by 23. At every third tick, the flyer's number, the
+  forecast and the line that lists the keys were on the screen.
+
+### For the owner to decide
+These follow on from the six above, which are still open.
+
+7. **An arrow that arrives in two pieces can throw a paused night away.** A slow link can split a
+   key's bytes. With 100 ms between ↑'s first byte and the rest, it was read as Esc, and the game
+   went from the pause to the list. With 20 ms it climbed.
+8. **In a long stall, only the first of `q`, Ctrl-C and Ctrl-Z acts.** After Ctrl-Z and then `q`,
+   the game was suspended, and `fg` brought it back paused. NOTES.md says that "those three act when
+   it ends", but an owner could well want only the first.
