@@ -501,3 +501,38 @@ test "the very first frame of a win comes after the save, and says if that faile
   expect last_screen().contains("Everyone is home!")
   expect last_screen().contains("Not saved") == is_full
 }
+
+// The Porch, ten ticks into a glide to the right.
+fn gliding() -> App {
+  var app = App.new()
+  app.proceed()
+  app.press_arrow(:right)
+  for _ in 0..10 { app.tick() }
+  app
+}
+
+test "a pause outlasts a held Esc, an arrow in pieces, and more Escs than watching needs" {
+  run_as_written()
+  Stdin.after(0ms, "\x1b")
+  for repeat in 0..30 { Stdin.after(500ms + 33ms * repeat, "\x1b") }
+  stage = each(0..=3)
+  if stage >= 1 {
+    Stdin.after(2s, "\x1b")
+    Stdin.after(2100ms, "[A")
+  }
+
+  if stage >= 2 {
+    Stdin.after(2500ms, "w")
+    for repeat in 0..5 { Stdin.after(3500ms + 100ms * repeat, "\x1b") }
+  }
+
+  if stage == 3 { Stdin.after(4400ms, "\x1b[A") }
+  Stdin.after(4500ms, "q")
+  var app = gliding()
+  expect run_on_screen(edit app) == :quit and app.watch is none
+  if stage < 3 {
+    expect ends_gliding("0:00.4", is_paused: true)
+  } else {
+    expect app.mode == :flying and app.game.flight.beats == 2
+  }
+}
