@@ -51,6 +51,13 @@ pub type App {
       or (not old @has_head_start and is_within_a_move(old @game, @game))
   }
 
+  // A night that isn't won yet stays the player's, unless they ask for one of these three by name.
+  claim every pub method except [restart, leave_night, take_over] {
+    if (old @mode) is :paused | :flying {
+      @mode != :choosing and @night_id == old @night_id and is_within_a_move(old @game, @game)
+    }
+  }
+
 spec fn App.is_at_dusk(self, night_id: NightId, mode: Mode) -> Bool {
   @night_id == night_id
     and @mode == mode

@@ -5,6 +5,7 @@ import tasks
 import unix { FakeTerminal }
 import extra/tui
 import ./app { Mode }
+import ./flight { Steer }
 import ./night_id { NightNumber }
 import ./pilot { keys_for, read_route, routes }
 
@@ -535,4 +536,46 @@ test "a pause outlasts a held Esc, an arrow in pieces, and more Escs than watchi
   } else {
     expect app.mode == :flying and app.game.flight.beats == 2
   }
+}
+
+// A terminal sends an arrow as Esc, then [ or O, and then a letter. Each byte waits for its own
+// gap.
+type SlowKey { arrow: (Bool, Steer)?, gaps_ms: [GapMs; 3] }
+type GapMs = Int where 0 <= it <= 120
+
+table arrow_letter(arrow: Steer) -> Str {
+  :up    => "A"
+  :down  => "B"
+  :right => "C"
+  :left  => "D"
+}
+
+fn SlowKey.bytes(self) -> Text {
+  (is_keypad, arrow) = @arrow else return "\x1b"
+  "\x1b{if is_keypad { "O" } else { "[" }}{arrow_letter(arrow)}"
+}
+
+test "Esc and the arrows, however they arrive, never give up a night that I haven't won" (
+  night: NightNumber,
+  is_paused: Bool,
+  is_watching: Bool,
+  keys: [SlowKey; 4],
+) {
+  set_time_limit(120s)
+  run_as_written()
+  var time = 0ms
+  for key in keys {
+    for index, byte in key.bytes().bytes {
+      time += Duration.from_ms(key.gaps_ms[index])
+      Stdin.after(time, [byte])
+    }
+  }
+
+  Stdin.after(time + 100ms, "q")
+  var app = app_in(night, :flying)
+  app.tick()
+  if is_paused { app.pause() }
+  if is_watching { app.begin_watching() }
+  expect run_on_screen(edit app) == :quit
+  expect app.mode is :paused | :flying and app.night_id == :named(night) and app.game.time > 0s
 }
