@@ -57,6 +57,7 @@ that. So for now such a win sets no best time, and adds no stars to the list.
   together, and if it takes no output at all they stop. Frames that wait in a buffer on the way, as
   over SSH, count as taken.
 - The clock stops during a pause. An arrow ends a pause, and steers as well.
+- It takes up to 50 ms to tell Esc from an arrow's first byte. My flight and its clock wait for that.
 - An interruption is a terminal that's too small, Ctrl-Z, or two seconds or more in which the
   terminal takes no output, as when it stalls or the program is stopped from outside. It pauses a
   flight, whether it's mine or one that I'm watching, and leaves any other screen as it was.

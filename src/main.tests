@@ -374,7 +374,7 @@ test "an Esc that comes just before a long stall doesn't end the night after it"
   glide_and_quit_after(4s)
   Stdin.after(590ms, "\x1b")
   with Stdout = StalledTerminal(580ms, 3s) { expect main() == 0 }
-  expect ends_gliding("0:00.6", is_paused: true)
+  expect ends_gliding("0:00.5", is_paused: true)
 }
 
 // To the program, being stopped from outside is a wait for keys that overruns.
@@ -578,4 +578,23 @@ test "Esc and the arrows, however they arrive, never give up a night that I have
   if is_watching { app.begin_watching() }
   expect run_on_screen(edit app) == :quit
   expect app.mode is :paused | :flying and app.night_id == :named(night) and app.game.time > 0s
+}
+
+test "Esc stops the clock as it's pressed, wherever that falls between two ticks" {
+  run_as_written()
+  delay = each(5ms, 20ms, 35ms)
+  Stdin.after(delay, "\x1b")
+  Stdin.after(1s, "q")
+  var app = gliding()
+  expect run_on_screen(edit app) == :quit and app.mode == :paused and app.game == gliding().game
+}
+
+test "an arrow whose bytes arrive 20 ms apart climbs, and the flight waits only for those" {
+  run_as_written()
+  Stdin.after(10ms, "\x1b")
+  Stdin.after(30ms, "[A")
+  Stdin.after(420ms, "q")
+  var app = gliding()
+  expect run_on_screen(edit app) == :quit and app.mode == :flying
+  expect app.game.flight.beats == 2 and app.game.time == 800ms
 }

@@ -29,8 +29,7 @@ pub fn show(edit app: App, sight: Sight, save: fn(Records) -> Records?) {
     } else {
       handle_keys(edit app)
 
-      // The game waits for a slow terminal, so that nobody flies on behind a frozen screen.
-      if ui.every("tick", tick_time) and sight == :clear {
+      if ui.every("tick", tick_time) and may_tick(app, sight) {
         app.tick()
 
         // This comes before the drawing, so a win that's on the screen has already been saved.
@@ -40,6 +39,12 @@ pub fn show(edit app: App, sight: Sight, save: fn(Records) -> Records?) {
       ui.canvas((edit frame) => draw(edit frame, app, columns, rows))
     }
   })
+}
+
+// The game waits for a slow terminal, so that nobody flies on behind a frozen screen. A flight also
+// waits for an Esc, so that it pauses where that was pressed.
+fn may_tick(app: App, sight: Sight) -> Bool {
+  sight == :clear or (sight == :escape_held and app.mode != :flying)
 }
 
 fn handle_keys(edit app: App) {
