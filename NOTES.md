@@ -27,6 +27,7 @@ that. So for now such a win sets no best time, and adds no stars to the list.
 13. A flight that I take over is exactly as the watched one was when I pressed `t`, and its clock
     doesn't move until I go on.
 14. After `t`, only my keys steer.
+15. Esc and the arrows, however they arrive, never give up a night of mine that I haven't won.
 
 ## Other rules
 - A climbing wingbeat adds a fixed height, which the pars depend on. With a storey as 10,000, the

@@ -17,12 +17,15 @@ It needs a UTF-8 terminal of at least 72 by 23, and looks best in 24-bit color.
 | ↑ or k | Spends a wingbeat to climb, or to stop a fall |
 | ↓ or j | Stops gliding. If you weren't gliding, it stops climbing. Both are free |
 | Space or Enter | Begins, pauses, or goes on to the next night |
-| Esc | Pauses a flight. While paused, or after a win, goes back to the list of nights |
+| Esc | Pauses a flight, leaves watching, or after a win goes to the list of nights |
+| x | While your own night is paused, or after a win, goes to the list of nights |
 | w | On the list, while paused or after a win, watches the game fly that night |
 | t | While you watch, takes over the flight where it is |
 | r, q | Restarts the night, quits |
 
 - Letters work in either case.
+- Esc does nothing in your own pause, so it's safe to hold. An arrow that arrives in pieces, as over
+  a slow link, may count as Esc.
 - Each leap has four wingbeats. You land only on the way down.
 - A gargoyle's number is its weight, and its home is the ledge with that number.
 - The faster and heavier the lander, the higher the sitter flies. Brute (9) can send Pip (1) to the
@@ -80,7 +83,9 @@ often a tick comes and all that's drawn are only tested.
   takeoff point. It's won exactly when the flyer comes down on the roof with every ledge holding its
   owner, and that flyer is Pip.
 - The clock runs only during a flight, and a pause changes nothing in the game.
-- A restart begins the same night afresh. Going back (Esc) from your own flight only pauses it.
+- A restart begins the same night afresh. Going back (Esc) from your own flight only pauses it, and
+  does nothing in your own pause. Leaving (`x`) works only from your own pause or after a win.
+- Nothing but restarting, leaving or taking over gives up a night that you haven't won.
 - For a flight of up to 80 seconds, the formula for a wild night's par gives 1.5 times that, rounded
   up to a multiple of five seconds. That it's given the watched flight's time is only tested.
 
@@ -115,7 +120,8 @@ often a tick comes and all that's drawn are only tested.
 - That the clock keeps real time, and that the game waits for a slow or stalled terminal. The
   terminal in these tests is simulated.
 - That each kind of interruption pauses a flight, and that keys in one can only quit or suspend.
-- What each key does in each mode.
+- What each key does in each mode, and that Esc and the arrows never give up a night, however their
+  bytes arrive.
 - That after taking over, the panel and the line of keys are as if you'd flown there yourself, until
   the win.
 - The screen. The forecast's words, including where ↓ lands, the news of each landing and the

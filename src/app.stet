@@ -132,13 +132,16 @@ pub fn App.restart(edit self) {
   if @mode != :choosing and @watch is none { @set_up(@night_id, :paused) }
 }
 
-fn App.leave_night(edit self) {
-  // One stray key in flight mustn't cost the player the night.
-  proved require @mode != :flying and @watch is none
+// Goes to the list of nights, but never from a flight, where one stray key would cost the night.
+pub fn App.leave_night(edit self) {
   claim identical(@records, old @records)
-  claim @is_at_dusk(old @night_id, :choosing)
+  claim if (old @mode) is :paused | :won and (old @watch) is none {
+    @is_at_dusk(old @night_id, :choosing)
+  } else {
+    identical(self, old self)
+  }
 
-  @set_up(@night_id, :choosing)
+  if @mode is :paused | :won and @watch is none { @set_up(@night_id, :choosing) }
 }
 
 pub fn App.begin_watching(edit self) {
@@ -191,22 +194,25 @@ pub fn App.pause(edit self) {
   if @mode == :flying { @mode = :paused }
 }
 
-// Takes one step back: out of watching, from a flight to a pause, or else to the list of nights.
+// Takes one step back: out of watching, from a flight to a pause, or from a win to the list. It
+// stops at a pause, since a held Esc repeats, and an arrow that arrives in pieces looks like one.
 pub fn App.go_back(edit self) {
   claim identical(@records, old @records)
   claim if (old @watch) is not none {
     @watch is none
   } else if old @mode == :flying {
     identical(self, App { ..old self, mode: :paused })
-  } else {
+  } else if old @mode == :won {
     @is_at_dusk(old @night_id, :choosing)
+  } else {
+    identical(self, old self)
   }
 
   if @watch is not none {
     @watch = none
   } else if @mode == :flying {
     @pause()
-  } else {
+  } else if @mode == :won {
     @leave_night()
   }
 }

@@ -256,6 +256,7 @@ table Key | bytes: Str {
   space   | " "
   escape  | "\x1b"
   restart | "r"
+  leave   | "x"
   f2      | "\x1bOQ"
   paste   | "\x1b[200~quick\x1b[201~"
 }

@@ -64,6 +64,7 @@ fn handle_keys(edit app: App) {
   if ui.is_pressed(:down) or is_letter_pressed('j') { app.press_arrow(:down) }
   if ui.is_pressed(:char(' ')) or ui.is_pressed(:enter) { app.proceed() }
   if ui.is_pressed(:escape) { app.go_back() }
+  if is_letter_pressed('x') { app.leave_night() }
   if is_letter_pressed('r') { app.restart() }
   if is_letter_pressed('w') { app.begin_watching() }
   if is_letter_pressed('t') { app.take_over() }
@@ -120,8 +121,8 @@ fn key_help(app: App) -> Str {
     :choosing if app.night_id is :wild(_) =>
       "↑↓: row  ←→ or 0-9: choose a number  space: begin  w: watch  q: quit"
     :choosing => "↑↓: choose a night   space: begin   w: watch   q: quit"
-    :paused => "PAUSED  space or arrow: fly  w: watch  r: restart  esc: nights  q: quit"
+    :paused => "PAUSED  space or arrow: fly  w: watch  r: restart  x: nights  q: quit"
     :flying => "←→: glide   ↑: climb   ↓: stop, then drop   space: pause   r: restart"
-    :won => "space: go on   r: again   w: watch   esc: nights   q: quit"
+    :won => "space: go on   r: again   w: watch   x: nights   q: quit"
   }
 }

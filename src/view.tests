@@ -18,7 +18,7 @@ table arrow(steer: Steer) -> Str {
 // Every key but q, with one of the digits, and two keys that mean nothing.
 const all_keys: List<Text> = [
   "h", "j", "k", "l", "\x1b[A", "\x1b[B", "\x1b[C", "\x1b[D", " ", "\r", "\x1b", "r", "w", "t", "7",
-  "x", "\t",
+  "x", "y", "\t",
 ]
 
 type Player { app: App, session: ui.Session }
@@ -235,6 +235,7 @@ test "each key does its own job and no other, in every mode" {
       "l" | "\x1b[C" => expected.press_arrow(:right)
       " " | "\r" => expected.proceed()
       "\x1b" => expected.go_back()
+      "x" => expected.leave_night()
       "r" => expected.restart()
       "w" => expected.begin_watching()
       else => {}
@@ -278,16 +279,16 @@ test "the verdict counts a single miss" {
   expect player.screen().contains("with 1 miss.")
 }
 
-test "the arrows choose a night, and Esc goes back to the list" {
+test "the arrows choose a night, and x goes back to the list" {
   var player = Player.at_menu()
   player.press(arrow(:up).repeat(2) + "\r")
   expect player.screen().contains("Night 6: Full House")
-  player.press("\x1b")
+  player.press("x")
   player.press(arrow(:down).repeat(3) + " ")
   expect player.screen().contains("Night 2: The Spire")
 }
 
-test "Esc pauses a flight, and a second goes back to the list" {
+test "Esc pauses a flight, and a second does nothing" {
   var player = Player.new()
   player.press(arrow(:right))
   player.wait(12)
@@ -296,8 +297,41 @@ test "Esc pauses a flight, and a second goes back to the list" {
   expect player.screen().contains("PAUSED")
   player.press(" ")
   expect player.app == flying
-  for _ in 0..2 { player.press("\x1b") }
+  player.press("\x1b")
+  paused = player.app
+  player.press("\x1b")
+  expect player.app == paused
+}
+
+test "x goes to the list from my own pause or a win, and Esc only from a win" {
+  var player = Player.new((72, 23))
+  player.press(arrow(:right))
+  player.wait(10)
+  gliding = player.app
+  player.press("x")
+  expect player.app == gliding
+  player.press(" ")
+  player.expect_x_offered()
+  player.press("wx")
+  player.wait(5)
+  expect player.watched_game().time == 200ms
+  player.press("\x1b")
+  player.press("X")
   expect player.screen().contains("choose a night")
+  player.press(" \x1b")
+  player.expect_paused(["0:00.0"])
+  for key in ["x", "\x1b"] {
+    player.fly(routes[0])
+    player.expect_x_offered()
+    player.press(key)
+    expect player.screen().contains("choose a night")
+    player.press(" ")
+  }
+}
+
+fn Player.expect_x_offered(edit self) {
+  line = @line_of_keys()
+  expect line.contains("x: nights") and not line.contains("esc") and line.ends_with("q: quit")
 }
 
 test "each win leads to the next night, and the last to the list of best times" {
@@ -329,7 +363,7 @@ test "the heading counts those at home, and the list shows each night's own best
   expect player.screen().contains("home 1/3") and player.screen().contains("par 0:20.0")
 
   // A slow win on the third night, which is over twice the first night's par.
-  for _ in 0..2 { player.press("\x1b") }
+  player.press(" x")
   player.press(arrow(:down).repeat(2) + " ")
   for _ in 0..4 {
     player.press(arrow(:right))
@@ -715,7 +749,7 @@ test "a wild night's win leads to the next number, and 999's to the list" {
   player.press(" ")
   if number == 5 {
     expect player.app.night_id == :wild(6) and player.app.mode == :paused
-    player.press("\x1b")
+    player.press("x")
     player.expect_wild_row(6)
     player.press("h")
   }
@@ -840,14 +874,14 @@ test "w returns me to the flight that I took over, and r restarts it from dusk" 
   player.expect_paused(["0:00.0", "home 0/8", "4 Moss", "◆ ◆ ◆ ◆"])
 }
 
-test "t gives up my own paused night, and Esc then shows the list" {
+test "t gives up my own paused night, and x then shows the list" {
   var player = Player.new()
   player.press(arrow(:up).repeat(2) + " w")
   player.wait(75)
   player.press("t")
   player.expect_paused(["0:03.0", "home 1/3", "4 Moss", "◆ ◆ ◆ ◇"])
   expect player.app.game.flight.glide == :left
-  player.press("\x1b")
+  player.press("x")
   expect player.screen().contains("choose a night")
 }
 

@@ -45,7 +45,7 @@ fn main() {
   // Every wild night can be shown, and the last can be watched and taken over.
   terminal.add(" ".bytes)
   wait_for(terminal, edit screen, "PAUSED")
-  terminal.add("\x1b".bytes)
+  terminal.add("x".bytes)
   wait_for(terminal, edit screen, "Total: 0 stars")
   terminal.add("k".bytes)
   for number in 2..=999 {
