@@ -599,3 +599,64 @@ test "an arrow whose bytes arrive 20 ms apart climbs, and the flight waits only 
   expect run_on_screen(edit app) == :quit and app.mode == :flying
   expect app.game.flight.beats == 2 and app.game.time == 800ms
 }
+
+// Presses Esc and then a key in a stall, which begins with the first frame.
+fn press_in_a_stall(edit app: App, stall: Duration, key: Str) -> ui.Ending {
+  run_as_written()
+  Stdin.after(300ms, "\x1b")
+  Stdin.after(900ms, key)
+  Stdin.after(stall + 100ms, "q")
+  with Stdout = StalledTerminal(0ms, stall) { run_on_screen(edit app) }
+}
+
+test "Esc and then q or Ctrl-C in a short stall end the game" {
+  (key, ending) = each(("q", ui.Ending.quit), ("\x03", ui.Ending.interrupted))
+  var app = gliding()
+  expect press_in_a_stall(edit app, 1200ms, key) == ending and Stdin.scheduled.size == 1
+}
+
+test "Esc and then any other key in a short stall both act" {
+  (key, texts) = each(
+    ("\x1b[A", ["space: pause", "◆ ◆ ◇ ◇"]),
+    (" ", ["space: pause", "◆ ◆ ◆ ◇"]),
+    ("r", ["PAUSED", "◆ ◆ ◆ ◆"]),
+    ("w", ["WATCHING", "Keys:"]),
+  )
+
+  var app = gliding()
+  expect press_in_a_stall(edit app, 1200ms, key) == :quit
+  expect texts.all(text => last_screen().contains(text))
+  if key == "r" { expect last_screen().contains("0:00.0") }
+}
+
+test "Esc and r in a long stall are both lost" {
+  var app = gliding()
+  expect press_in_a_stall(edit app, 3s, "r") == :quit and ends_gliding("0:00.4", is_paused: true)
+}
+
+test "Esc and then ↑ or q both act, 30 ms apart or in one write" {
+  run_as_written()
+  key = each("\x1b[A", "q")
+  if each(false, true) {
+    Stdin.after(0ms, "\x1b{key}")
+  } else {
+    Stdin.after(0ms, "\x1b")
+    Stdin.after(30ms, key)
+  }
+
+  Stdin.after(200ms, "\x03")  // This is only read if q didn't quit.
+  var app = gliding()
+  expect (run_on_screen(edit app) == :quit) == (key == "q")
+  if key != "q" { expect app.mode == :flying and app.game.flight.beats == 2 }
+}
+
+test "a whole ↑ climbs once, and F1, F5 and Home change nothing" {
+  run_as_written()
+  key = each("\x1b[A", "\x1bOA", "\x1bOP", "\x1b[15~", "\x1b[H", "\x1bOH", "\x1b[1~")
+  Stdin.after(0ms, key)
+  Stdin.after(100ms, "q")
+  var app = gliding(), expected = gliding()
+  if key.ends_with("A") { expected.press_arrow(:up) }
+  for _ in 0..2 { expected.tick() }
+  expect run_on_screen(edit app) == :quit and app == expected
+}
