@@ -5,8 +5,8 @@ import tasks
 import unix { FakeTerminal }
 import extra/tui
 import ./app { Mode }
-import ./flight { Steer }
-import ./night_id { NightNumber }
+import ./flight { Glide, Steer }
+import ./night_id { NightId, NightNumber }
 import ./pilot { keys_for, read_route, routes }
 
 with Env = FakeEnv.new(),
@@ -659,4 +659,71 @@ test "a whole ↑ climbs once, and F1, F5 and Home change nothing" {
   if key.ends_with("A") { expected.press_arrow(:up) }
   for _ in 0..2 { expected.tick() }
   expect run_on_screen(edit app) == :quit and app == expected
+}
+
+// Every key of the game, and some that it doesn't use. After Esc, the last four could also begin a
+// longer sequence.
+const keys_after_escape: List<Text> = [
+  "\x1b[A", "\x1b[B", "\x1bOC", "\x1bOD", "h", "j", "K", "L", " ", "\r", "\x1b", "r", "w", "t", "x",
+  "X", "7", "q", "Q", "\x03", "\x1a", "y", "é", "[", "O", "P", "]",
+]
+
+// What keys can change, and a few ticks can't.
+data Outcome {
+  ending: ui.Ending,
+  has_read_all: Bool,
+  suspensions: Int,
+  mode: Mode,
+  night_id: NightId,
+  is_watching: Bool,
+  beats: Int,
+  glide: Glide,
+}
+
+// Presses Esc, and the key after a gap. If the terminal is stalled, it reads them both at once.
+fn after_escape_and_key(start: App, key: Str, gap: Duration, is_stalled: Bool) -> Outcome {
+  var app = copy start
+  end = gap + 20ms
+  with Stdin = FakeStdin { input: [], stays_open: true },
+      Stdout, Console = FakeStdout.new(),
+      Signals = FakeSignals.new() {
+    Stdin.after(10ms, "\x1b")
+    Stdin.after(10ms + gap, key)
+    if key == "\x1a" { Signals.after(end + 20ms, :cont) }
+    Stdin.after(end + 60ms, "q")
+    ending = with Stdout = StalledTerminal(0ms, if is_stalled { end } else { 0ms }) {
+      run_on_screen(edit app)
+    }
+
+    Outcome {
+      ending,
+      has_read_all: Stdin.scheduled.is_empty(),
+      suspensions: (Stdout.out.utf8() else "").count("\x1b[?1049l") - 1,
+      mode: app.mode,
+      night_id: app.night_id,
+      is_watching: app.watch is not none,
+      beats: app.game.flight.beats,
+      glide: app.game.flight.glide,
+    }
+  }
+}
+
+test "Esc and any key do just the same close together, or in a short stall, as they do apart" {
+  set_time_limit(120s)
+  run_as_written()
+  (mode, is_watching) = each(
+    (Mode.choosing, false),
+    (Mode.flying, false),
+    (Mode.paused, false),
+    (Mode.won, false),
+    (Mode.paused, true),
+  )
+
+  var app = app_in(0, mode)
+  if is_watching { app.begin_watching() }
+  key = each(keys_after_escape)
+  apart = after_escape_and_key(app, key, 60ms, is_stalled: false)
+  for (gap, is_stalled) in [(0ms, false), (30ms, false), (600ms, true)] {
+    expect after_escape_and_key(app, key, gap, is_stalled) == apart
+  }
 }
