@@ -28,6 +28,7 @@ that. So for now such a win sets no best time, and adds no stars to the list.
     doesn't move until I go on.
 14. After `t`, only my keys steer.
 15. Esc and the arrows, however they arrive, never give up a night of mine that I haven't won.
+16. Outside an interruption, Esc never swallows a key of the game that follows it.
 
 ## Other rules
 - A climbing wingbeat adds a fixed height, which the pars depend on. With a storey as 10,000, the
@@ -59,6 +60,9 @@ that. So for now such a win sets no best time, and adds no stars to the list.
   over SSH, count as taken.
 - The clock stops during a pause. An arrow ends a pause, and steers as well.
 - It takes up to 50 ms to tell Esc from an arrow's first byte. My flight and its clock wait for that.
+- Esc and the next key both act, in order, however close together they arrive. So Alt and a key count
+  as those two, where the terminal sends them that way. But bytes that arrive together and spell
+  another key or a terminal's reply are read as that, as Esc, `O` and `Q` are F2.
 - An interruption is a terminal that's too small, Ctrl-Z, or two seconds or more in which the
   terminal takes no output, as when it stalls or the program is stopped from outside. It pauses a
   flight, whether it's mine or one that I'm watching, and leaves any other screen as it was.

@@ -25,7 +25,7 @@ It needs a UTF-8 terminal of at least 72 by 23, and looks best in 24-bit color.
 
 - Letters work in either case.
 - Esc does nothing in your own pause, so it's safe to hold. An arrow that arrives in pieces, as over
-  a slow link, may count as Esc.
+  a slow link, may count as Esc. On most terminals, Alt and a key count as Esc and then that key.
 - Each leap has four wingbeats. You land only on the way down.
 - A gargoyle's number is its weight, and its home is the ledge with that number.
 - The faster and heavier the lander, the higher the sitter flies. Brute (9) can send Pip (1) to the
@@ -122,6 +122,7 @@ often a tick comes and all that's drawn are only tested.
 - That each kind of interruption pauses a flight, and that keys in one can only quit or suspend.
 - What each key does in each mode, and that Esc and the arrows never give up a night, however their
   bytes arrive.
+- That Esc and the key after it both act, however close together they arrive.
 - That after taking over, the panel and the line of keys are as if you'd flown there yourself, until
   the win.
 - The screen. The forecast's words, including where ↓ lands, the news of each landing and the

@@ -21,7 +21,8 @@ data Options is cli.Cli {}
 const time_to_stop = 5s
 
 fn run_view(edit app: App) -> ui.Ending {
-  options = ui.Options { uses_mouse: false }
+  // With Alt in use, Esc and a key that arrived with it would be read as one key.
+  options = ui.Options { uses_mouse: false, uses_alt: false }
   ui.run(edit app, options, (edit draft, edit provider) => with ui.View = edit provider {
     view.show(edit draft, Display.sight_for_view(), records => record_file.save(records))
   })

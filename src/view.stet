@@ -63,11 +63,18 @@ fn handle_keys(edit app: App) {
   if ui.is_pressed(:up) or is_letter_pressed('k') { app.press_arrow(:up) }
   if ui.is_pressed(:down) or is_letter_pressed('j') { app.press_arrow(:down) }
   if ui.is_pressed(:char(' ')) or ui.is_pressed(:enter) { app.proceed() }
-  if ui.is_pressed(:escape) { app.go_back() }
+  if is_escape_pressed() { app.go_back() }
   if is_letter_pressed('x') { app.leave_night() }
   if is_letter_pressed('r') { app.restart() }
   if is_letter_pressed('w') { app.begin_watching() }
   if is_letter_pressed('t') { app.take_over() }
+}
+
+// Esc and then [ or O could begin an arrow, so if no more follows they still come as one Alt key.
+fn is_escape_pressed() -> Bool {
+  ui.is_pressed(:escape)
+    or ui.is_pressed(:char('['), mods: :alt)
+    or ui.is_pressed(:char('O'), mods: :alt)
 }
 
 // A letter works in either case, so that Caps Lock makes no difference.
