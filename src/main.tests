@@ -1,4 +1,5 @@
 // These tests run the real main on a fake terminal. Time is simulated, so waiting takes no time.
+import file_details
 import sockets { FakeSignals }
 import system { FakeDisk, FakeEnv, FakeLog, FakeStdin, FakeStdout }
 import tasks
@@ -8,6 +9,7 @@ import ./app { Mode }
 import ./flight { Glide, Steer }
 import ./night_id { NightId, NightNumber }
 import ./pilot { keys_for, read_route, routes }
+import ./score { stopwatch }
 
 with Env = FakeEnv.new(),
   Fs, Disk, FileInfo, FileControl = FakeDisk.new(),
@@ -726,4 +728,84 @@ test "Esc and any key do just the same close together, or in a short stall, as t
   for (gap, is_stalled) in [(0ms, false), (30ms, false), (600ms, true)] {
     expect after_escape_and_key(app, key, gap, is_stalled) == apart
   }
+}
+
+const records_folder = "/state/one-ledge-too-few"
+
+// A game that has just started on the smallest terminal.
+fn start_small_game() -> App {
+  run_as_written()
+  Env.vars["XDG_STATE_HOME"] = "/state"
+  (Terminal.columns, Terminal.rows) = (72, 23)
+  App.new(record_file.load())
+}
+
+// Runs the game for long enough to press these keys, and for a tick after them.
+fn screen_after(edit app: App, keys: Str) -> Text {
+  Stdin.after(0ms, keys)
+  Stdin.after(60ms, "q")
+  expect run_on_screen(edit app) == :quit
+  last_screen()
+}
+
+// Flies a route to the roof, and returns the win's screen. Only the last tick runs on the terminal.
+fn win_by(edit app: App, route: Str) -> Text {
+  for leap in read_route(app.game, route) {
+    flyer = app.game.flight.flyer
+    while app.game.flight.flyer == flyer {
+      for key in keys_for(app.game, leap) { app.press_arrow(key) }
+      var next = copy app.game
+      if next.tick() == some(:perched) { return screen_after(edit app, "") }
+      app.tick()
+    }
+  }
+
+  panic("{route} doesn't win")
+}
+
+const slow_route = "2^ 4^ 3^ 3^"
+
+// This and the next start from the list.
+fn win_the_porch(edit app: App, route: Str) -> Text {
+  for _ in 0..2 { app.proceed() }
+  win_by(edit app, route)
+}
+
+fn take_over_and_win(edit app: App) -> Text {
+  app.begin_watching()
+  for _ in 0..150 { app.tick() }
+  app.take_over()
+  app.proceed()
+  win_by(edit app, "3^ 3^")
+}
+
+test "the list says that a time isn't saved, until a later win saves it" {
+  io.make_folders("/state")
+  file_details.make_symlink("/nowhere/at/all", records_folder)
+  var app = start_small_game()
+  expect win_the_porch(edit app, routes[0]).contains("Not saved")
+  row = "★★★ {stopwatch(app.game.time)}"
+  for keys in ["x", "w\x1b", " l x"] {
+    screen = screen_after(edit app, keys)
+    expect [row, "Not saved", "Land on a ledge", "stop gliding, then drop"].all(
+      text => screen.contains(text)
+    )
+  }
+
+  io.remove(records_folder)
+  expect not win_the_porch(edit app, slow_route).contains("Not saved")
+  expect not screen_after(edit app, "x").contains("Not saved")
+  var next = start_small_game()
+  expect screen_after(edit next, "").contains(row)
+}
+
+test "nothing says Not saved until I have a best time, and then the list has both warnings" {
+  Fs.files[records_folder] = []
+  var app = start_small_game()
+  win = take_over_and_win(edit app)
+  expect win.contains("Taken over, so not recorded.") and not win.contains("Not saved")
+  expect not screen_after(edit app, "x").contains("Not saved")
+  expect win_the_porch(edit app, routes[0]).contains("Not saved")
+  list = screen_after(edit app, "x")
+  expect list.contains("Not saved") and list.contains("Records can't be read")
 }
