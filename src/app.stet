@@ -51,6 +51,9 @@ pub type App {
       or (not old @has_head_start and is_within_a_move(old @game, @game))
   }
 
+  // What came of a save stands until the next win, whichever screens come between.
+  claim every method except [tick, note_save] { @saving == old @saving }
+
   // A night that isn't won yet stays the player's, unless they ask for one of these three by name.
   claim every pub method except [restart, leave_night, take_over] {
     if (old @mode) is :paused | :flying {
@@ -359,11 +362,10 @@ pub fn App.note_save(edit self, saved: Records?) {
     @records.best.get(night) == better((old @records).best.get(night), saved?.best.get(night))
   }
 
-  // It only passes for saved if the file has every best time.
+  // It passes for saved exactly when no best time is missing from the file.
   claim @saving != :due
-  claim if @saving == :saved {
-    saved is some(file)
-      and every night: NightId { file.best.get(night)?.time == @records.best.get(night)?.time }
+  claim (@saving == :saved) == every night: NightId {
+    saved?.best.get(night)?.time == @records.best.get(night)?.time
   }
 
   @can_read_records = saved is not none

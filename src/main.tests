@@ -809,3 +809,41 @@ test "nothing says Not saved until I have a best time, and then the list has bot
   list = screen_after(edit app, "x")
   expect list.contains("Not saved") and list.contains("Records can't be read")
 }
+
+type RecordStep =
+  | fast_win
+  | slow_win
+  | win_taken_over
+  | watch
+  | begin_and_leave
+  | fill_disk
+  | deny_records
+  | mend_disk
+
+test "whatever the disk does, Not saved is shown just when the last win left a time unsaved" (
+  steps: [RecordStep; 6],
+) {
+  set_time_limit(120s)
+  var app = start_small_game(), is_unsaved = false
+  for step in steps {
+    var win: Text? = none
+    match step {
+      :fast_win => win = win_the_porch(edit app, routes[0])
+      :slow_win => win = win_the_porch(edit app, slow_route)
+      :win_taken_over => win = take_over_and_win(edit app)
+      :watch => _ = screen_after(edit app, "w\x1b")
+      :begin_and_leave => _ = screen_after(edit app, " l ")
+      :fill_disk => Fs.free_bytes = 0
+      :deny_records => Fs.denied = ["{records_folder}/records"]
+      :mend_disk => (Fs.free_bytes, Fs.denied) = (1_000_000, [])
+    }
+
+    if win is some(screen) {
+      // A time is saved if a new copy of the game would show it.
+      is_unsaved = start_small_game().records != app.records
+      expect screen.contains("Not saved") == is_unsaved
+    }
+
+    expect screen_after(edit app, "x").contains("Not saved") == is_unsaved
+  }
+}
