@@ -29,6 +29,7 @@ that. So for now such a win sets no best time, and adds no stars to the list.
 14. After `t`, only my keys steer.
 15. Esc and the arrows, however they arrive, never give up a night of mine that I haven't won.
 16. Outside an interruption, Esc never swallows a key of the game that follows it.
+17. While the list shows a best time that couldn't be saved, it says so.
 
 ## Other rules
 - A climbing wingbeat adds a fixed height, which the pars depend on. With a storey as 10,000, the
@@ -113,4 +114,7 @@ that. So for now such a win sets no best time, and adds no stars to the list.
 - Records that are damaged or unreadable are left untouched, and the list says "Records can't be
   read". So it does if neither XDG_STATE_HOME nor HOME is set.
 - Every win tries to save all my best times, even a win that betters none. It says "Not saved" if
-  any of them is still unsaved, as when another copy holds the records for three seconds.
+  any of them is still unsaved, as when another copy holds the records for three seconds. So does
+  the list, from then until a save has them all. If I have no best times, no screen says it.
+- While the records can't be read, none of my best times counts as saved at a win, even one that was
+  saved before.

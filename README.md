@@ -47,7 +47,8 @@ It needs a UTF-8 terminal of at least 72 by 23, and looks best in 24-bit color.
 ## Records
 Each night's best time is saved at the win, in the folder `one-ledge-too-few` under
 `$XDG_STATE_HOME`, or under `~/.local/state` if that's unset or empty. If a win says "Not saved",
-your best times last until you quit, and the next win tries again.
+your best times last until you quit, and the next win tries again. The list says so too, until a
+save has them all.
 
 If the list says "Records can't be read", the game leaves them untouched and saves nothing. To start
 afresh, quit every copy of the game, and then remove that folder or move it away.
@@ -101,8 +102,10 @@ often a tick comes and all that's drawn are only tested.
 - A night's best time changes only when you win it for the first time or faster, having flown it
   yourself from dusk, or when a save finds a new or better time in the file.
 - A save keeps the better time for each night, yours or the file's, and won't replace records that
-  it finds damaged. A win counts as saved only if the save reports all your best times in the file.
-  Noticing damage, and reading and writing the file itself, are only tested.
+  it finds damaged. Noticing damage, and reading and writing the file itself, are only tested.
+- A win counts as saved exactly when the save reports none of your best times missing from the file,
+  and that stands until the next win. That the win and the list then say "Not saved", or don't, is
+  only tested.
 - No file is written except by saving the records.
 
 ## What's only tested

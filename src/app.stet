@@ -369,9 +369,7 @@ pub fn App.note_save(edit self, saved: Records?) {
   }
 
   @can_read_records = saved is not none
-  @saving = :not_saved
-  if saved is some(file) {
-    if file.covers(@records) { @saving = :saved }
-    @records.merge(file)
-  }
+  file = saved else Records.new()
+  @saving = if file.covers(@records) { :saved } else { :not_saved }
+  @records.merge(file)
 }

@@ -35,6 +35,10 @@ pub fn draw_menu(app: App, rows: Size) -> Frame {
 
   total = app.records.total_stars().with_noun("star", "stars")
   frame.put(2, listed.size + 2, "Total: {total}", ink(gold))
+  if app.saving == :not_saved {
+    frame.put(22, listed.size + 2, "Not saved", ink(alarm, bold: true))
+  }
+
   if not app.can_read_records {
     frame.put(2, listed.size + 3, "Records can't be read", ink(alarm))
   }

@@ -797,6 +797,12 @@ test "the warnings about the records can be read on the smallest screen" {
   player.app.note_save(none)
   expect player.screen().contains("Not saved") and player.screen().contains("with 0 misses")
   player.expect_readable()
+  player.press("x")
+  expect ["Total: 3 stars", "Not saved", "Records can't be read", "stop gliding, then drop"].all(
+    text => player.screen().contains(text)
+  )
+
+  player.expect_readable()
 }
 
 fn Player.expect_paused(edit self, texts: [Text]) {
@@ -960,7 +966,8 @@ test "t is lost while the terminal is too small, and the paused watching still o
 }
 
 test "only a win that I took over says that it isn't recorded, and that fits the smallest screen" {
-  var player = Player.at_menu((min_columns, min_rows))
+  var player = Player.new((min_columns, min_rows))
+  player.fly(routes[0])  // This leaves a best time for the save to fail on.
   player.watch_for(247)
   player.press("t ")
   player.wait(1)
