@@ -1030,3 +1030,29 @@ test "on any night and at any moment, t leaves me as if I'd flown there myself" 
     }
   }
 }
+
+// The lines of news at the foot of the panel, with their colors.
+fn Player.news(self) -> List<(Text, tui.Style)> {
+  panel = if @app.watch is some(watch) { draw_watch_panel(watch, 22) } else { draw_panel(@app, 22) }
+  panel.runs()[18..21].flat_map(
+    runs => runs
+      .filter(run => not run.text.is_blank())
+      .map(run => (Text(run.text.trim()), run.style))
+  )
+}
+
+fn Player.news_text(self) -> Text { @news().map(line => line.0).join(" ") }
+
+test "after t, Ogg's bump on purpose is no mistake, but my own is" {
+  var player = Player.in_mode(3, :choosing)
+  player.watch_for(635)
+  watched = player.news()
+  player.press("t")
+  player.expect_paused(["Ogg's Stairs", "0:25.4", "6 Husk", "◆ ◆ ◆ ◆"])
+  player.press(arrow(:up).repeat(4))
+  expect player.screen().contains("Ogg bumped Husk.") and player.news() == watched
+  while player.news() == watched { player.app.tick() }
+  expect player.screen().contains("0:28.8") and player.news_text() == "Husk is home."
+  while player.news_text() == "Husk is home." { player.app.tick() }
+  expect player.news_text() == "Husk was home! Drop straight back to undo that."
+}
