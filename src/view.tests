@@ -1056,3 +1056,44 @@ test "after t, Ogg's bump on purpose is no mistake, but my own is" {
   while player.news_text() == "Husk is home." { player.app.tick() }
   expect player.news_text() == "Husk was home! Drop straight back to undo that."
 }
+
+test "the news of any watched landing keeps its words and color after t, until I land or miss" {
+  set_time_limit(120s)
+  var watcher = Player.at_menu()
+  watcher.press(each("", "j", "jj", "jjj", "jjjj", "jjjjj", "k6", "k21", "k999"))
+  is_gliding = each(false, true)
+  var flier = copy watcher
+  flier.press("  ")
+  watcher.press("w")
+  while not watcher.watched_game().is_won {
+    before = watcher.watched_game()
+    watcher.app.tick()
+    flier.catch_up_with(watcher.watched_game())
+    if watcher.watched_game().sitters == before.sitters { continue }
+
+    var taker = copy watcher, own = copy flier
+    taker.press("t ")
+    expect taker.news() == watcher.news()
+
+    // With no key the flyer bumps the lander straight back, and with a glide it often misses.
+    if is_gliding {
+      taker.app.press_arrow(:left)
+      own.app.press_arrow(:left)
+    }
+
+    while not is_about_to_land(taker.app.game) {
+      taker.app.tick()
+      own.app.tick()
+    }
+
+    expect taker.news() == watcher.news()
+    taker.app.tick()
+    own.app.tick()
+    if taker.app.mode != :won { expect taker.news() == own.news() }
+  }
+}
+
+fn is_about_to_land(game: Game) -> Bool {
+  var next = copy game
+  next.tick() is not none
+}
