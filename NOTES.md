@@ -98,8 +98,8 @@ that. So for now such a win sets no best time, and adds no stars to the list.
 
 ### Taking over
 - `t` works until the watched Pip has perched, and the line of keys offers it for just that long.
-- From then on the keys, the panel and the news are those of any other night. So the news of the
-  last watched landing is worded as if I'd made it, even if it bumped someone out of their home.
+- From then on the keys, the panel and the news are those of any other night. But the news of the
+  last watched landing keeps its watched words and color, until my own first landing or miss.
 - A win shows its time and stars, and says that it isn't recorded (rule 12). Like any win, it tries
   to save my other best times.
 - A flight that I take over before its clock has moved is all my own, so it counts. So does one that

@@ -127,7 +127,7 @@ often a tick comes and all that's drawn are only tested.
   bytes arrive.
 - That Esc and the key after it both act, however close together they arrive.
 - That after taking over, the panel and the line of keys are as if you'd flown there yourself, until
-  the win.
+  the win, except that the news of a watched landing keeps its words and color.
 - The screen. The forecast's words, including where ↓ lands, the news of each landing and the
   chart's `▸` and `✗` are compared with what then happens in the game. The round tower has only a
   few checks.

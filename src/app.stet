@@ -23,7 +23,8 @@ pub type App {
   pub readonly camera: Camera,
   pub readonly mode: Mode = :choosing,
   pub readonly last_landing: Landing? = none,
-  pub readonly has_head_start: Bool = false,  // Part of this game was watched, and not flown.
+  pub readonly is_landing_watched: Bool = false,  // That one came before the player took over.
+  pub readonly has_head_start: Bool = false,      // Part of this game was watched, and not flown.
   pub readonly records: Records,
   pub readonly can_read_records: Bool,
   pub readonly saving: Saving = :saved,
@@ -66,6 +67,7 @@ spec fn App.is_at_dusk(self, night_id: NightId, mode: Mode) -> Bool {
     and @mode == mode
     and @game == Game.new(@game.tower)
     and @last_landing is none
+    and not @is_landing_watched
     and not @has_head_start
     and @watch is none
 }
@@ -121,6 +123,7 @@ fn App.set_up(edit self, night_id: NightId, mode: Mode) {
   @game = Game.new(@night.tower)
   @mode = mode
   @last_landing = none
+  @is_landing_watched = false
   @has_head_start = false
 }
 
@@ -166,6 +169,7 @@ pub fn App.take_over(edit self) {
       game: watched.game,
       camera: watched.camera,
       last_landing: watched.last_landing,
+      is_landing_watched: watched.last_landing is not none,
       has_head_start: watched.game != Game.new(watched.game.tower),
       mode: :paused,
       watch: none,
@@ -179,6 +183,7 @@ pub fn App.take_over(edit self) {
   @game = watch.game
   @camera = watch.camera
   @last_landing = watch.last_landing
+  @is_landing_watched = watch.last_landing is not none
   @has_head_start = @game != Game.new(@game.tower)
   @mode = :paused
   @watch = none
@@ -333,6 +338,7 @@ pub fn App.tick(edit self) {
   if edit @watch is some(watch) { return watch.tick() }
   if @mode == :flying and @game.tick() is some(landing) {
     @last_landing = landing
+    @is_landing_watched = false
     if landing == :perched {
       @mode = :won
       @saving = :due

@@ -22,7 +22,7 @@ pub fn draw_panel(app: App, rows: Size) -> Frame {
   match app.mode {
     :choosing | :paused => put_paragraph(edit frame, rows - note_rows, app.night.hint, plain)
     :flying => if app.last_landing is some(landing) {
-      (text, color) = news(app.game, landing, is_watched: false)
+      (text, color) = news(app.game, landing, is_watched: app.is_landing_watched)
       put_paragraph(edit frame, rows - note_rows, text, color)
     }
     :won => {

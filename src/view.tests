@@ -1019,7 +1019,10 @@ test "on any night and at any moment, t leaves me as if I'd flown there myself" 
   for _ in 0..5 {
     expect taker.app.game == flier.app.game and taker.app.mode == flier.app.mode
     if taker.app.mode == :won { break }
-    expect draw_panel(taker.app, 22).text() == draw_panel(flier.app, 22).text()
+
+    // The news of a watched landing has its own test.
+    rows = if taker.app.mode == :flying and taker.app.is_landing_watched { 18 } else { 22 }
+    expect draw_panel(taker.app, 22).runs()[..rows] == draw_panel(flier.app, 22).runs()[..rows]
     expect key_help(taker.app) == key_help(flier.app)
     key = all_keys[rng.below(all_keys.size)]
     taker.press(key)
