@@ -1,9 +1,10 @@
 # Notes
 
 ## Open question
-Should a win count for anything if I took the flight over? The ticket makes it like any other night,
-but rule 12 says that a best time is one that I flew myself from dusk, and the ticket doesn't lift
-that. So for now such a win sets no best time, and adds no stars to the list.
+Does rule 16 cover a key that follows Esc and then `[`, `O`, `]`, `P` or `_`? The game doesn't use
+those five, but after Esc they begin other keys and a terminal's replies: Esc, `O` and `Q` are F2.
+So for now, if all three arrive together, as in a short stall, they may be read as that, and none
+acts.
 
 ## Rules that must always hold
 1. Nobody is lost or doubled. During play one gargoyle is airborne, and each ledge holds one.
@@ -60,16 +61,16 @@ that. So for now such a win sets no best time, and adds no stars to the list.
   together, and if it takes no output at all they stop. Frames that wait in a buffer on the way, as
   over SSH, count as taken.
 - The clock stops during a pause. An arrow ends a pause, and steers as well.
-- It takes up to 50 ms to tell Esc from an arrow's first byte. My flight and its clock wait for that.
-- Esc and the next key both act, in order, however close together they arrive. So Alt and a key count
-  as those two, where the terminal sends them that way. But bytes that arrive together and spell
-  another key or a terminal's reply are read as that, as Esc, `O` and `Q` are F2.
+- It takes up to 50 ms to tell Esc from an arrow's first byte. My flight and its clock wait for
+  that.
+- Esc and the next key both act, in order, however close together they arrive. So Alt and a key
+  count as those two, where the terminal sends them that way.
 - An interruption is a terminal that's too small, Ctrl-Z, or two seconds or more in which the
   terminal takes no output, as when it stalls or the program is stopped from outside. It pauses a
   flight, whether it's mine or one that I'm watching, and leaves any other screen as it was.
 - From the start of an interruption until the screen is back, only q, Ctrl-C and Ctrl-Z work. No
-  key is read during a stall, so those three act when it ends, and the others are lost from its
-  first moment. After a shorter stall they all act.
+  key is read during a stall, so the first of those three acts when it ends, and the others are lost
+  from its first moment. After a shorter stall they all act.
 - A stall is counted from the first frame that the terminal doesn't take, so one that comes while a
   paused game has nothing to draw isn't an interruption. Linux reports progress in steps of about
   3.5 KB, so a terminal that takes under 2 KB a second counts as stalled.
@@ -100,8 +101,8 @@ that. So for now such a win sets no best time, and adds no stars to the list.
 - `t` works until the watched Pip has perched, and the line of keys offers it for just that long.
 - From then on the keys, the panel and the news are those of any other night. But the news of the
   last watched landing keeps its watched words and color, until my own first landing or miss.
-- A win shows its time and stars, and says that it isn't recorded (rule 12). Like any win, it tries
-  to save my other best times.
+- A win shows its time and stars, and says that it isn't recorded (rule 12). It adds no stars to the
+  list. Like any win, it tries to save my other best times.
 - A flight that I take over before its clock has moved is all my own, so it counts. So does one that
   I restart.
 

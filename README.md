@@ -32,6 +32,8 @@ It needs a UTF-8 terminal of at least 72 by 23, and looks best in 24-bit color.
   spire. But 7, 8 and 9 can't climb a storey on their wings, so drop someone weighty on them.
 - A flight comes back paused after Ctrl-Z, after the terminal was too small, and after it has been
   frozen for two seconds. Until the screen is back, you can quit, but other keys do nothing.
+  But the game can't see a freeze behind a buffer that goes on taking its output, as a frozen SSH
+  link does. The flight then goes on unseen, and may miss. `r` starts the night again.
 - The panel says where you're heading. While you glide over a ledge that you'd otherwise pass, it
   reads "↓ now lands on ledge 4" or "↓ now lands at home" instead, with that landing's launch.
 - A miss puts you back at the lowest ledge, and five seconds on the clock.
@@ -42,7 +44,8 @@ It needs a UTF-8 terminal of at least 72 by 23, and looks best in 24-bit color.
 - The wild nights are on the list's last row. Choose one with ← and →, or type its number.
 - While you watch, the panel shows each key. Space pauses, and Esc takes you back to where you were.
 - A flight that you take over comes to you paused, and replaces any night of your own. Play it on to
-  the roof for practice: a best time has to be your own flight from dusk.
+  the roof for practice. The win shows its stars, but sets no best time and adds no stars to the
+  list, since those have to be your own flight from dusk.
 
 ## Records
 Each night's best time is saved at the win, in the folder `one-ledge-too-few` under
@@ -86,7 +89,7 @@ often a tick comes and all that's drawn are only tested.
 - The clock runs only during a flight, and a pause changes nothing in the game.
 - A restart begins the same night afresh. Going back (Esc) from your own flight only pauses it, and
   does nothing in your own pause. Leaving (`x`) works only from your own pause or after a win.
-- Nothing but restarting, leaving or taking over gives up a night that you haven't won.
+- Short of quitting, only restarting, leaving or taking over gives up a night that you haven't won.
 - For a flight of up to 80 seconds, the formula for a wild night's par gives 1.5 times that, rounded
   up to a multiple of five seconds. That it's given the watched flight's time is only tested.
 
