@@ -107,8 +107,8 @@ often a tick comes and all that's drawn are only tested.
 - A save keeps the better time for each night, yours or the file's, and won't replace records that
   it finds damaged. Noticing damage, and reading and writing the file itself, are only tested.
 - A win counts as saved exactly when the save reports none of your best times missing from the file,
-  and that stands until the next win. That the win and the list then say "Not saved", or don't, is
-  only tested.
+  and only another win or save changes that. That the win and the list then say "Not saved", or
+  don't, is only tested.
 - No file is written except by saving the records.
 
 ## What's only tested
