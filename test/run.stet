@@ -42,11 +42,13 @@ fn main() {
   wait_for(terminal, edit screen, "◆ ◆ ◆ ◇")
   wait_for(terminal, edit screen, "Missed!")
 
-  // Every wild night can be shown, and the last can be watched and taken over.
-  terminal.add(" ".bytes)
+  // A held Esc stops at the pause, and doesn't swallow the key after it.
+  terminal.add("\x1b".repeat(30).bytes)
   wait_for(terminal, edit screen, "PAUSED")
-  terminal.add("x".bytes)
+  terminal.add("\x1bx".bytes)
   wait_for(terminal, edit screen, "Total: 0 stars")
+
+  // Every wild night can be shown, and the last can be watched and taken over.
   terminal.add("k".bytes)
   for number in 2..=999 {
     terminal.add("l".bytes)
