@@ -1,11 +1,5 @@
 # Notes
 
-## Open question
-Does rule 16 cover a key that follows Esc and then `[`, `O`, `]`, `P` or `_`? The game doesn't use
-those five, but after Esc they begin other keys and a terminal's replies: Esc, `O` and `Q` are F2.
-So for now, if all three arrive together, as in a short stall, they may be read as that, and none
-acts.
-
 ## Rules that must always hold
 1. Nobody is lost or doubled. During play one gargoyle is airborne, and each ledge holds one.
 2. When I come down on a ledge I land on it, and its occupant is the one that I steer next.
@@ -29,42 +23,46 @@ acts.
     doesn't move until I go on.
 14. After `t`, only my keys steer.
 15. Esc and the arrows, however they arrive, never give up a night of mine that I haven't won.
-16. Outside an interruption, Esc never swallows a key of the game that follows it.
-17. While the list shows a best time that couldn't be saved, it says so.
+16. Outside an interruption, Esc never swallows a key of the game that follows it. Both act, in
+    order, however close together they arrive. This has one limit: Esc, then one of `[`, `O`, `]`,
+    `P` and `_`, then a third key, all arriving together, may be read as one other key, so that none
+    acts.
+17. While the list shows a best time that couldn't be saved, it says "Not saved". Every win tries to
+    save all my best times, even a win that betters none, and says "Not saved" too if any is left
+    unsaved. While the records can't be read, a win counts none as saved, even one that was saved
+    before. If I have no best times, no screen says it.
 
 ## Other rules
+These are the ones that neither SPEC.md nor README.md gives.
+
+### Flying
 - A climbing wingbeat adds a fixed height, which the pars depend on. With a storey as 10,000, the
   lifts are Pip 3600, Wisp 3300, Fenn 3000, Moss 2800, Clink 2600, Husk 2400, Drum 1400, Ogg 1200
   and Brute 1000. Speeds are whole numbers, so a beat can add up to 85 less.
 - A sitter leaves at 1.8 × lander ÷ (lander + sitter) of the arrival speed, but always fast enough
-  to rise 0.4 storeys, and never for more than about 5.3.
-- The arrival speed is the lander's speed at the height of the ledge, wherever the ticks fall.
-- A new flyer hangs at its takeoff point for 0.4 seconds. The clock runs and wingbeats count, but
-  ↓ can't cancel the launch yet.
+  to rise 0.4 storeys, and never for more than about 5.3. The arrival speed is the lander's speed at
+  the height of the ledge, wherever the ticks fall.
+- The first flyer, and one that has missed, takes off with the least launch and four wingbeats. If
+  two ledges are lowest, it's from the one at the chart's left edge.
+- While a new flyer waits at its takeoff point, the clock runs and wingbeats count, but ↓ can't
+  cancel the launch yet.
+- Asking for the glide that's already under way costs no wingbeat.
 - A flyer that's left alone comes back down on the ledge that it left, and bumps its sitter, unless
   it's Pip coming down on the open roof.
-- The roof takes nobody until every ledge holds its owner. Until then a flyer passes in front of it.
 - Someone who is at home can be bumped out again.
-- The first flyer, and one that has missed, takes off above the lowest ledge with the least launch
-  and four wingbeats. If two ledges are lowest, it's the one at the chart's left edge.
-- Asking for the glide that's already under way costs no wingbeat.
-- `▸` is only about height, so it can mark a storey whose ledges are out of reach.
-- `▸` never promises too much, so a storey that would be cleared by less than 0.04 may have no mark
-  until the wingbeats are spent.
+- Until every ledge holds its owner, a flyer passes in front of the roof.
+
+### The screen
+- A storey that would be cleared by less than 0.04 may have no `▸` until the wingbeats are spent.
+- On the chart, the roof's words move aside while the flyer would touch them.
 - Every character of the heading, the panel and the line of keys has a contrast of at least 2.5 to 1
   with its background, in 24-bit color.
-- On the chart, the roof's words move aside while the flyer would touch them.
-- Time is the score. There's no deadline, and a night can't be lost.
-- A win within par earns three stars, within twice par two, and any other win one.
-- Every night is open from the start.
+
+### The clock and interruptions
 - The clock counts ticks of 40 ms. If the terminal can't keep up, the flight and the clock slow down
-  together, and if it takes no output at all they stop. Frames that wait in a buffer on the way, as
-  over SSH, count as taken.
-- The clock stops during a pause. An arrow ends a pause, and steers as well.
-- It takes up to 50 ms to tell Esc from an arrow's first byte. My flight and its clock wait for
-  that.
-- Esc and the next key both act, in order, however close together they arrive. So Alt and a key
-  count as those two, where the terminal sends them that way.
+  together, and if it takes no output at all they stop.
+- My flight and its clock also wait while Esc is told from an arrow's first byte, which takes up to
+  50 ms.
 - An interruption is a terminal that's too small, Ctrl-Z, or two seconds or more in which the
   terminal takes no output, as when it stalls or the program is stopped from outside. It pauses a
   flight, whether it's mine or one that I'm watching, and leaves any other screen as it was.
@@ -76,46 +74,34 @@ acts.
   3.5 KB, so a terminal that takes under 2 KB a second counts as stalled.
 
 ### Wild nights
-- No two of the 999 have the same ledges. Nights 1 to 5 have four, and each further five add one, up
-  to eight. They're on at least three storeys.
+- Nights 1 to 5 have four ledges, and each further five add one, up to eight. They're on at least
+  three storeys, and no two nights have the same ledges.
 - Nights 1 to 5 have none of 7, 8 and 9. From night 6, one of those sits at least a storey below its
   home at dusk, and Husk is there to lift it.
-- The par is the watched flight's time × 1.5, rounded up to a multiple of five seconds. It's never
-  over two minutes.
-- When the game starts, the seventh row has the lowest number that I haven't won, or 1 if I've won
-  them all. After that it keeps the number that I last chose or played.
+- No par is over two minutes.
+- When the game starts, the list's last row has the lowest number that I haven't won, or 1 if I've
+  won them all. After that it keeps the number that I last chose or played.
 - On that row ← and → wrap round. On the other rows they move as ↑ and ↓ do, and digits do nothing.
 - Digits typed in a row make a number, a fourth starts afresh, and a leading 0 is ignored. Any other
   key ends the number, but waiting doesn't. A tower appears within a fifth of a second.
 - After a win, space goes on to the next number. From 999, and from Full House, it goes to the list.
 
-### Watching
-- The flight is the same every time, never misses, and wins within par. It needn't be the fastest.
-- It presses at most five keys a second, and the panel lists each leap's keys as they're pressed.
-- The panel says where the leap will really end, and never where ↓ lands, since my ↓ does nothing
-  (rule 9). The chart's dots and `✗` are still about the flight with no key pressed.
-- The news never calls a move a mistake, even if it bumps someone out of their home.
-- Once Pip has perched, it waits and shows its time, with no stars.
-
-### Taking over
-- `t` works until the watched Pip has perched, and the line of keys offers it for just that long.
-- From then on the keys, the panel and the news are those of any other night. But the news of the
-  last watched landing keeps its watched words and color, until my own first landing or miss.
-- A win shows its time and stars, and says that it isn't recorded (rule 12). It adds no stars to the
-  list. Like any win, it tries to save my other best times.
-- A flight that I take over before its clock has moved is all my own, so it counts. So does one that
-  I restart.
+### Watching and taking over
+- The watched flight is the same every time, needn't be the fastest, and presses at most five keys a
+  second.
+- Its panel says where the leap will really end, and never where ↓ lands, since my ↓ does nothing
+  (rule 9).
+- Its news never calls a move a mistake, even if it bumps someone out of their home. After `t`, that
+  news keeps its words and color until my own first landing or miss.
+- Once Pip has perched, it waits and shows its time, with no stars. The line of keys offers `t` only
+  until then.
+- A win that I took over says that it isn't recorded (rule 12). But a flight that I take over before
+  its clock has moved is all my own, so it counts, and so does one that I restart.
 
 ### Records
-- A win is saved before its screen is drawn. Nothing is written before a win, or outside the
-  records' folder, apart from making the folders above it.
-- Two copies may run at once, and the better time for each night is kept. A copy learns of the
-  other's times when it starts and at each of its own wins.
+- Nothing is written outside the records' folder, apart from making the folders above it.
+- Two copies may run at once. Each learns of the other's times when it starts and at each of its own
+  wins. A save gives up if another copy holds the records for three seconds.
 - Being killed while saving leaves the old records or the new.
-- Records that are damaged or unreadable are left untouched, and the list says "Records can't be
-  read". So it does if neither XDG_STATE_HOME nor HOME is set.
-- Every win tries to save all my best times, even a win that betters none. It says "Not saved" if
-  any of them is still unsaved, as when another copy holds the records for three seconds. So does
-  the list, from then until a save has them all. If I have no best times, no screen says it.
-- While the records can't be read, none of my best times counts as saved at a win, even one that was
-  saved before.
+- The list says "Records can't be read" if they're damaged or unreadable, or if neither
+  XDG_STATE_HOME nor HOME is set.
