@@ -1,60 +1,103 @@
 # One Ledge Too Few
 
-A game for the terminal. At dusk the gargoyles are all on the wrong ledges of a round tower, and one
-is in the air. Steer it onto a ledge, and whoever sat there is bumped into flight, and is yours to
-steer. Get everyone home, and then perch Pip on the roof. There are six nights with names and 999
-wild ones, each with a par time.
+This is a game for the terminal. At dusk the gargoyles are all on the wrong ledges of a round tower,
+and one is in the air. Steer it onto a ledge, and whoever sat there is bumped into flight, and is
+yours to steer. Get everyone home, and then perch Pip on the roof. There are six nights with names
+and 999 wild ones, and all are open from the start.
+
+## Building it
+The game is written in Stet. From this folder, the first command builds it and the second starts it.
 
     stet build
     tmp/main
 
 It needs a UTF-8 terminal of at least 72 by 23, and looks best in 24-bit color.
 
+## Your first leap
+The game opens on the list of nights, with The Porch chosen.
+
+1. Press space. The night begins, paused, with Wisp in the air.
+2. Press →. Wisp hangs for a moment, and then glides to the right.
+3. When the panel reads "↓ now lands at home", press ↓. Those words come less than a second after
+   the →, and stay for half a second. If you're too late, `r` starts the night again.
+4. Wisp lands, the news at the foot of the panel reads "Wisp is home.", and the heading has
+   "home 1/3". Moss was on that ledge, so Moss is flying now.
+5. Press space to pause and plan. The Porch's hint takes the place of the news until you press space
+   again.
+
 ## How to play
+A gargoyle's number is its weight, and its home is the ledge with that number. Pip's home is the
+roof, which opens once everyone else is home.
+
+Each leap has four wingbeats, and you land only on the way down. The faster and heavier the lander
+is, the higher the sitter flies, so Brute (9) can send Pip (1) to the spire. But 7, 8 and 9 can't
+climb a storey on their wings, so drop someone weighty on them.
+
+Time is the score, and a night has no deadline and can't be lost. A miss puts you back at the lowest
+ledge, and adds five seconds to the clock. A win within the night's par earns three stars, one
+within twice par earns two, and any other earns one.
+
 | Key | What it does |
 |-|-|
 | ← → or h l | Spends a wingbeat to glide round the tower |
 | ↑ or k | Spends a wingbeat to climb, or to stop a fall |
 | ↓ or j | Stops gliding. If you weren't gliding, it stops climbing. Both are free |
-| Space or Enter | Begins, pauses, or goes on to the next night |
+| Space or Enter | Begins a night, pauses, ends a pause, or goes on to the next night |
 | Esc | Pauses a flight, leaves watching, or after a win goes to the list of nights |
 | x | While your own night is paused, or after a win, goes to the list of nights |
 | w | On the list, while paused or after a win, watches the game fly that night |
 | t | While you watch, takes over the flight where it is |
-| r, q | Restarts the night, quits |
+| r | Restarts the night |
+| q | Quits |
 
-- Letters work in either case.
-- Esc does nothing in your own pause, so it's safe to hold. An arrow that arrives in pieces, as over
-  a slow link, may count as Esc. On most terminals, Alt and a key count as Esc and then that key.
-- Each leap has four wingbeats. You land only on the way down.
-- A gargoyle's number is its weight, and its home is the ledge with that number.
-- The faster and heavier the lander, the higher the sitter flies. Brute (9) can send Pip (1) to the
-  spire. But 7, 8 and 9 can't climb a storey on their wings, so drop someone weighty on them.
-- A flight comes back paused after Ctrl-Z, after the terminal was too small, and after it has been
-  frozen for two seconds. Until the screen is back, you can quit, but other keys do nothing.
-  But the game can't see a freeze behind a buffer that goes on taking its output, as a frozen SSH
-  link does. The flight then goes on unseen, and may miss. `r` starts the night again.
-- The panel says where you're heading. While you glide over a ledge that you'd otherwise pass, it
-  reads "↓ now lands on ledge 4" or "↓ now lands at home" instead, with that landing's launch.
-- A miss puts you back at the lowest ledge, and five seconds on the clock.
-- The chart shows the tower unrolled. `(3)` is a gargoyle, `━4━` a ledge and `♥` someone at home.
-  Dots show your path with no key pressed, and `▸` marks the storeys that you're sure to reach if
-  you spend the rest of your wingbeats on ↑ before you fall any further. That leaves none for a new
-  glide.
-- The wild nights are on the list's last row. Choose one with ← and →, or type its number.
-- While you watch, the panel shows each key. Space pauses, and Esc takes you back to where you were.
-- A flight that you take over comes to you paused, and replaces any night of your own. Play it on to
-  the roof for practice. The win shows its stars, but sets no best time and adds no stars to the
-  list, since those have to be your own flight from dusk.
+Letters work in either case. On the list, ↑ and ↓ choose a night. The wild nights are on its last
+row, where you choose one with ← and →, or type its number.
 
-## Records
-Each night's best time is saved at the win, in the folder `one-ledge-too-few` under
-`$XDG_STATE_HOME`, or under `~/.local/state` if that's unset or empty. If a win says "Not saved",
-your best times last until you quit, and the next win tries again. The list says so too, until a
-save has them all.
+The clock stops during a pause. An arrow ends your own pause and steers as well, but Esc does
+nothing there, so it's safe to hold.
+
+### The panel and the chart
+The panel says where you're heading. While you glide over a ledge that you'd otherwise pass, it
+reads "↓ now lands on ledge 4" or "↓ now lands at home" instead, with that landing's launch.
+
+The chart shows the tower unrolled. `(3)` is a gargoyle, `━4━` is a ledge and `♥` is someone at
+home. Dots show your path with no key pressed, and `✗` shows where that path hits the ground. `▸`
+marks the storeys that you're sure to reach if you spend the rest of your wingbeats on ↑ before you
+fall any further. That leaves none for a new glide, so a marked storey's ledges may be out of reach.
+
+### Watching and taking over
+Press `w` to watch the game fly a night. The panel lists each leap's keys as they're pressed. Space
+pauses, and Esc takes you back to where you were.
+
+A flight that you take over with `t` comes to you paused, and replaces any night of your own. Play
+it on to the roof for practice. The win shows its time and stars, but sets no best time and adds no
+stars to the list, since those have to be your own flight from dusk.
+
+### Interruptions
+A flight comes back paused after Ctrl-Z, after the terminal was too small, and after the terminal
+has been frozen for two seconds. Until the screen is back you can quit or suspend the game, but
+other keys do nothing.
+
+### Records
+Each night's best time is saved at the win, in the file `records`. That's in the folder
+`one-ledge-too-few` under `$XDG_STATE_HOME`, or under `~/.local/state` if that's unset or empty. If
+a win says "Not saved", your best times last until you quit, and the next win tries again. The list
+says so too, until a save has them all.
 
 If the list says "Records can't be read", the game leaves them untouched and saves nothing. To start
 afresh, quit every copy of the game, and then remove that folder or move it away.
+
+## Limits
+- The game can't see a freeze behind a buffer that goes on taking its output, as a frozen SSH link
+  does. The flight then goes on unseen, and may miss. `r` starts the night again.
+- An arrow that arrives in pieces, as over a slow link, may count as Esc. On most terminals, Alt and
+  a key count as Esc and then that key.
+- Esc, then one of `[`, `O`, `]`, `P` and `_`, then a third key, all arriving together, may be read
+  as one other key, so that none acts. For example, Esc, `O` and `Q` have the same bytes as F2.
+- The file `records` can't be a link out of its folder, and the list says "Records can't be read" if
+  it is. The whole folder can be a link.
+- A relative `XDG_STATE_HOME` is taken from the folder that the game starts in, so a game that's
+  started elsewhere has other records.
 
 ## What's proved
 These hold for any tower and any keys, unless a number overflows, which is checked as the game runs.
