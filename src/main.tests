@@ -7,6 +7,7 @@ import unix { FakeTerminal }
 import extra/tui
 import ./app { Mode }
 import ./flight { Glide, Steer }
+import ./keyboard { arrow, ctrl_c, ctrl_z, enter, esc, f2, paste, unused_keys }
 import ./night_id { NightId, NightNumber }
 import ./pilot { keys_for, read_route, routes }
 import ./score { stopwatch }
@@ -59,7 +60,7 @@ fn resize_after(time: Duration, columns: Int, rows: Int) {
 // Begins the first night with a glide to the right. At 580 ms the clock reads 0:00.5.
 fn glide_and_quit_after(time: Duration) {
   run_as_written()
-  Stdin.after(100ms, " \x1b[C")
+  Stdin.after(100ms, " {arrow(:right)}")
   Stdin.after(time, "q")
 }
 
@@ -180,7 +181,7 @@ test "a flight comes back paused after a stall of two seconds or more, and ↑ i
   // The terminal stalls on the frame of the next tick, at 600 ms.
   end = 600ms + each(2s, 4s)
   glide_and_quit_after(end + 1s)
-  Stdin.after(end - 500ms, "\x1b[A")
+  Stdin.after(end - 500ms, arrow(:up))
   with Stdout = StalledTerminal(580ms, end) { expect main() == 0 }
   expect ends_gliding("0:00.6", is_paused: true)
 }
@@ -194,7 +195,7 @@ test "a flight goes on by itself after a shorter stall" {
 
 test "a flight comes back paused after Ctrl-Z" {
   glide_and_quit_after(2s)
-  Stdin.after(580ms, "\x1a")
+  Stdin.after(580ms, ctrl_z)
   Signals.after(1s, :cont)
   expect main() == 0 and ends_gliding("0:00.5", is_paused: true)
 }
@@ -240,7 +241,7 @@ fn interrupt(
       resize_after(end, 80, 24)
     }
     :ctrl_z => {
-      Stdin.after(start, "\x1a")
+      Stdin.after(start, ctrl_z)
       Signals.after(end, :cont)
     }
     // A paused game draws nothing, so this gives the terminal a frame to stall on.
@@ -250,20 +251,10 @@ fn interrupt(
   StalledTerminal(if interruption == :stall { start } else { end }, redrawn)
 }
 
-// The last two have a q in them, and aren't that key.
-table Key | bytes: Str {
-  up      | "\x1b[A"
-  down    | "j"
-  left    | "h"
-  space   | " "
-  escape  | "\x1b"
-  restart | "r"
-  leave   | "x"
-  f2      | "\x1bOQ"
-  paste   | "\x1b[200~quick\x1b[201~"
-}
+const keys_to_lose: List<Text> = [arrow(:up), "j", "h", " ", esc, "r", "x", f2, paste]
 
-type Keys = List<Key> where it.size <= 6
+type KeyIndex = Int where 0 <= it < keys_to_lose.size
+type Keys = List<KeyIndex> where it.size <= 6
 type Ticks = Int where 0 <= it <= 12
 
 fn expect_no_harm(
@@ -283,7 +274,7 @@ fn expect_no_harm(
 
   // The keys are spread out, with the last just before the screen is back.
   for index, key in keys {
-    Stdin.after(start + (redrawn - 5ms - start) * (index + 1) / keys.size, key.bytes)
+    Stdin.after(start + (redrawn - 5ms - start) * (index + 1) / keys.size, keys_to_lose[key])
   }
 
   Stdin.after(redrawn + 400ms, "q")
@@ -311,17 +302,18 @@ test "after any interruption, with any keys in it, all is as it was and a flight
 
 test "a key that only just beats the screen back is lost too, in every mode" {
   (interruption, mode) = (each(Interruption.all), each(Mode.all))
-  expect_no_harm(interruption, 0, mode, 0, 0, each(0, 11), [each(Key.left, :escape)])
+  key = keys_to_lose.find(each("h", esc)) else panic("it isn't listed")
+  expect_no_harm(interruption, 0, mode, 0, 0, each(0, 11), [key])
 }
 
 test "the keys that quit work in any interruption" {
   run_as_written()
   interruption = each(Interruption.all)
   (key, ending) =
-    each(("q", ui.Ending.quit), ("Q", ui.Ending.quit), ("\x03", ui.Ending.interrupted))
+    each(("q", ui.Ending.quit), ("Q", ui.Ending.quit), (ctrl_c, ui.Ending.interrupted))
   end = 30ms + interruption.least_time
   terminal = interrupt(interruption, 30ms, end, end)
-  Stdin.after(50ms, "\x1b")
+  Stdin.after(50ms, esc)
   Stdin.after(110ms, key)
   Stdin.after(end + 1s, "q")  // This is only read if that key was lost.
   var app = app_in(0, :flying)
@@ -337,7 +329,7 @@ QuickPlayer is Stdout {
 
   fn write_unbuffered(self, data: [u8], more_ms: Int) -> Stdout.write_unbuffered {
     ending = Stdout.write_unbuffered(data, more_ms)
-    if data.contains("PAUSED") { Stdin.input.extend("\x1b[A") }
+    if data.contains("PAUSED") { Stdin.input.extend(arrow(:up)) }
     ending
   }
 }
@@ -375,7 +367,7 @@ test "keys stay lost until the paused frame is taken, and not just the one that 
 
 test "an Esc that comes just before a long stall doesn't end the night after it" {
   glide_and_quit_after(4s)
-  Stdin.after(590ms, "\x1b")
+  Stdin.after(590ms, esc)
   with Stdout = StalledTerminal(580ms, 3s) { expect main() == 0 }
   expect ends_gliding("0:00.5", is_paused: true)
 }
@@ -432,13 +424,13 @@ test "Q quits too" {
   run_as_written()
   Stdin.after(100ms, " ")
   Stdin.after(200ms, "Q")
-  Stdin.after(1s, "\x03")  // This is only read if Q did nothing.
+  Stdin.after(1s, ctrl_c)  // This is only read if Q did nothing.
   expect main() == 0
 }
 
 test "Ctrl-C isn't a success" {
   run_as_written()
-  Stdin.after(1s, "\x03")
+  Stdin.after(1s, ctrl_c)
   expect main() == 130
 }
 
@@ -459,7 +451,7 @@ test "any interruption pauses the watching, and an Esc or a t in it is lost" {
   interruption = each(Interruption.all)
   end = 430ms + interruption.least_time
   terminal = interrupt(interruption, 430ms, end, end)
-  Stdin.after(450ms, each("\x1b", "t"))
+  Stdin.after(450ms, each(esc, "t"))
   Stdin.after(end + 1s, "q")
   var app = app_in(0, :paused)
   app.begin_watching()
@@ -517,20 +509,20 @@ fn gliding() -> App {
 
 test "a pause outlasts a held Esc, an arrow in pieces, and more Escs than watching needs" {
   run_as_written()
-  Stdin.after(0ms, "\x1b")
-  for repeat in 0..30 { Stdin.after(500ms + 33ms * repeat, "\x1b") }
+  Stdin.after(0ms, esc)
+  for repeat in 0..30 { Stdin.after(500ms + 33ms * repeat, esc) }
   stage = each(0..=3)
   if stage >= 1 {
-    Stdin.after(2s, "\x1b")
-    Stdin.after(2100ms, "[A")
+    Stdin.after(2s, esc)
+    Stdin.after(2100ms, arrow(:up)[1..])
   }
 
   if stage >= 2 {
     Stdin.after(2500ms, "w")
-    for repeat in 0..5 { Stdin.after(3500ms + 100ms * repeat, "\x1b") }
+    for repeat in 0..5 { Stdin.after(3500ms + 100ms * repeat, esc) }
   }
 
-  if stage == 3 { Stdin.after(4400ms, "\x1b[A") }
+  if stage == 3 { Stdin.after(4400ms, arrow(:up)) }
   Stdin.after(4500ms, "q")
   var app = gliding()
   expect run_on_screen(edit app) == :quit and app.watch is none
@@ -541,21 +533,13 @@ test "a pause outlasts a held Esc, an arrow in pieces, and more Escs than watchi
   }
 }
 
-// A terminal sends an arrow as Esc, then [ or O, and then a letter. Each byte waits for its own
-// gap.
+// An arrow, or else Esc, each of whose bytes waits for its own gap.
 type SlowKey { arrow: (Bool, Steer)?, gaps_ms: [GapMs; 3] }
 type GapMs = Int where 0 <= it <= 120
 
-table arrow_letter(arrow: Steer) -> Str {
-  :up    => "A"
-  :down  => "B"
-  :right => "C"
-  :left  => "D"
-}
-
 fn SlowKey.bytes(self) -> Text {
-  (is_keypad, arrow) = @arrow else return "\x1b"
-  "\x1b{if is_keypad { "O" } else { "[" }}{arrow_letter(arrow)}"
+  (is_keypad, steer) = @arrow else return esc
+  arrow(steer, is_keypad)
 }
 
 test "Esc and the arrows, however they arrive, never give up a night that I haven't won" (
@@ -586,7 +570,7 @@ test "Esc and the arrows, however they arrive, never give up a night that I have
 test "Esc stops the clock as it's pressed, wherever that falls between two ticks" {
   run_as_written()
   delay = each(5ms, 20ms, 35ms)
-  Stdin.after(delay, "\x1b")
+  Stdin.after(delay, esc)
   Stdin.after(1s, "q")
   var app = gliding()
   expect run_on_screen(edit app) == :quit and app.mode == :paused and app.game == gliding().game
@@ -594,8 +578,8 @@ test "Esc stops the clock as it's pressed, wherever that falls between two ticks
 
 test "an arrow whose bytes arrive 20 ms apart climbs, and the flight waits only for those" {
   run_as_written()
-  Stdin.after(10ms, "\x1b")
-  Stdin.after(30ms, "[A")
+  Stdin.after(10ms, esc)
+  Stdin.after(30ms, arrow(:up)[1..])
   Stdin.after(420ms, "q")
   var app = gliding()
   expect run_on_screen(edit app) == :quit and app.mode == :flying
@@ -605,21 +589,21 @@ test "an arrow whose bytes arrive 20 ms apart climbs, and the flight waits only 
 // Presses Esc and then a key in a stall, which begins with the first frame.
 fn press_in_a_stall(edit app: App, stall: Duration, key: Str) -> ui.Ending {
   run_as_written()
-  Stdin.after(300ms, "\x1b")
+  Stdin.after(300ms, esc)
   Stdin.after(900ms, key)
   Stdin.after(stall + 100ms, "q")
   with Stdout = StalledTerminal(0ms, stall) { run_on_screen(edit app) }
 }
 
 test "Esc and then q or Ctrl-C in a short stall end the game" {
-  (key, ending) = each(("q", ui.Ending.quit), ("\x03", ui.Ending.interrupted))
+  (key, ending) = each(("q", ui.Ending.quit), (ctrl_c, ui.Ending.interrupted))
   var app = gliding()
   expect press_in_a_stall(edit app, 1200ms, key) == ending and Stdin.scheduled.size == 1
 }
 
 test "Esc and then any other key in a short stall both act" {
   (key, texts) = each(
-    ("\x1b[A", ["space: pause", "◆ ◆ ◇ ◇"]),
+    (arrow(:up), ["space: pause", "◆ ◆ ◇ ◇"]),
     (" ", ["space: pause", "◆ ◆ ◆ ◇"]),
     ("r", ["PAUSED", "◆ ◆ ◆ ◆"]),
     ("w", ["WATCHING", "Keys:"]),
@@ -638,15 +622,15 @@ test "Esc and r in a long stall are both lost" {
 
 test "Esc and then ↑ or q both act, 30 ms apart or in one write" {
   run_as_written()
-  key = each("\x1b[A", "q")
+  key = each(arrow(:up), "q")
   if each(false, true) {
-    Stdin.after(0ms, "\x1b{key}")
+    Stdin.after(0ms, esc + key)
   } else {
-    Stdin.after(0ms, "\x1b")
+    Stdin.after(0ms, esc)
     Stdin.after(30ms, key)
   }
 
-  Stdin.after(200ms, "\x03")  // This is only read if q didn't quit.
+  Stdin.after(200ms, ctrl_c)  // This is only read if q didn't quit.
   var app = gliding()
   expect (run_on_screen(edit app) == :quit) == (key == "q")
   if key != "q" { expect app.mode == :flying and app.game.flight.beats == 2 }
@@ -654,11 +638,11 @@ test "Esc and then ↑ or q both act, 30 ms apart or in one write" {
 
 test "a whole ↑ climbs once, and F1, F5 and Home change nothing" {
   run_as_written()
-  key = each("\x1b[A", "\x1bOA", "\x1bOP", "\x1b[15~", "\x1b[H", "\x1bOH", "\x1b[1~")
+  key = each([arrow(:up), arrow(:up, is_keypad: true)] + unused_keys)
   Stdin.after(0ms, key)
   Stdin.after(100ms, "q")
   var app = gliding(), expected = gliding()
-  if key.ends_with("A") { expected.press_arrow(:up) }
+  if not unused_keys.has(key) { expected.press_arrow(:up) }
   for _ in 0..2 { expected.tick() }
   expect run_on_screen(edit app) == :quit and app == expected
 }
@@ -666,8 +650,33 @@ test "a whole ↑ climbs once, and F1, F5 and Home change nothing" {
 // Every key of the game, and some that it doesn't use. After Esc, the last four could also begin a
 // longer sequence.
 const keys_after_escape: List<Text> = [
-  "\x1b[A", "\x1b[B", "\x1bOC", "\x1bOD", "h", "j", "K", "L", " ", "\r", "\x1b", "r", "w", "t", "x",
-  "X", "7", "q", "Q", "\x03", "\x1a", "y", "é", "[", "O", "P", "]",
+  arrow(:up),
+  arrow(:down),
+  arrow(:right, is_keypad: true),
+  arrow(:left, is_keypad: true),
+  "h",
+  "j",
+  "K",
+  "L",
+  " ",
+  enter,
+  esc,
+  "r",
+  "w",
+  "t",
+  "x",
+  "X",
+  "7",
+  "q",
+  "Q",
+  ctrl_c,
+  ctrl_z,
+  "y",
+  "é",
+  "[",
+  "O",
+  "P",
+  "]",
 ]
 
 // What keys can change, and a few ticks can't.
@@ -689,9 +698,9 @@ fn after_escape_and_key(start: App, key: Str, gap: Duration, is_stalled: Bool) -
   with Stdin = FakeStdin { input: [], stays_open: true },
       Stdout, Console = FakeStdout.new(),
       Signals = FakeSignals.new() {
-    Stdin.after(10ms, "\x1b")
+    Stdin.after(10ms, esc)
     Stdin.after(10ms + gap, key)
-    if key == "\x1a" { Signals.after(end + 20ms, :cont) }
+    if key == ctrl_z { Signals.after(end + 20ms, :cont) }
     Stdin.after(end + 60ms, "q")
     ending = with Stdout = StalledTerminal(0ms, if is_stalled { end } else { 0ms }) {
       run_on_screen(edit app)
@@ -785,7 +794,7 @@ test "the list says that a time isn't saved, until a later win saves it" {
   var app = start_small_game()
   expect win_the_porch(edit app, routes[0]).contains("Not saved")
   row = "★★★ {stopwatch(app.game.time)}"
-  for keys in ["x", "w\x1b", " l x"] {
+  for keys in ["x", "w{esc}", " l x"] {
     screen = screen_after(edit app, keys)
     expect [row, "Not saved", "Land on a ledge", "stop gliding, then drop"].all(
       text => screen.contains(text)
@@ -831,7 +840,7 @@ test "whatever the disk does, Not saved is shown just when the last win left a t
       :fast_win => win = win_the_porch(edit app, routes[0])
       :slow_win => win = win_the_porch(edit app, slow_route)
       :win_taken_over => win = take_over_and_win(edit app)
-      :watch => _ = screen_after(edit app, "w\x1b")
+      :watch => _ = screen_after(edit app, "w{esc}")
       :begin_and_leave => _ = screen_after(edit app, " l ")
       :fill_disk => Fs.free_bytes = 0
       :deny_records => Fs.denied = ["{records_folder}/records"]

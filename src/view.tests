@@ -3,23 +3,11 @@ import random
 import ./app { Mode }
 import ./flight { Steer, windup_ticks }
 import ./game { Game }
+import ./keyboard { all_keys, arrow, enter, esc, letter }
 import ./night_id { NightId }
 import ./nights { nights }
 import ./pilot { keys_for, read_route, routes }
 import ./route { find_route }
-
-table arrow(steer: Steer) -> Str {
-  :up    => "\x1b[A"
-  :down  => "\x1b[B"
-  :right => "\x1b[C"
-  :left  => "\x1b[D"
-}
-
-// Every key but q, with one of the digits, and two keys that mean nothing.
-const all_keys: List<Text> = [
-  "h", "j", "k", "l", "\x1b[A", "\x1b[B", "\x1b[C", "\x1b[D", " ", "\r", "\x1b", "r", "w", "t", "7",
-  "x", "y", "\t",
-]
 
 type Player { app: App, session: ui.Session }
 
@@ -127,9 +115,9 @@ test "the clock runs at the same rate on every night" {
 }
 
 test "h, j, k and l do what the arrows do" {
-  (letter, steer) = each(("h", Steer.left), ("j", Steer.down), ("k", Steer.up), ("l", Steer.right))
+  steer = each(Steer.all)
   var by_letter = Player.new(), by_arrow = Player.new()
-  by_letter.press("h{letter}")
+  by_letter.press("h{letter(steer)}")
   by_arrow.press("h{arrow(steer)}")
   expect by_letter.app == by_arrow.app and by_letter.app.mode == :flying
 }
@@ -150,10 +138,10 @@ test "every letter does the same in either case, in every mode and on a small te
   start = lower.app
 
   // Nothing follows a quit, so q comes last.
-  for letter in "abcdefghijklmnoprstuvwxyzq".chars {
+  for key in "abcdefghijklmnoprstuvwxyzq".chars {
     (lower.app, upper.app) = (start, start)
-    lower.press("{letter}")
-    upper.press("{letter}".upper_ascii())
+    lower.press("{key}")
+    upper.press("{key}".upper_ascii())
     expect upper.app == lower.app and upper.session.has_quit() == lower.session.has_quit()
   }
 }
@@ -228,13 +216,13 @@ test "each key does its own job and no other, in every mode" {
   start = player.app
   for key in all_keys {
     var expected = copy start
+    for steer in Steer.all {
+      if key == arrow(steer) or key == letter(steer) { expected.press_arrow(steer) }
+    }
+
     match key {
-      "h" | "\x1b[D" => expected.press_arrow(:left)
-      "j" | "\x1b[B" => expected.press_arrow(:down)
-      "k" | "\x1b[A" => expected.press_arrow(:up)
-      "l" | "\x1b[C" => expected.press_arrow(:right)
-      " " | "\r" => expected.proceed()
-      "\x1b" => expected.go_back()
+      " " | keyboard.enter => expected.proceed()
+      keyboard.esc => expected.go_back()
       "x" => expected.leave_night()
       "r" => expected.restart()
       "w" => expected.begin_watching()
@@ -281,7 +269,7 @@ test "the verdict counts a single miss" {
 
 test "the arrows choose a night, and x goes back to the list" {
   var player = Player.at_menu()
-  player.press(arrow(:up).repeat(2) + "\r")
+  player.press(arrow(:up).repeat(2) + enter)
   expect player.screen().contains("Night 6: Full House")
   player.press("x")
   player.press(arrow(:down).repeat(3) + " ")
@@ -293,13 +281,13 @@ test "Esc pauses a flight, and a second does nothing" {
   player.press(arrow(:right))
   player.wait(12)
   flying = player.app
-  player.press("\x1b")
+  player.press(esc)
   expect player.screen().contains("PAUSED")
   player.press(" ")
   expect player.app == flying
-  player.press("\x1b")
+  player.press(esc)
   paused = player.app
-  player.press("\x1b")
+  player.press(esc)
   expect player.app == paused
 }
 
@@ -315,12 +303,12 @@ test "x goes to the list from my own pause or a win, and Esc only from a win" {
   player.press("wx")
   player.wait(5)
   expect player.watched_game().time == 200ms
-  player.press("\x1b")
+  player.press(esc)
   player.press("X")
   expect player.screen().contains("choose a night")
-  player.press(" \x1b")
+  player.press(" {esc}")
   player.expect_paused(["0:00.0"])
-  for key in ["x", "\x1b"] {
+  for key in ["x", esc] {
     player.fly(routes[0])
     player.expect_x_offered()
     player.press(key)
@@ -376,7 +364,7 @@ test "the heading counts those at home, and the list shows each night's own best
   time = player.app.game.time
   expect 40s < time <= 70s and player.screen().contains("{stopwatch(time)}, with 4 misses")
   expect player.screen().contains("★★☆") and player.screen().contains("par 0:35.0")
-  player.press("\x1b")
+  player.press(esc)
   expect player.screen().contains("The Long Way Round  ★★☆ {stopwatch(time)}")
   expect player.screen().count("☆☆☆") == 6 and player.screen().contains("Total: 2 stars")
 }
@@ -436,7 +424,7 @@ test "all text can be read against its background, all through each night" {
 
   // The list now has a best time, which is looked at both chosen and not.
   expect player.app.mode == :won
-  for key in ["\x1b", "j"] {
+  for key in [esc, "j"] {
     player.press(key)
     player.expect_readable()
   }
@@ -554,7 +542,7 @@ test "space pauses the watching and goes on, and steering, r and w do nothing" {
   expect player.line_of_keys().starts_with("WATCHING")
   expect player.line_of_keys().contains("PAUSED") == is_paused
   before = player.app
-  for key in all_keys.filter(key => key is not " " | "\r" | "\x1b" | "t") {
+  for key in all_keys.filter(key => key is not " " | keyboard.enter | keyboard.esc | "t") {
     player.press(key)
     expect player.app == before
   }
@@ -576,7 +564,7 @@ test "after the perch it waits with no stars, and space or Esc returns to where 
   expect player.screen().contains("That flight took 0:10.0")
   expect not player.screen().contains("★") and not player.screen().contains("☆")
   expect player.line_of_keys().starts_with("WATCHING")
-  player.press(each(" ", "\x1b"))
+  player.press(each(" ", esc))
   expect player.app == before and player.screen() == screen
 }
 
@@ -595,7 +583,7 @@ test "whatever but t is pressed while watching, and for however long, my night i
     if player.app.watch is none { break }
   }
 
-  if player.app.watch is not none { player.press("\x1b") }
+  if player.app.watch is not none { player.press(esc) }
   expect player.app == before
 }
 
@@ -617,7 +605,7 @@ test "a glide that's paused to watch goes on afterward, despite an interruption"
 
   expect player.line_of_keys().starts_with("WATCHING   PAUSED")
   expect player.watched_game().time == 120ms
-  player.press("\x1b")
+  player.press(esc)
   expect player.line_of_keys().starts_with("PAUSED")
   expect player.screen().contains("0:00.4") and player.screen().contains("◆ ◆ ◆ ◇")
   player.press(" ")
@@ -873,7 +861,7 @@ test "w returns me to the flight that I took over, and r restarts it from dusk" 
   player.press("w")
   player.wait(50)
   expect player.screen().contains("0:02.0")
-  player.press("\x1b")
+  player.press(esc)
   player.expect_paused(["0:30.0", "6 Husk"])
   expect player.app == taken
   player.press("r")
@@ -922,7 +910,7 @@ test "a win that I took over is no best time, however little was watched, until 
 
   // Nor does watching again make it my own.
   player.press("w")
-  player.press("\x1b")
+  player.press(esc)
   player.fly(if player.app.game.is_roof_open() { "3" } else { routes[0] })
   expect player.app.mode == :won and player.app.records == before
   expect before.best.all((_, best) => player.app.game.time < best.time)

@@ -4,6 +4,7 @@ import extra/tui
 import server/scenarios { HostProcess, main_host, read_file_bytes, start_command, write_file }
 import ./flight { Steer }
 import ./game { Game }
+import ./keyboard { esc, letter }
 import ./main
 import ./night_id { NightId }
 import ./route { find_route }
@@ -87,13 +88,6 @@ fn porch_script(time: Duration) -> Script {
   panic("no flight takes {time}")
 }
 
-table letter(key: Steer) -> Str {
-  :left  => "h"
-  :down  => "j"
-  :up    => "k"
-  :right => "l"
-}
-
 // Flies a night that's paused at dusk, and returns as soon as it's won.
 fn play(process: HostProcess, script: [Steer?]) {
   process.type_text(" ")
@@ -138,7 +132,7 @@ test "wins outlast a kill on the win's screen, and a slower one changes nothing"
   on_a_machine(() => {
     first = start_game()
     porch = win(first, :named(0))
-    for key in ["\x1b", "k"] { press(first, key) }
+    for key in [esc, "k"] { press(first, key) }
     wild = win(first, :wild(1))
     expect not shows(first, ["Not saved"])
     first.signal(:kill)
@@ -168,7 +162,7 @@ test "two copies at once keep the better time for each night" with scenarios {
       play(process, porch_script(time))
     }
 
-    for key in ["\x1b", "k"] { press(second, key) }
+    for key in [esc, "k"] { press(second, key) }
     wild = win(second, :wild(1))
     third = start_game()
     press(third, "kh")
@@ -190,7 +184,7 @@ test "damaged records are reported and left untouched, and a win lasts meanwhile
     expect shows(second, ["Records can't be read", "Total: 0 stars"])
     porch = win(second, :named(0))
     expect shows(second, ["Not saved"])
-    press(second, "\x1b")
+    press(second, esc)
     expect shows(second, [porch, "Records can't be read"])
     quit(second)
     expect read_file_bytes("{folder}/records") == whole[..whole.size / 2]
@@ -210,7 +204,7 @@ test "a time that couldn't be saved is saved at the next win, even a slower one"
       press(first, "r")
       play(first, porch_script(12s))
     } else {
-      for key in ["\x1b", "j"] { press(first, key) }
+      for key in [esc, "j"] { press(first, key) }
       rows.push(win(first, :named(1)))
     }
 
