@@ -30,7 +30,7 @@ test "a flyer at its takeoff point doesn't hide the sitter" {
 
 test "those at home are hearts, and the roof opens for Pip" {
   var game = Game.new(nights[0].tower)
-  for leap in read_route(game, "2 4 3^") { _ = fly(edit game, leap) }
+  for aim in read_route(game, "2 4 3^") { _ = fly(edit game, aim) }
   for _ in 0..4 { game.steer(:up) }
   for _ in 0..50 { _ = game.tick() }
   text = draw_chart(game, 14).text()
@@ -110,7 +110,7 @@ fn cells_at(game: Game, bay: Int, storey: Int, rows_up: Int, half_width: Int) ->
 test "the chart shows who owns each ledge and who is on it, wherever the flyer takes off" {
   night = each(0..nights.size)
   var game = Game.new(nights[night].tower)
-  for leap in read_route(game, routes[night]) {
+  for aim in read_route(game, routes[night]) {
     for index, ledge in game.tower.ledges {
       sitter = game.sitters[index]
       expect cells_at(game, ledge.bay, ledge.storey, 0, 1) == "━{ledge.owner.weight}━"
@@ -123,7 +123,7 @@ test "the chart shows who owns each ledge and who is on it, wherever the flyer t
 
     is_settled = game.sitters == game.tower.ledges.map(ledge => ledge.owner)
     expect draw_chart(game, 14).text().contains("roof shut") != is_settled
-    _ = fly(edit game, leap)
+    _ = fly(edit game, aim)
   }
 
   expect game.is_won and marked_storeys(game).is_empty()
@@ -152,7 +152,7 @@ test "the cross stays until the miss, even on the last tick" {
 test "the flyer never runs into the roof's words, wherever it crosses their row" {
   (route, words) = each(("3^", " roof shut "), ("2 4 3^", " roof: 1 "))
   var game = Game.new(nights[0].tower), places = Set<Int>()
-  for leap in read_route(game, route) { _ = fly(edit game, leap) }
+  for aim in read_route(game, route) { _ = fly(edit game, aim) }
   game.steer(:right)
 
   // Each wait before climbing takes Pip through the roof's row at another place.

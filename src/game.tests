@@ -3,7 +3,7 @@ import ./flight { bay_width, storey_height }
 import ./gargoyle { max_launch }
 import ./nights { nights }
 import ./patient_player { play_to_the_end }
-import ./pilot { Leap, fly }
+import ./pilot { Aim, fly }
 import ./wild { wild_night }
 
 // Clink is above Moss's ledge, and Moss above Clink's, one bay to the right.
@@ -20,7 +20,7 @@ fn land(edit game: Game) -> Landing {
 }
 
 // Climbs with three beats, glides for so many ticks, and drops.
-fn leap(edit game: Game, direction: Steer, ticks: Int) -> Landing {
+fn glide_and_drop(edit game: Game, direction: Steer, ticks: Int) -> Landing {
   for steer in [direction, :up, :up, :up] { game.steer(steer) }
   for _ in 0..flight.windup_ticks + ticks {
     if game.tick() is some(landing) { return landing }
@@ -76,17 +76,18 @@ test "a flyer that's left alone arrives as fast as it took off" {
 test "a ledge catches a flyer up to its edges, and no further" {
   ticks = each(8..=22)
   var game = Game.new(two_ledges)
-  expect leap(edit game, :right, ticks) == if 9 <= ticks <= 21 { :bumped(1) } else { :missed }
+  expect glide_and_drop(edit game, :right, ticks)
+    == if 9 <= ticks <= 21 { :bumped(1) } else { :missed }
 }
 
 test "the ledge in bay 0 reaches round to the left" {
   var game = Game.new(two_ledges)
-  expect leap(edit game, :left, 6) == :bumped(0)
+  expect glide_and_drop(edit game, :left, 6) == :bumped(0)
 }
 
 test "a miss returns the same flyer to the lowest ledge's takeoff point, and costs five seconds" {
   var game = Game.new(two_ledges)
-  _ = leap(edit game, :right, 15)
+  _ = glide_and_drop(edit game, :right, 15)
   expect game.flight == Flight.new(:moss, bay_width, 2 * storey_height, 400)
 
   game.steer(:right)
@@ -109,11 +110,11 @@ test "the roof takes nobody while someone is away from home" {
 
 test "the night is won on the roof, and then nothing moves" {
   var game = Game.new(two_ledges)
-  _ = leap(edit game, :right, 15)
-  _ = leap(edit game, :left, 15)
-  _ = leap(edit game, :right, 15)
+  _ = glide_and_drop(edit game, :right, 15)
+  _ = glide_and_drop(edit game, :left, 15)
+  _ = glide_and_drop(edit game, :right, 15)
   expect game.is_roof_open() and not game.is_won
-  expect leap(edit game, :right, 15) == :perched
+  expect glide_and_drop(edit game, :right, 15) == :perched
   expect game.is_won and game.flight.flyer == roof_owner
 
   won = game
@@ -216,11 +217,11 @@ fn can_step(start: Game, from: Size, to: Size, trades: Int) -> Bool {
   var game = copy start
   for _ in 0..=trades {
     var trial = copy game
-    if fly(edit trial, Leap { ledge: to, climbs: true }) == :bumped(to) or trial.is_won {
+    if fly(edit trial, Aim { ledge: to, climbs: true }) == :bumped(to) or trial.is_won {
       return true
     }
 
-    for _ in 0..2 { _ = fly(edit game, Leap { ledge: from, climbs: true }) }
+    for _ in 0..2 { _ = fly(edit game, Aim { ledge: from, climbs: true }) }
   }
 
   false

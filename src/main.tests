@@ -9,7 +9,7 @@ import ./app { Mode }
 import ./flight { Glide, Steer }
 import ./keyboard { arrow, ctrl_c, ctrl_z, enter, esc, f2, paste, unused_keys }
 import ./night_id { NightId, NightNumber }
-import ./pilot { keys_for, read_route, routes }
+import ./pilot { keys_for, read_route, routes, slow_route }
 import ./score { stopwatch }
 
 with Env = FakeEnv.new(),
@@ -207,10 +207,10 @@ fn app_in(night: NightNumber, mode: Mode) -> App {
   if mode == :choosing { return app }
   for _ in 0..2 { app.proceed() }
   if mode == :won {
-    for leap in read_route(app.game, routes[night]) {
+    for aim in read_route(app.game, routes[night]) {
       flyer = app.game.flight.flyer
       while app.game.flight.flyer == flyer and not app.game.is_won {
-        for key in keys_for(app.game, leap) { app.press_arrow(key) }
+        for key in keys_for(app.game, aim) { app.press_arrow(key) }
         app.tick()
       }
     }
@@ -484,10 +484,10 @@ test "the very first frame of a win comes after the save, and says if that faile
   if is_full { Fs.free_bytes = 0 }
   var app = app_in(0, :paused)
   app.restart()
-  for leap in read_route(app.game, routes[0]) {
+  for aim in read_route(app.game, routes[0]) {
     flyer = app.game.flight.flyer
     while app.game.flight.flyer == flyer and app.game.time < 10s {
-      for key in keys_for(app.game, leap) { app.press_arrow(key) }
+      for key in keys_for(app.game, aim) { app.press_arrow(key) }
       app.tick()
     }
   }
@@ -759,10 +759,10 @@ fn screen_after(edit app: App, keys: Str) -> Text {
 
 // Flies a route to the roof, and returns the win's screen. Only the last tick runs on the terminal.
 fn win_by(edit app: App, route: Str) -> Text {
-  for leap in read_route(app.game, route) {
+  for aim in read_route(app.game, route) {
     flyer = app.game.flight.flyer
     while app.game.flight.flyer == flyer {
-      for key in keys_for(app.game, leap) { app.press_arrow(key) }
+      for key in keys_for(app.game, aim) { app.press_arrow(key) }
       var next = copy app.game
       if next.tick() == some(:perched) { return screen_after(edit app, "") }
       app.tick()
@@ -771,8 +771,6 @@ fn win_by(edit app: App, route: Str) -> Text {
 
   panic("{route} doesn't win")
 }
-
-const slow_route = "2^ 4^ 3^ 3^"
 
 // This and the next start from the list.
 fn win_the_porch(edit app: App, route: Str) -> Text {

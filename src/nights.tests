@@ -2,15 +2,15 @@ import random
 import ./flight { Steer }
 import ./game { Game }
 import ./patient_player { play_to_the_end }
-import ./pilot { Leap, fly, read_route, routes }
+import ./pilot { Aim, fly, read_route, routes }
 import ./wild { WildNumber, wild_night }
 
 test "each night can be won without a miss, with a quarter of its par to spare" {
   night = each(0..nights.size)
   var game = Game.new(nights[night].tower)
-  for leap in read_route(game, routes[night]) {
-    landing = fly(edit game, leap)
-    expect landing == :bumped(leap.ledge) or landing == :perched
+  for aim in read_route(game, routes[night]) {
+    landing = fly(edit game, aim)
+    expect landing == :bumped(aim.ledge) or landing == :perched
   }
 
   expect game.is_won and game.misses == 0
@@ -21,7 +21,7 @@ test "the pars, and the flight times that they were set from, stay as they are" 
   var times_ms = List<Int>()
   for number, night in nights {
     var game = Game.new(night.tower)
-    for leap in read_route(game, routes[number]) { _ = fly(edit game, leap) }
+    for aim in read_route(game, routes[number]) { _ = fly(edit game, aim) }
     times_ms.push(game.time.ms())
   }
 
@@ -44,7 +44,7 @@ test "par earns three stars, twice par earns two, and any win earns one" {
 
 test "on the second night, Brute's fall alone takes Pip from the lowest ledge to the roof" {
   var game = Game.new(nights[1].tower)
-  for leap in read_route(game, "5^ 3 6^ 2^ 9") { _ = fly(edit game, leap) }
+  for aim in read_route(game, "5^ 3 6^ 2^ 9") { _ = fly(edit game, aim) }
   expect game.flight.flyer == :pip and game.flight.height == flight.storey_height
   while game.tick() is none {}
   expect game.is_won
@@ -70,7 +70,7 @@ test "a night can still be won after a long muddle" (seed: u64, wild: WildNumber
     var game = Game.new(night.tower)
     for _ in 0..100 {
       if game.is_won { break }
-      _ = fly(edit game, Leap { ledge: rng.below(game.sitters.size), climbs: true })
+      _ = fly(edit game, Aim { ledge: rng.below(game.sitters.size), climbs: true })
     }
 
     play_to_the_end(edit game)

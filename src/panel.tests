@@ -2,7 +2,7 @@
 import random
 import ./flight { Steer }
 import ./nights { nights }
-import ./pilot { Leap, keys_for, read_route, routes }
+import ./pilot { Aim, keys_for, read_route, routes }
 
 fn begin_night(number: Int) -> App {
   var app = App.new()
@@ -85,10 +85,10 @@ fn expect_true_status(app: App) {
 }
 
 // Flies a leap, and reads the panel every second, before each key, and after the landing.
-fn fly_and_read(edit app: App, leap: Leap) {
+fn fly_and_read(edit app: App, aim: Aim) {
   var ticks = 0
   loop {
-    for key in keys_for(app.game, leap) {
+    for key in keys_for(app.game, aim) {
       expect_true_status(app)
       app.press_arrow(key)
     }
@@ -108,7 +108,7 @@ fn fly_and_read(edit app: App, leap: Leap) {
 test "the panel tells the truth all along each night's route" {
   number = each(0..nights.size)
   var app = begin_night(number)
-  for leap in read_route(app.game, routes[number]) { fly_and_read(edit app, leap) }
+  for aim in read_route(app.game, routes[number]) { fly_and_read(edit app, aim) }
   expect app.game.is_won and not lines_of(app).any(line => line.contains("Heading"))
 }
 
@@ -117,7 +117,7 @@ test "the panel tells the truth in a muddle" (seed: u64) {
   var app = begin_night(rng.below(nights.size))
   for _ in 0..6 {
     if app.game.is_won { break }
-    fly_and_read(edit app, Leap {
+    fly_and_read(edit app, Aim {
       ledge: rng.below(app.game.sitters.size),
       climbs: rng.below(2) == 0,
     })

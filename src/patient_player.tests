@@ -2,7 +2,7 @@
 // list of ledges. It lifts the heavy gargoyles home first, and then carries the rest.
 import ./game { Game }
 import ./gargoyle { Gargoyle }
-import ./pilot { Leap, fly }
+import ./pilot { Aim, fly }
 import ./tower { roof_owner }
 
 // The heaviest gargoyle that can climb by itself, and so the best one for lifting the heavy ones.
@@ -31,7 +31,7 @@ fn flyers_home(game: Game) -> Size {
 
 // Climbs, and drops back on the ledge that the flyer left.
 fn bounce(edit game: Game) {
-  _ = fly(edit game, Leap { ledge: takeoff_ledge(game), climbs: true })
+  _ = fly(edit game, Aim { ledge: takeoff_ledge(game), climbs: true })
 }
 
 // Leaps one ledge nearer to `goal`, or returns false if the flyer can't make it.
@@ -39,7 +39,7 @@ fn step_toward(edit game: Game, goal: Size) -> Bool {
   from = takeoff_ledge(game)
   ledge = from + (goal - from).sign()
   var trial = game
-  if fly(edit trial, Leap { ledge, climbs: true }) == :bumped(ledge) or trial.is_won {
+  if fly(edit trial, Aim { ledge, climbs: true }) == :bumped(ledge) or trial.is_won {
     game = trial
     return true
   }

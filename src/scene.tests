@@ -27,13 +27,13 @@ test "a ledge shows whoever is on it now, and not who was there at dusk" {
 
 test "the flyer is always in view" {
   var game = Game.new(nights[1].tower), camera = Camera.on(game.flight)
-  for leap in pilot.read_route(game, pilot.routes[1]) {
+  for aim in pilot.read_route(game, pilot.routes[1]) {
     while not game.is_won {
       label = "{game.flight.flyer.weight}"
       lines =
         draw_scene(game, camera, 36, 21).text().lines().map(line => line.pad_end(36).char_list())
       expect lines.any(line => line[8..29].any(char => "{char}" == label))
-      for key in pilot.keys_for(game, leap) { game.steer(key) }
+      for key in pilot.keys_for(game, aim) { game.steer(key) }
       has_landed = game.tick() is not none
       camera.follow(game.flight)
       if has_landed { break }

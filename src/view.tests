@@ -6,7 +6,7 @@ import ./game { Game }
 import ./keyboard { all_keys, arrow, enter, esc, letter }
 import ./night_id { NightId }
 import ./nights { nights }
-import ./pilot { keys_for, read_route, routes }
+import ./pilot { keys_for, read_route, routes, slow_route }
 import ./route { find_route }
 
 type Player { app: App, session: ui.Session }
@@ -69,10 +69,10 @@ fn Player.wait(edit self, ticks: Int) {
 // Flies a route with the arrow keys. To stay quick, it draws the screen only when it presses one.
 fn Player.fly(edit self, route: Str) {
   if @app.mode == :paused { @press(" ") }
-  for leap in read_route(@app.game, route) {
+  for aim in read_route(@app.game, route) {
     flyer = @app.game.flight.flyer
     while @app.game.flight.flyer == flyer and not @app.game.is_won {
-      for key in keys_for(@app.game, leap) { @press(arrow(key)) }
+      for key in keys_for(@app.game, aim) { @press(arrow(key)) }
       @app.tick()
     }
   }
@@ -335,7 +335,7 @@ test "each win leads to the next night, and the last to the list of best times" 
 
 test "only a faster win replaces the best time" {
   var player = Player.new(), times = List<Duration>()
-  for route in ["2^ 4^ 3^ 3^", routes[0], "2^ 4 3^ 3^"] {
+  for route in [slow_route, routes[0], "2^ 4 3^ 3^"] {
     player.fly(route)
     times.push(player.app.game.time)
     expect player.app.records.best.get(:named(0))?.time == times.min()
@@ -902,7 +902,7 @@ test "t does nothing unless I'm watching, or once Pip has perched" {
 
 test "a win that I took over is no best time, however little was watched, until I restart" {
   var player = Player.new()
-  if each(false, true) { player.fly("2^ 4^ 3^ 3^") }  // This leaves a slow time to beat.
+  if each(false, true) { player.fly(slow_route) }  // This leaves a slow time to beat.
   before = player.app.records
   player.watch_for(each(1, 247))  // The watched Pip perches on tick 248.
   player.press("t")
