@@ -5,11 +5,11 @@ import system { FakeDisk, FakeEnv, FakeLog, FakeStdin, FakeStdout }
 import tasks
 import unix { FakeTerminal }
 import extra/tui
-import ./app { Mode }
+import ./app { Mode, app_at_dusk, app_in, fly_route, landing_in_a_tick }
 import ./flight { Glide, Steer }
 import ./keyboard { arrow, ctrl_c, ctrl_z, enter, esc, f2, paste, unused_keys }
 import ./night_id { NightId, NightNumber }
-import ./pilot { keys_for, read_route, routes, slow_route }
+import ./pilot { routes, slow_route }
 import ./score { stopwatch }
 
 with Env = FakeEnv.new(),
@@ -200,27 +200,6 @@ test "a flight comes back paused after Ctrl-Z" {
   expect main() == 0 and ends_gliding("0:00.5", is_paused: true)
 }
 
-// A night in any mode. If it's under way, the flyer has just set off to the right.
-fn app_in(night: NightNumber, mode: Mode) -> App {
-  var app = App.new()
-  for _ in 0..night { app.press_arrow(:down) }
-  if mode == :choosing { return app }
-  for _ in 0..2 { app.proceed() }
-  if mode == :won {
-    for aim in read_route(app.game, routes[night]) {
-      flyer = app.game.flight.flyer
-      while app.game.flight.flyer == flyer and not app.game.is_won {
-        for key in keys_for(app.game, aim) { app.press_arrow(key) }
-        app.tick()
-      }
-    }
-  }
-
-  app.press_arrow(:right)
-  if mode == :paused { app.proceed() }
-  app
-}
-
 table Interruption | least_time: Duration {
   too_small        | 100ms
   ctrl_z           | 100ms
@@ -278,7 +257,7 @@ fn expect_no_harm(
   }
 
   Stdin.after(redrawn + 400ms, "q")
-  var app = app_in(night, mode)
+  var app = app_in(night, mode, glide_ticks: 0)
   var expected = copy app
   with Stdout = terminal { expect run_on_screen(edit app) == :quit }
 
@@ -416,8 +395,9 @@ test "a terminal that takes seconds over each frame, but never stops, pauses not
   run_as_written()
   Stdin.after(20s, "q")
   var app = app_in(0, :flying)
+  start = app.game.time
   with Stdout = TricklingTerminal {} { expect run_on_screen(edit app) == :quit }
-  expect app.mode == :flying and app.game.time > 0s
+  expect app.mode == :flying and app.game.time > start
 }
 
 test "Q quits too" {
@@ -482,29 +462,12 @@ test "the very first frame of a win comes after the save, and says if that faile
   Env.vars["HOME"] = "/home/ann"
   is_full = each(false, true)
   if is_full { Fs.free_bytes = 0 }
-  var app = app_in(0, :paused)
-  app.restart()
-  for aim in read_route(app.game, routes[0]) {
-    flyer = app.game.flight.flyer
-    while app.game.flight.flyer == flyer and app.game.time < 10s {
-      for key in keys_for(app.game, aim) { app.press_arrow(key) }
-      app.tick()
-    }
-  }
-
+  var app = app_at_dusk(0)
+  fly_route(edit app, routes[0])
   Stdin.after(1s, "q")
   with Stdout = WinInspector {} { expect run_on_screen(edit app) == :quit }
   expect last_screen().contains("Everyone is home!")
   expect last_screen().contains("Not saved") == is_full
-}
-
-// The Porch, ten ticks into a glide to the right.
-fn gliding() -> App {
-  var app = App.new()
-  app.proceed()
-  app.press_arrow(:right)
-  for _ in 0..10 { app.tick() }
-  app
 }
 
 test "a pause outlasts a held Esc, an arrow in pieces, and more Escs than watching needs" {
@@ -524,10 +487,10 @@ test "a pause outlasts a held Esc, an arrow in pieces, and more Escs than watchi
 
   if stage == 3 { Stdin.after(4400ms, arrow(:up)) }
   Stdin.after(4500ms, "q")
-  var app = gliding()
+  var app = app_in(0, :flying)
   expect run_on_screen(edit app) == :quit and app.watch is none
   if stage < 3 {
-    expect ends_gliding("0:00.4", is_paused: true)
+    expect ends_gliding("0:00.5", is_paused: true)
   } else {
     expect app.mode == :flying and app.game.flight.beats == 2
   }
@@ -559,12 +522,11 @@ test "Esc and the arrows, however they arrive, never give up a night that I have
   }
 
   Stdin.after(time + 100ms, "q")
-  var app = app_in(night, :flying)
-  app.tick()
-  if is_paused { app.pause() }
+  var app = app_in(night, if is_paused { :paused } else { :flying })
+  start = app.game.time
   if is_watching { app.begin_watching() }
   expect run_on_screen(edit app) == :quit
-  expect app.mode is :paused | :flying and app.night_id == :named(night) and app.game.time > 0s
+  expect app.mode is :paused | :flying and app.night_id == :named(night) and app.game.time >= start
 }
 
 test "Esc stops the clock as it's pressed, wherever that falls between two ticks" {
@@ -572,8 +534,10 @@ test "Esc stops the clock as it's pressed, wherever that falls between two ticks
   delay = each(5ms, 20ms, 35ms)
   Stdin.after(delay, esc)
   Stdin.after(1s, "q")
-  var app = gliding()
-  expect run_on_screen(edit app) == :quit and app.mode == :paused and app.game == gliding().game
+  var app = app_in(0, :flying)
+  expect run_on_screen(edit app) == :quit
+    and app.mode == :paused
+    and app.game == app_in(0, :flying).game
 }
 
 test "an arrow whose bytes arrive 20 ms apart climbs, and the flight waits only for those" {
@@ -581,9 +545,9 @@ test "an arrow whose bytes arrive 20 ms apart climbs, and the flight waits only 
   Stdin.after(10ms, esc)
   Stdin.after(30ms, arrow(:up)[1..])
   Stdin.after(420ms, "q")
-  var app = gliding()
+  var app = app_in(0, :flying)
   expect run_on_screen(edit app) == :quit and app.mode == :flying
-  expect app.game.flight.beats == 2 and app.game.time == 800ms
+  expect app.game.flight.beats == 2 and app.game.time == 880ms
 }
 
 // Presses Esc and then a key in a stall, which begins with the first frame.
@@ -597,7 +561,7 @@ fn press_in_a_stall(edit app: App, stall: Duration, key: Str) -> ui.Ending {
 
 test "Esc and then q or Ctrl-C in a short stall end the game" {
   (key, ending) = each(("q", ui.Ending.quit), (ctrl_c, ui.Ending.interrupted))
-  var app = gliding()
+  var app = app_in(0, :flying)
   expect press_in_a_stall(edit app, 1200ms, key) == ending and Stdin.scheduled.size == 1
 }
 
@@ -609,15 +573,15 @@ test "Esc and then any other key in a short stall both act" {
     ("w", ["WATCHING", "Keys:"]),
   )
 
-  var app = gliding()
+  var app = app_in(0, :flying)
   expect press_in_a_stall(edit app, 1200ms, key) == :quit
   expect texts.all(text => last_screen().contains(text))
   if key == "r" { expect last_screen().contains("0:00.0") }
 }
 
 test "Esc and r in a long stall are both lost" {
-  var app = gliding()
-  expect press_in_a_stall(edit app, 3s, "r") == :quit and ends_gliding("0:00.4", is_paused: true)
+  var app = app_in(0, :flying)
+  expect press_in_a_stall(edit app, 3s, "r") == :quit and ends_gliding("0:00.5", is_paused: true)
 }
 
 test "Esc and then ↑ or q both act, 30 ms apart or in one write" {
@@ -631,7 +595,7 @@ test "Esc and then ↑ or q both act, 30 ms apart or in one write" {
   }
 
   Stdin.after(200ms, ctrl_c)  // This is only read if q didn't quit.
-  var app = gliding()
+  var app = app_in(0, :flying)
   expect (run_on_screen(edit app) == :quit) == (key == "q")
   if key != "q" { expect app.mode == :flying and app.game.flight.beats == 2 }
 }
@@ -641,7 +605,7 @@ test "a whole ↑ climbs once, and F1, F5 and Home change nothing" {
   key = each([arrow(:up), arrow(:up, is_keypad: true)] + unused_keys)
   Stdin.after(0ms, key)
   Stdin.after(100ms, "q")
-  var app = gliding(), expected = gliding()
+  var app = app_in(0, :flying), expected = app_in(0, :flying)
   if not unused_keys.has(key) { expected.press_arrow(:up) }
   for _ in 0..2 { expected.tick() }
   expect run_on_screen(edit app) == :quit and app == expected
@@ -759,22 +723,14 @@ fn screen_after(edit app: App, keys: Str) -> Text {
 
 // Flies a route to the roof, and returns the win's screen. Only the last tick runs on the terminal.
 fn win_by(edit app: App, route: Str) -> Text {
-  for aim in read_route(app.game, route) {
-    flyer = app.game.flight.flyer
-    while app.game.flight.flyer == flyer {
-      for key in keys_for(app.game, aim) { app.press_arrow(key) }
-      var next = copy app.game
-      if next.tick() == some(:perched) { return screen_after(edit app, "") }
-      app.tick()
-    }
-  }
-
-  panic("{route} doesn't win")
+  fly_route(edit app, route)
+  expect landing_in_a_tick(app.game) == some(:perched)
+  screen_after(edit app, "")
 }
 
 // This and the next start from the list.
 fn win_the_porch(edit app: App, route: Str) -> Text {
-  for _ in 0..2 { app.proceed() }
+  app.proceed()
   win_by(edit app, route)
 }
 
@@ -782,7 +738,6 @@ fn take_over_and_win(edit app: App) -> Text {
   app.begin_watching()
   for _ in 0..150 { app.tick() }
   app.take_over()
-  app.proceed()
   win_by(edit app, "3^ 3^")
 }
 

@@ -1,15 +1,9 @@
 // These compare the panel's words with what really happens in the game.
 import random
+import ./app { app_at_dusk }
 import ./flight { Steer }
 import ./nights { nights }
 import ./pilot { Aim, keys_for, read_route, routes }
-
-fn begin_night(number: Int) -> App {
-  var app = App.new()
-  for _ in 0..number { app.press_arrow(:down) }
-  for _ in 0..2 { app.proceed() }
-  app
-}
 
 fn lines_of(app: App) -> List<Text> {
   draw_panel(app, 22).text().lines().map(line => Text(line.trim()))
@@ -86,6 +80,7 @@ fn expect_true_status(app: App) {
 
 // Flies a leap, and reads the panel every second, before each key, and after the landing.
 fn fly_and_read(edit app: App, aim: Aim) {
+  if app.mode == :paused { app.proceed() }
   var ticks = 0
   loop {
     for key in keys_for(app.game, aim) {
@@ -107,14 +102,14 @@ fn fly_and_read(edit app: App, aim: Aim) {
 
 test "the panel tells the truth all along each night's route" {
   number = each(0..nights.size)
-  var app = begin_night(number)
+  var app = app_at_dusk(number)
   for aim in read_route(app.game, routes[number]) { fly_and_read(edit app, aim) }
   expect app.game.is_won and not lines_of(app).any(line => line.contains("Heading"))
 }
 
 test "the panel tells the truth in a muddle" (seed: u64) {
   var rng = random.new(seed)
-  var app = begin_night(rng.below(nights.size))
+  var app = app_at_dusk(rng.below(nights.size))
   for _ in 0..6 {
     if app.game.is_won { break }
     fly_and_read(edit app, Aim {
@@ -126,7 +121,7 @@ test "the panel tells the truth in a muddle" (seed: u64) {
 
 test "the panel tells the truth after any keys, at any times" (seed: u64) {
   var rng = random.new(seed)
-  var app = begin_night(rng.below(nights.size))
+  var app = app_at_dusk(rng.below(nights.size))
   for _ in 0..20 {
     app.press_arrow(Steer.all[rng.below(Steer.all.size)])
     for _ in 0..rng.below(30) { app.tick() }
@@ -136,7 +131,7 @@ test "the panel tells the truth after any keys, at any times" (seed: u64) {
 }
 
 test "home means the flyer's own ledge, and not the sitter's" {
-  var app = begin_night(0)
+  var app = app_at_dusk(0)
   app.press_arrow(:right)
   for _ in 0..25 { app.tick() }
   app.press_arrow(:down)
@@ -149,7 +144,7 @@ test "home means the flyer's own ledge, and not the sitter's" {
 
 test "a glide says when ↓ would land, tick by tick, in flight or in a pause" {
   is_paused = each(false, true)
-  var app = begin_night(0)
+  var app = app_at_dusk(0)
   app.press_arrow(:right)
   for ticks in 0..40 {
     if is_paused { app.proceed() }
@@ -168,7 +163,7 @@ test "a glide says when ↓ would land, tick by tick, in flight or in a pause" {
 
 test "a drop is gold at home, and never in the color of a crash" {
   (ticks, color) = each((0, bright), (17, alarm), (25, gold))
-  var app = begin_night(0)
+  var app = app_at_dusk(0)
   app.press_arrow(:right)
   for _ in 0..ticks { app.tick() }
   expect draw_panel(app, 22).runs()[1].all(run => run.text.is_blank() or run.style == ink(color))

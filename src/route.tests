@@ -1,5 +1,23 @@
+import ./flight { Steer }
 import ./nights { nights }
 import ./tower { Ledge }
+
+// The key for each tick of a flight from dusk to the roof.
+pub type Script = List<Steer?>
+
+// The keys of the watched flight, for tests to press as a player.
+pub fn watched_script(tower: Tower) -> Script {
+  var game = Game.new(tower), script = List<Steer?>()
+  for leap in find_route(tower)?.leaps else [] {
+    for ticks in 0..1000 {
+      script.push(leap.key(game.flight, ticks))
+      if script[script.size - 1] is some(key) { game.steer(key) }
+      if game.tick() is not none { break }
+    }
+  }
+
+  script
+}
 
 test "each of the six nights has a route that wins within par, with no miss" {
   night = nights[each(0..nights.size)]

@@ -1,13 +1,13 @@
 // A Session runs the view with no terminal.
 import random
-import ./app { Mode }
+import ./app { Mode, app_in, fly_route_by, landing_in_a_tick }
 import ./flight { Steer, windup_ticks }
 import ./game { Game }
 import ./keyboard { all_keys, arrow, enter, esc, letter }
-import ./night_id { NightId }
+import ./night_id { NightId, NightNumber }
 import ./nights { nights }
-import ./pilot { keys_for, read_route, routes, slow_route }
-import ./route { find_route }
+import ./pilot { routes, slow_route }
+import ./route { find_route, watched_script }
 
 type Player { app: App, session: ui.Session }
 
@@ -24,40 +24,30 @@ fn Player.new(size: (Int, Int) = (80, 24)) -> Player {
   player
 }
 
-// A player on any night. Unless it's still being chosen, something has already happened there.
-fn Player.in_mode(number: Int, mode: Mode) -> Player {
-  var player = Player.at_menu()
-  player.press(arrow(:down).repeat(number))
-  match mode {
-    :choosing => {}
-    :flying | :paused => {
-      player.press(" " + arrow(:right))
-      player.wait(12)
-      if mode == :paused { player.press(" ") }
-    }
-    :won => {
-      player.press(" ")
-      player.fly(routes[number])
-    }
-  }
-
-  expect player.app.night_id == :named(number) and player.app.mode == mode
+// A player on any night, at the moment that `app_in` gives.
+fn Player.in_mode(number: NightNumber, mode: Mode) -> Player {
+  var player = Player { app: app_in(number, mode), session: ui.Session.new((80, 24)) }
+  _ = player.screen()
   player
 }
 
 // Every save works here. main.tests and whole_games.tests have a disk.
-fn Player.frame(edit self) -> Frame {
-  @session.render((edit provider) => with ui.View = edit provider {
-    show(edit @app, :clear, records => records)
+fn render(edit session: ui.Session, edit app: App) -> Frame {
+  session.render((edit provider) => with ui.View = edit provider {
+    show(edit app, :clear, records => records)
   })
 }
 
+fn send_keys(edit session: ui.Session, edit app: App, keys: Str) {
+  session.send_keys(keys, uses_alt: false)
+  _ = render(edit session, edit app)
+}
+
+fn Player.frame(edit self) -> Frame { render(edit @session, edit @app) }
+
 fn Player.screen(edit self) -> Text { @frame().text() }
 
-fn Player.press(edit self, keys: Str) {
-  @session.send_keys(keys, uses_alt: false)
-  _ = @screen()
-}
+fn Player.press(edit self, keys: Str) { send_keys(edit @session, edit @app, keys) }
 
 fn Player.wait(edit self, ticks: Int) {
   for _ in 0..ticks {
@@ -68,17 +58,10 @@ fn Player.wait(edit self, ticks: Int) {
 
 // Flies a route with the arrow keys. To stay quick, it draws the screen only when it presses one.
 fn Player.fly(edit self, route: Str) {
-  if @app.mode == :paused { @press(" ") }
-  for aim in read_route(@app.game, route) {
-    flyer = @app.game.flight.flyer
-    while @app.game.flight.flyer == flyer and not @app.game.is_won {
-      for key in keys_for(@app.game, aim) { @press(arrow(key)) }
-      @app.tick()
-    }
-  }
+  fly_route_by(edit @app, route, (edit app, key) => send_keys(edit @session, edit app, arrow(key)))
 
-  // The view saves a win on its own next tick.
-  if @app.game.is_won { @wait(1) }
+  // The view saves a win, so the last tick has to be its own.
+  if landing_in_a_tick(@app.game) == some(:perched) { @wait(1) }
 }
 
 test "a night waits for the player, and shows its hint" {
@@ -110,8 +93,11 @@ test "the clock keeps real time, whether or not a key is held" {
 }
 
 test "the clock runs at the same rate on every night" {
-  var player = Player.in_mode(each(0..nights.size), :flying)
-  expect player.app.game.time == 480ms
+  number = each(0..nights.size)
+  var player = Player.at_menu()
+  player.press(arrow(:down).repeat(number) + " " + arrow(:right))
+  player.wait(12)
+  expect player.app.night_id == :named(number) and player.app.game.time == 480ms
 }
 
 test "h, j, k and l do what the arrows do" {
@@ -648,16 +634,12 @@ fn Player.expect_wild_row(edit self, number: Int) {
   expect @app.mode == :choosing and @app.game == Game.new(NightId.wild(number).night().tower)
 }
 
-// Wins from dusk by pressing the keys that the watched flight does.
+// Wins a night that's paused at dusk, by pressing the keys that the watched flight does.
 fn Player.copy_the_watched_flight(edit self) {
-  if @app.mode == :paused { @press(" ") }
-  for leap in find_route(@app.night.tower)?.leaps else [] {
-    var ticks = 0
-    while not @app.game.is_won and (ticks == 0 or @app.game.flight.windup < windup_ticks) {
-      if leap.key(@app.game.flight, ticks) is some(key) { @press(arrow(key)) }
-      @app.tick()
-      ticks += 1
-    }
+  @press(" ")
+  for step in watched_script(@app.night.tower) {
+    if step is some(key) { @press(arrow(key)) }
+    @app.tick()
   }
 }
 
@@ -1072,7 +1054,7 @@ test "the news of any watched landing keeps its words and color after t, until I
       own.app.press_arrow(:left)
     }
 
-    while not is_about_to_land(taker.app.game) {
+    while landing_in_a_tick(taker.app.game) is none {
       taker.app.tick()
       own.app.tick()
     }
@@ -1082,9 +1064,4 @@ test "the news of any watched landing keeps its words and color after t, until I
     own.app.tick()
     if taker.app.mode != :won { expect taker.news() == own.news() }
   }
-}
-
-fn is_about_to_land(game: Game) -> Bool {
-  var next = copy game
-  next.tick() is not none
 }

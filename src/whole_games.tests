@@ -7,7 +7,8 @@ import ./game { Game }
 import ./keyboard { esc, letter }
 import ./main
 import ./night_id { NightId }
-import ./route { find_route }
+import ./nights { nights }
+import ./route { Script, watched_script }
 import ./score { stopwatch }
 
 const folder = "/state/one-ledge-too-few"
@@ -39,22 +40,6 @@ fn press(process: HostProcess, keys: Str) {
   scenarios.wait(80ms)
 }
 
-// The key for each tick of a flight from dusk to the roof.
-type Script = List<Steer?>
-
-fn watched_script(night: NightId) -> Script {
-  var game = Game.new(night.night().tower), script = List<Steer?>()
-  for leap in find_route(game.tower)?.leaps else [] {
-    for ticks in 0..1000 {
-      script.push(leap.key(game.flight, ticks))
-      if script[script.size - 1] is some(key) { game.steer(key) }
-      if game.tick() is not none { break }
-    }
-  }
-
-  script
-}
-
 // The game after a script, which may end before the roof.
 fn after_script(night: NightId, script: [Steer?]) -> Game {
   var game = Game.new(night.night().tower)
@@ -71,7 +56,7 @@ fn after_script(night: NightId, script: [Steer?]) -> Game {
 fn porch_script(time: Duration) -> Script {
   var opening = List<Steer?>()
   if time >= 14s { opening.grow_by(102, none) }
-  opening.extend(watched_script(:named(0)))
+  opening.extend(watched_script(nights[0].tower))
   while after_script(:named(0), opening[..opening.size - 1]).is_roof_open() { _ = opening.pop() }
   for first in 0..40 {
     for gap in 1..40 {
@@ -101,7 +86,7 @@ fn play(process: HostProcess, script: [Steer?]) {
 
 // Begins the night that's chosen in the list, and wins it. Returns its row as that should then be.
 fn win(process: HostProcess, night: NightId) -> Text {
-  script = watched_script(night)
+  script = watched_script(night.night().tower)
   press(process, " ")
   play(process, script)
   "{night.title()} ★★★ {stopwatch(40ms * script.size)}"
