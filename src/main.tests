@@ -12,13 +12,7 @@ import ./night_id { NightId, NightNumber }
 import ./pilot { routes, slow_route }
 import ./score { stopwatch }
 
-with Env = FakeEnv.new(),
-  Fs, Disk, FileInfo, FileControl = FakeDisk.new(),
-  Log = FakeLog.new(),
-  Signals = FakeSignals.new(),
-  Stdin = FakeStdin { input: [], stays_open: true },
-  Stdout, Console = FakeStdout.new(),
-  Terminal = FakeTerminal.new()
+with main
 
 // A terminal that takes so long over each of its first writes, and then keeps up.
 type SlowTerminal { delays: List<Duration> }
@@ -33,52 +27,6 @@ SlowTerminal is Stdout {
       Stdout.write_unbuffered(data, more_ms)
     })
   }
-}
-
-// A terminal that takes no output from one time until another, counted from when it's made.
-type StalledTerminal { start: MonotonicTime, end: MonotonicTime }
-
-fn StalledTerminal.new(start: Duration, end: Duration) -> StalledTerminal {
-  StalledTerminal { start: Clock.monotonic() + start, end: Clock.monotonic() + end }
-}
-
-StalledTerminal is Stdout {
-  forward write, flush
-
-  fn write_unbuffered(self, data: [u8], more_ms: Int) -> Stdout.write_unbuffered {
-    now = Clock.monotonic()
-    if @start <= now < @end and tasks.sleep(@end - now) is not :woke { return :canceled }
-    Stdout.write_unbuffered(data, more_ms)
-  }
-}
-
-fn resize_after(time: Duration, columns: Int, rows: Int) {
-  Terminal.after(time, columns, rows)
-  Signals.after(time, :winch)
-}
-
-// Begins the first night with a glide to the right. At 580 ms the clock reads 0:00.5.
-fn glide_and_quit_after(time: Duration) {
-  run_as_written()
-  Stdin.after(100ms, " {arrow(:right)}")
-  Stdin.after(time, "q")
-}
-
-// Whether the last screen has that glide, with its three wingbeats.
-fn ends_gliding(clock: Str, is_paused: Bool) -> Bool {
-  screen = last_screen()
-  [clock, "2>", "◆ ◆ ◆ ◇", if is_paused { "PAUSED" } else { "space: pause" }].all(
-    text => screen.contains(text)
-  )
-}
-
-// What was on the screen just before the program left it for the last time.
-fn last_screen() -> Text {
-  output = Stdout.out.utf8() else panic("the output isn't UTF-8")
-  drawn = output.split_text("\x1b[?1049l").reversed()[1]
-  var pane = tui.Pane.new(100, 30, 0)
-  _ = pane.push(drawn)
-  pane.frame(0).text()
 }
 
 // Each time that the heading's clock has shown, in tenths of a second. They're all under a minute.
@@ -259,7 +207,7 @@ fn expect_no_harm(
   Stdin.after(redrawn + 400ms, "q")
   var app = app_in(night, mode, glide_ticks: 0)
   var expected = copy app
-  with Stdout = terminal { expect run_on_screen(edit app) == :quit }
+  with Stdout = terminal { expect run_game(edit app) == :quit }
 
   for _ in 0..ticks { expected.tick() }
   if mode == :flying { expected.proceed() }
@@ -296,7 +244,7 @@ test "the keys that quit work in any interruption" {
   Stdin.after(110ms, key)
   Stdin.after(end + 1s, "q")  // This is only read if that key was lost.
   var app = app_in(0, :flying)
-  with Stdout = terminal { expect run_on_screen(edit app) == ending }
+  with Stdout = terminal { expect run_game(edit app) == ending }
   expect Stdin.scheduled.size == 1
 }
 
@@ -320,7 +268,7 @@ test "once the screen is back it's an ordinary pause, from the very first key" {
   terminal = interrupt(interruption, 30ms, end, end)
   Stdin.after(end + 200ms, "q")
   var app = app_in(0, :flying)
-  with Stdout = terminal, Stdout = QuickPlayer {} { expect run_on_screen(edit app) == :quit }
+  with Stdout = terminal, Stdout = QuickPlayer {} { expect run_game(edit app) == :quit }
   expect app.mode == :flying and app.game.flight.beats == 2
 }
 
@@ -396,7 +344,7 @@ test "a terminal that takes seconds over each frame, but never stops, pauses not
   Stdin.after(20s, "q")
   var app = app_in(0, :flying)
   start = app.game.time
-  with Stdout = TricklingTerminal {} { expect run_on_screen(edit app) == :quit }
+  with Stdout = TricklingTerminal {} { expect run_game(edit app) == :quit }
   expect app.mode == :flying and app.game.time > start
 }
 
@@ -435,7 +383,7 @@ test "any interruption pauses the watching, and an Esc or a t in it is lost" {
   Stdin.after(end + 1s, "q")
   var app = app_in(0, :paused)
   app.begin_watching()
-  with Stdout = terminal { expect run_on_screen(edit app) == :quit }
+  with Stdout = terminal { expect run_game(edit app) == :quit }
   expect app.watch is some(watch) and watch.is_paused and watch.game.time == 400ms
 }
 
@@ -465,7 +413,7 @@ test "the very first frame of a win comes after the save, and says if that faile
   var app = app_at_dusk(0)
   fly_route(edit app, routes[0])
   Stdin.after(1s, "q")
-  with Stdout = WinInspector {} { expect run_on_screen(edit app) == :quit }
+  with Stdout = WinInspector {} { expect run_game(edit app) == :quit }
   expect last_screen().contains("Everyone is home!")
   expect last_screen().contains("Not saved") == is_full
 }
@@ -488,7 +436,7 @@ test "a pause outlasts a held Esc, an arrow in pieces, and more Escs than watchi
   if stage == 3 { Stdin.after(4400ms, arrow(:up)) }
   Stdin.after(4500ms, "q")
   var app = app_in(0, :flying)
-  expect run_on_screen(edit app) == :quit and app.watch is none
+  expect run_game(edit app) == :quit and app.watch is none
   if stage < 3 {
     expect ends_gliding("0:00.5", is_paused: true)
   } else {
@@ -525,7 +473,7 @@ test "Esc and the arrows, however they arrive, never give up a night that I have
   var app = app_in(night, if is_paused { :paused } else { :flying })
   start = app.game.time
   if is_watching { app.begin_watching() }
-  expect run_on_screen(edit app) == :quit
+  expect run_game(edit app) == :quit
   expect app.mode is :paused | :flying and app.night_id == :named(night) and app.game.time >= start
 }
 
@@ -535,9 +483,7 @@ test "Esc stops the clock as it's pressed, wherever that falls between two ticks
   Stdin.after(delay, esc)
   Stdin.after(1s, "q")
   var app = app_in(0, :flying)
-  expect run_on_screen(edit app) == :quit
-    and app.mode == :paused
-    and app.game == app_in(0, :flying).game
+  expect run_game(edit app) == :quit and app.mode == :paused and app.game == app_in(0, :flying).game
 }
 
 test "an arrow whose bytes arrive 20 ms apart climbs, and the flight waits only for those" {
@@ -546,7 +492,7 @@ test "an arrow whose bytes arrive 20 ms apart climbs, and the flight waits only 
   Stdin.after(30ms, arrow(:up)[1..])
   Stdin.after(420ms, "q")
   var app = app_in(0, :flying)
-  expect run_on_screen(edit app) == :quit and app.mode == :flying
+  expect run_game(edit app) == :quit and app.mode == :flying
   expect app.game.flight.beats == 2 and app.game.time == 880ms
 }
 
@@ -556,7 +502,7 @@ fn press_in_a_stall(edit app: App, stall: Duration, key: Str) -> ui.Ending {
   Stdin.after(300ms, esc)
   Stdin.after(900ms, key)
   Stdin.after(stall + 100ms, "q")
-  with Stdout = StalledTerminal(0ms, stall) { run_on_screen(edit app) }
+  with Stdout = StalledTerminal(0ms, stall) { run_game(edit app) }
 }
 
 test "Esc and then q or Ctrl-C in a short stall end the game" {
@@ -596,7 +542,7 @@ test "Esc and then ↑ or q both act, 30 ms apart or in one write" {
 
   Stdin.after(200ms, ctrl_c)  // This is only read if q didn't quit.
   var app = app_in(0, :flying)
-  expect (run_on_screen(edit app) == :quit) == (key == "q")
+  expect (run_game(edit app) == :quit) == (key == "q")
   if key != "q" { expect app.mode == :flying and app.game.flight.beats == 2 }
 }
 
@@ -608,7 +554,7 @@ test "a whole ↑ climbs once, and F1, F5 and Home change nothing" {
   var app = app_in(0, :flying), expected = app_in(0, :flying)
   if not unused_keys.has(key) { expected.press_arrow(:up) }
   for _ in 0..2 { expected.tick() }
-  expect run_on_screen(edit app) == :quit and app == expected
+  expect run_game(edit app) == :quit and app == expected
 }
 
 // Every key of the game, and some that it doesn't use. After Esc, the last four could also begin a
@@ -667,7 +613,7 @@ fn after_escape_and_key(start: App, key: Str, gap: Duration, is_stalled: Bool) -
     if key == ctrl_z { Signals.after(end + 20ms, :cont) }
     Stdin.after(end + 60ms, "q")
     ending = with Stdout = StalledTerminal(0ms, if is_stalled { end } else { 0ms }) {
-      run_on_screen(edit app)
+      run_game(edit app)
     }
 
     Outcome {
@@ -717,7 +663,7 @@ fn start_small_game() -> App {
 fn screen_after(edit app: App, keys: Str) -> Text {
   Stdin.after(0ms, keys)
   Stdin.after(60ms, "q")
-  expect run_on_screen(edit app) == :quit
+  expect run_game(edit app) == :quit
   last_screen()
 }
 

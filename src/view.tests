@@ -1,68 +1,13 @@
 // A Session runs the view with no terminal.
 import random
-import ./app { Mode, app_in, fly_route_by, landing_in_a_tick }
+import ./app { Mode, landing_in_a_tick }
 import ./flight { Steer, windup_ticks }
 import ./game { Game }
 import ./keyboard { all_keys, arrow, enter, esc, letter }
-import ./night_id { NightId, NightNumber }
 import ./nights { nights }
 import ./pilot { routes, slow_route }
-import ./route { find_route, watched_script }
-
-type Player { app: App, session: ui.Session }
-
-fn Player.at_menu(size: (Int, Int) = (80, 24)) -> Player {
-  var player = Player { app: App.new(), session: ui.Session.new(size) }
-  _ = player.screen()
-  player
-}
-
-// A player at the start of the first night.
-fn Player.new(size: (Int, Int) = (80, 24)) -> Player {
-  var player = Player.at_menu(size)
-  player.press(" ")
-  player
-}
-
-// A player on any night, at the moment that `app_in` gives.
-fn Player.in_mode(number: NightNumber, mode: Mode) -> Player {
-  var player = Player { app: app_in(number, mode), session: ui.Session.new((80, 24)) }
-  _ = player.screen()
-  player
-}
-
-// Every save works here. main.tests and whole_games.tests have a disk.
-fn render(edit session: ui.Session, edit app: App) -> Frame {
-  session.render((edit provider) => with ui.View = edit provider {
-    show(edit app, :clear, records => records)
-  })
-}
-
-fn send_keys(edit session: ui.Session, edit app: App, keys: Str) {
-  session.send_keys(keys, uses_alt: false)
-  _ = render(edit session, edit app)
-}
-
-fn Player.frame(edit self) -> Frame { render(edit @session, edit @app) }
-
-fn Player.screen(edit self) -> Text { @frame().text() }
-
-fn Player.press(edit self, keys: Str) { send_keys(edit @session, edit @app, keys) }
-
-fn Player.wait(edit self, ticks: Int) {
-  for _ in 0..ticks {
-    @session.advance(tick_time)
-    _ = @screen()
-  }
-}
-
-// Flies a route with the arrow keys. To stay quick, it draws the screen only when it presses one.
-fn Player.fly(edit self, route: Str) {
-  fly_route_by(edit @app, route, (edit app, key) => send_keys(edit @session, edit app, arrow(key)))
-
-  // The view saves a win, so the last tick has to be its own.
-  if landing_in_a_tick(@app.game) == some(:perched) { @wait(1) }
-}
+import ./player { Player }
+import ./route { find_route }
 
 test "a night waits for the player, and shows its hint" {
   var player = Player.new()
@@ -303,11 +248,6 @@ test "x goes to the list from my own pause or a win, and Esc only from a win" {
   }
 }
 
-fn Player.expect_x_offered(edit self) {
-  line = @line_of_keys()
-  expect line.contains("x: nights") and not line.contains("esc") and line.ends_with("q: quit")
-}
-
 test "each win leads to the next night, and the last to the list of best times" {
   var player = Player.new()
   for route in routes {
@@ -361,40 +301,6 @@ test "each hint can be read to its end on the smallest screen" {
   player.press(arrow(:down).repeat(number) + " ")
   lines = draw_panel(player.app, min_rows - 2).text().lines().map(line => Text(line.trim()))
   expect lines.join(" ").contains(nights[number].hint)
-}
-
-// WCAG's relative luminance. A color that's left to the terminal could be anything.
-fn luminance(color: tui.Color) -> F64 {
-  :rgb(red, green, blue) = color else panic("{color} isn't one of the game's own colors")
-  linear = [red, green, blue].map(channel => {
-    level = F64(channel) / 255.0
-    if level <= 0.04045 { level / 12.92 } else { ((level + 0.055) / 1.055).pow(2.4) }
-  })
-
-  0.2126 * linear[0] + 0.7152 * linear[1] + 0.0722 * linear[2]
-}
-
-fn contrast(style: tui.Style) -> F64 {
-  (text, background) = (luminance(style.color) + 0.05, luminance(style.background) + 0.05)
-  max(text / background, background / text)
-}
-
-// Looks at every character of the heading, the panel and the line of keys.
-fn Player.expect_readable(edit self) {
-  frame = @frame()
-  for row, runs in frame.runs() {
-    var column = 0
-    for run in runs {
-      for character in run.text.chars {
-        is_scene = 0 < row < frame.rows - 1 and column < frame.columns - panel_columns
-        if not is_scene and character != ' ' {
-          expect contrast(run.style) >= 2.5 and not run.style.dim
-        }
-
-        column += 1
-      }
-    }
-  }
 }
 
 test "all text can be read against its background, all through each night" {
@@ -482,14 +388,6 @@ test "a screen of any size can be drawn" (columns: u8, rows: u8) {
   var player = Player.new((Int(columns), Int(rows)))
   player.press(" ")
   player.wait(1)
-}
-
-fn Player.line_of_keys(edit self) -> Text { @screen().lines().last()?.trim() else "" }
-
-fn Player.watched_game(self) -> Game { @app.watch?.game else panic("nothing is being watched") }
-
-fn Player.watch_to_the_end(edit self) {
-  while not @watched_game().is_won { @app.tick() }
 }
 
 test "w flies the night from dusk in real time, anywhere but in flight" {
@@ -619,27 +517,6 @@ test "each line of keys can be read to its end on the smallest screen" {
   for key in ["", "w", " "] {
     player.press(key)
     expect player.line_of_keys() == key_help(player.app)
-  }
-}
-
-// A player on the list's last row, who has typed a wild night's number.
-fn Player.at_wild_row(number: Int, size: (Int, Int) = (80, 24)) -> Player {
-  var player = Player.at_menu(size)
-  player.press(arrow(:up) + "{number}")
-  player
-}
-
-fn Player.expect_wild_row(edit self, number: Int) {
-  expect @screen().contains(" Wild night {number} ") and @app.night_id == :wild(number)
-  expect @app.mode == :choosing and @app.game == Game.new(NightId.wild(number).night().tower)
-}
-
-// Wins a night that's paused at dusk, by pressing the keys that the watched flight does.
-fn Player.copy_the_watched_flight(edit self) {
-  @press(" ")
-  for step in watched_script(@app.night.tower) {
-    if step is some(key) { @press(arrow(key)) }
-    @app.tick()
   }
 }
 
@@ -775,19 +652,8 @@ test "the warnings about the records can be read on the smallest screen" {
   player.expect_readable()
 }
 
-fn Player.expect_paused(edit self, texts: [Text]) {
-  screen = @screen()
-  expect @line_of_keys().starts_with("PAUSED") and not screen.contains("Keys:")
-  for text in texts { expect screen.contains(text) }
-}
-
-fn Player.watch_for(edit self, ticks: Int) {
-  @press("w")
-  for _ in 0..ticks { @app.tick() }
-}
-
 // A player who has taken over The Porch, just as Wisp sets off to the right.
-fn Player.after_taking_over() -> Player {
+fn after_taking_over() -> Player {
   var player = Player.at_menu()
   player.press("w")
   player.wait(10)
@@ -796,7 +662,7 @@ fn Player.after_taking_over() -> Player {
 }
 
 test "t hands me the watched flight, which waits for me, and I can land it" {
-  var player = Player.after_taking_over()
+  var player = after_taking_over()
   game = player.app.game
   expect game.flight.glide == :right
   for ticks in [0, 125] {
@@ -814,7 +680,7 @@ test "t hands me the watched flight, which waits for me, and I can land it" {
 }
 
 test "after t the game presses no more keys, so Wisp glides past its home and misses" {
-  var player = Player.after_taking_over()
+  var player = after_taking_over()
   player.press(" ")
   while player.app.last_landing is none { player.wait(1) }
   expect player.app.game.flight == Game.new(nights[0].tower).flight
@@ -823,7 +689,7 @@ test "after t the game presses no more keys, so Wisp glides past its home and mi
   )
 }
 
-fn Player.halfway_through_wild_night_21() -> Player {
+fn halfway_through_wild_night_21() -> Player {
   var player = Player.at_wild_row(21)
   player.watch_for(750)
   player.press(" T")
@@ -831,14 +697,14 @@ fn Player.halfway_through_wild_night_21() -> Player {
 }
 
 test "T takes over a wild night whose watching is paused, and an arrow goes on" {
-  var player = Player.halfway_through_wild_night_21()
+  var player = halfway_through_wild_night_21()
   player.expect_paused(["0:30.0", "home 5/8", "par 1:30.0", "6 Husk", "◆ ◆ ◆ ◇"])
   player.press(arrow(:up))
   expect player.app.mode == :flying and player.screen().contains("◆ ◆ ◇ ◇")
 }
 
 test "w returns me to the flight that I took over, and r restarts it from dusk" {
-  var player = Player.halfway_through_wild_night_21()
+  var player = halfway_through_wild_night_21()
   taken = player.app
   player.press("w")
   player.wait(50)
@@ -902,7 +768,7 @@ test "a win that I took over is no best time, however little was watched, until 
 }
 
 test "a flight that I take over before its clock has moved is all my own" {
-  var player = Player.after_taking_over()
+  var player = after_taking_over()
   player.press("wt")
   player.fly(routes[0])
   expect player.app.records.best.get(:named(0))?.time == player.app.game.time
@@ -950,21 +816,6 @@ test "only a win that I took over says that it isn't recorded, and that fits the
   expect player.app.mode == :won and not player.screen().contains("not recorded")
 }
 
-// Keeps up with a watched flight that's one tick ahead, by whichever key that takes.
-fn Player.catch_up_with(edit self, watched: Game) {
-  for key in [none, some(Steer.left), some(:right), some(:up), some(:down)] {
-    var game = copy @app.game
-    if key is some(steer) { game.steer(steer) }
-    _ = game.tick()
-    if game == watched {
-      if key is some(steer) { @app.press_arrow(steer) }
-      return @app.tick()
-    }
-  }
-
-  panic("no key does that")
-}
-
 test "on any night and at any moment, t leaves me as if I'd flown there myself" (seed: u64) {
   set_time_limit(120s)
   var rng = random.new(seed)
@@ -1003,18 +854,6 @@ test "on any night and at any moment, t leaves me as if I'd flown there myself" 
     }
   }
 }
-
-// The lines of news at the foot of the panel, with their colors.
-fn Player.news(self) -> List<(Text, tui.Style)> {
-  panel = if @app.watch is some(watch) { draw_watch_panel(watch, 22) } else { draw_panel(@app, 22) }
-  panel.runs()[18..21].flat_map(
-    runs => runs
-      .filter(run => not run.text.is_blank())
-      .map(run => (Text(run.text.trim()), run.style))
-  )
-}
-
-fn Player.news_text(self) -> Text { @news().map(line => line.0).join(" ") }
 
 test "after t, Ogg's bump on purpose is no mistake, but my own is" {
   var player = Player.in_mode(3, :choosing)
