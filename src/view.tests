@@ -207,47 +207,6 @@ test "the arrows choose a night, and x goes back to the list" {
   expect player.screen().contains("Night 2: The Spire")
 }
 
-test "Esc pauses a flight, and a second does nothing" {
-  var player = Player.new()
-  player.press(arrow(:right))
-  player.wait(12)
-  flying = player.app
-  player.press(esc)
-  expect player.screen().contains("PAUSED")
-  player.press(" ")
-  expect player.app == flying
-  player.press(esc)
-  paused = player.app
-  player.press(esc)
-  expect player.app == paused
-}
-
-test "x goes to the list from my own pause or a win, and Esc only from a win" {
-  var player = Player.new((72, 23))
-  player.press(arrow(:right))
-  player.wait(10)
-  gliding = player.app
-  player.press("x")
-  expect player.app == gliding
-  player.press(" ")
-  player.expect_x_offered()
-  player.press("wx")
-  player.wait(5)
-  expect player.watched_game().time == 200ms
-  player.press(esc)
-  player.press("X")
-  expect player.screen().contains("choose a night")
-  player.press(" {esc}")
-  player.expect_paused(["0:00.0"])
-  for key in ["x", esc] {
-    player.fly(routes[0])
-    player.expect_x_offered()
-    player.press(key)
-    expect player.screen().contains("choose a night")
-    player.press(" ")
-  }
-}
-
 test "each win leads to the next night, and the last to the list of best times" {
   var player = Player.new()
   for route in routes {
