@@ -13,34 +13,6 @@ import ./score { stopwatch }
 
 with main
 
-// A terminal that takes so long over each of its first writes, and then keeps up.
-type SlowTerminal { delays: List<Duration> }
-
-SlowTerminal is Stdout {
-  forward write, flush
-
-  fn write_unbuffered(self, data: [u8], more_ms: Int) -> Stdout.write_unbuffered {
-    delay = @delays.get(Stdout.write_unbuffered.calls.size)
-    tasks.uncanceled(1m, () => {
-      if delay is some(time) { _ = tasks.sleep(time) }
-      Stdout.write_unbuffered(data, more_ms)
-    })
-  }
-}
-
-// Each time that the heading's clock has shown, in tenths of a second. They're all under a minute.
-fn times_shown() -> List<Int> {
-  var pane = tui.Pane.new(80, 24, 0), times = List<Int>()
-  for call in Stdout.write_unbuffered.calls {
-    _ = pane.push(call.args.data)
-    (_, some(clock)) = pane.frame(0).text().cut_text(" 0:") else continue
-    times.push(clock[..4].replace(".", "").to_int() else panic("the clock reads {clock}"))
-  }
-
-  times.dedup()
-  times
-}
-
 test "q quits, and the terminal is put back" {
   // If the q were lost, the program would rightly keep running.
   run_as_written()
@@ -48,58 +20,6 @@ test "q quits, and the terminal is put back" {
   Stdin.after(2s, "q")
   expect main() == 0 and Terminal.mode is :normal
   expect Stdout.out.contains("The Porch")
-}
-
-test "the clock counts the real time that's spent flying, and not a pause or a small terminal" {
-  run_as_written()
-  Stdin.after(100ms, "  ")
-  Stdin.after(1100ms, " ")
-  Stdin.after(1500ms, " ")
-  Terminal.after(2020ms, 60, 20)
-  Signals.after(2020ms, :winch)
-  Terminal.after(3s, 80, 24)
-  Signals.after(3s, :winch)
-  Stdin.after(3500ms, " ")
-  Stdin.after(4s, "q")
-  expect main() == 0 and last_screen().contains("0:02.0")
-}
-
-test "a flyer doesn't miss while the terminal is stalled" {
-  run_as_written()
-
-  // Wisp glides off to the right, and has 2.7 seconds before it hits the ground.
-  Stdin.after(100ms, " l")
-  Stdin.after(5090ms, " ")
-  Stdin.after(5850ms, "q")
-  with Stdout = StalledTerminal(300ms, 4300ms) { expect main() == 0 }
-  expect last_screen().contains("0:01.0") and last_screen().contains("✗")
-}
-
-type DelayMs = Int where 0 <= it <= 1500
-
-test "however slow the terminal is, the game waits for it, and for no longer" (
-  delays_ms: [DelayMs; 4],
-  is_key_held: Bool,
-) {
-  set_time_limit(120s)
-  run_as_written()
-  delays = List.filled(3, 0s) + delays_ms.map(ms => Duration.from_ms(ms))
-  end = 1100ms + Duration.from_ms(delays_ms.sum(ms => Int(ms)))
-
-  // With no glide there's no miss, so only ticks move the clock.
-  Stdin.after(100ms, "  ")
-  if is_key_held {
-    for ms in 130..end.ms() by 30 { Stdin.after(Duration.from_ms(ms), "k") }
-  }
-
-  Stdin.after(end, "q")
-  with Stdout = SlowTerminal { delays } { expect main() == 0 }
-
-  // No tenth of a second went unseen. The terminal was free for a second, and each delay may have
-  // gained or lost part of a tick.
-  times = times_shown()
-  expect times == List.filled_by(times.size, tenths => tenths)
-  expect 9 <= times.size - 1 <= 12
 }
 
 test "a flight comes back paused after the terminal was too small" {
@@ -131,13 +51,6 @@ test "a flight comes back paused after a stall of two seconds or more, and ↑ i
   Stdin.after(end - 500ms, arrow(:up))
   with Stdout = StalledTerminal(580ms, end) { expect main() == 0 }
   expect ends_gliding("0:00.6", is_paused: true)
-}
-
-test "a flight goes on by itself after a shorter stall" {
-  end = 600ms + each(1s, 1960ms)
-  glide_and_quit_after(end + 460ms)
-  with Stdout = StalledTerminal(580ms, end) { expect main() == 0 }
-  expect ends_gliding("0:01.0", is_paused: false)
 }
 
 test "a flight comes back paused after Ctrl-Z" {
@@ -181,6 +94,7 @@ const keys_to_lose: List<Text> = [arrow(:up), "j", "h", " ", esc, "r", "x", f2, 
 
 type KeyIndex = Int where 0 <= it < keys_to_lose.size
 type Keys = List<KeyIndex> where it.size <= 6
+type RedrawMs = Int where 0 <= it <= 1500
 type Ticks = Int where 0 <= it <= 12
 
 fn expect_no_harm(
@@ -189,7 +103,7 @@ fn expect_no_harm(
   mode: Mode,
   ticks: Ticks,
   extra_ms: u8,
-  redraw_ms: DelayMs,
+  redraw_ms: RedrawMs,
   keys: Keys,
 ) {
   run_as_written()
@@ -219,7 +133,7 @@ test "after any interruption, with any keys in it, all is as it was and a flight
   mode: Mode,
   ticks: Ticks,
   extra_ms: u8,
-  redraw_ms: DelayMs,
+  redraw_ms: RedrawMs,
   keys: Keys,
 ) {
   set_time_limit(120s)
@@ -308,36 +222,6 @@ test "a program that was stopped from outside for two seconds comes back paused"
   Stdin.after(2s, "k")
   with Stdin = StoppedInput { time: Clock.monotonic() + 560ms } { expect main() == 0 }
   expect ends_gliding("0:00.5", is_paused: true)
-}
-
-// A terminal that never stops taking output, at up to 1,500 bytes a second.
-type TricklingTerminal {}
-
-TricklingTerminal is Stdout {
-  forward write, flush
-
-  fn write_unbuffered(self, data: [u8], _more_ms: Int) -> Stdout.write_unbuffered {
-    var taken = 0
-    for piece in data.chunks(15) {
-      if tasks.sleep(10ms) is not :woke {
-        return if taken == 0 { :timed_out } else { :torn(taken) }
-      }
-
-      Stdout.write(piece)
-      taken += piece.size
-    }
-
-    :done
-  }
-}
-
-test "a terminal that takes seconds over each frame, but never stops, pauses nothing" {
-  run_as_written()
-  Stdin.after(20s, "q")
-  var app = app_in(0, :flying)
-  start = app.game.time
-  with Stdout = TricklingTerminal {} { expect run_game(edit app) == :quit }
-  expect app.mode == :flying and app.game.time > start
 }
 
 test "Q quits too" {

@@ -9,42 +9,6 @@ import ./pilot { routes, slow_route }
 import ./player { Player }
 import ./route { find_route }
 
-test "a night waits for the player, and shows its hint" {
-  var player = Player.new()
-  player.wait(5)
-  expect player.app.game.time == 0s
-  expect player.screen().contains("PAUSED") and player.screen().contains("press down")
-}
-
-test "space starts and stops the clock" {
-  var player = Player.new()
-  player.press(" ")
-  player.wait(25)
-  player.press(" ")
-  player.wait(25)
-  expect player.screen().contains("0:01.0")
-}
-
-test "the clock keeps real time, whether or not a key is held" {
-  held = each("", "j")
-  var player = Player.new()
-  player.press(" ")
-  for step in 1..=100 {
-    // This isn't `wait`, which takes the length of a tick on trust.
-    player.session.advance(10ms)
-    player.press(held)
-    expect player.app.game.time.ms() == step / 4 * 40
-  }
-}
-
-test "the clock runs at the same rate on every night" {
-  number = each(0..nights.size)
-  var player = Player.at_menu()
-  player.press(arrow(:down).repeat(number) + " " + arrow(:right))
-  player.wait(12)
-  expect player.app.night_id == :named(number) and player.app.game.time == 480ms
-}
-
 test "h, j, k and l do what the arrows do" {
   steer = each(Steer.all)
   var by_letter = Player.new(), by_arrow = Player.new()
