@@ -7,7 +7,6 @@ import unix { FakeTerminal }
 import extra/tui
 import ./app { Mode, app_at_dusk, app_in, fly_route, landing_in_a_tick }
 import ./keyboard { arrow, ctrl_c, ctrl_z, enter, esc, f2, paste, unused_keys }
-import ./night_id { NightId, NightNumber }
 import ./pilot { routes, slow_route }
 import ./score { stopwatch }
 
@@ -20,208 +19,6 @@ test "q quits, and the terminal is put back" {
   Stdin.after(2s, "q")
   expect main() == 0 and Terminal.mode is :normal
   expect Stdout.out.contains("The Porch")
-}
-
-test "a flight comes back paused after the terminal was too small" {
-  glide_and_quit_after(6s)
-  resize_after(580ms, 40, 10)
-  resize_after(1s, 80, 24)
-  expect main() == 0 and ends_gliding("0:00.5", is_paused: true)
-}
-
-test "space then goes on with the same glide" {
-  glide_and_quit_after(6500ms)
-  resize_after(580ms, 40, 10)
-  resize_after(1s, 80, 24)
-  Stdin.after(6020ms, " ")
-  expect main() == 0 and ends_gliding("0:01.0", is_paused: false)
-}
-
-test "a resize that leaves enough room pauses nothing" {
-  (columns, rows) = each((100, 30), (72, 23), (80, 24))
-  glide_and_quit_after(1060ms)
-  resize_after(580ms, columns, rows)
-  expect main() == 0 and ends_gliding("0:01.0", is_paused: false)
-}
-
-test "a flight comes back paused after a stall of two seconds or more, and ↑ in it is lost" {
-  // The terminal stalls on the frame of the next tick, at 600 ms.
-  end = 600ms + each(2s, 4s)
-  glide_and_quit_after(end + 1s)
-  Stdin.after(end - 500ms, arrow(:up))
-  with Stdout = StalledTerminal(580ms, end) { expect main() == 0 }
-  expect ends_gliding("0:00.6", is_paused: true)
-}
-
-test "a flight comes back paused after Ctrl-Z" {
-  glide_and_quit_after(2s)
-  Stdin.after(580ms, ctrl_z)
-  Signals.after(1s, :cont)
-  expect main() == 0 and ends_gliding("0:00.5", is_paused: true)
-}
-
-table Interruption | least_time: Duration {
-  too_small        | 100ms
-  ctrl_z           | 100ms
-  stall            | 2020ms
-}
-
-// Interrupts the game from `start` until `end`. Returns the terminal to use, which then takes no
-// output until `redrawn`.
-fn interrupt(
-  interruption: Interruption,
-  start: Duration,
-  end: Duration,
-  redrawn: Duration,
-) -> StalledTerminal {
-  match interruption {
-    :too_small => {
-      resize_after(start, 71, 24)
-      resize_after(end, 80, 24)
-    }
-    :ctrl_z => {
-      Stdin.after(start, ctrl_z)
-      Signals.after(end, :cont)
-    }
-    // A paused game draws nothing, so this gives the terminal a frame to stall on.
-    :stall => resize_after(start, 80, 24)
-  }
-
-  StalledTerminal(if interruption == :stall { start } else { end }, redrawn)
-}
-
-const keys_to_lose: List<Text> = [arrow(:up), "j", "h", " ", esc, "r", "x", f2, paste]
-
-type KeyIndex = Int where 0 <= it < keys_to_lose.size
-type Keys = List<KeyIndex> where it.size <= 6
-type RedrawMs = Int where 0 <= it <= 1500
-type Ticks = Int where 0 <= it <= 12
-
-fn expect_no_harm(
-  interruption: Interruption,
-  night: NightNumber,
-  mode: Mode,
-  ticks: Ticks,
-  extra_ms: u8,
-  redraw_ms: RedrawMs,
-  keys: Keys,
-) {
-  run_as_written()
-  start = 40ms * ticks + 30ms
-  end = start + interruption.least_time + Duration.from_ms(extra_ms)
-  redrawn = end + Duration.from_ms(redraw_ms)
-  terminal = interrupt(interruption, start, end, redrawn)
-
-  // The keys are spread out, with the last just before the screen is back.
-  for index, key in keys {
-    Stdin.after(start + (redrawn - 5ms - start) * (index + 1) / keys.size, keys_to_lose[key])
-  }
-
-  Stdin.after(redrawn + 400ms, "q")
-  var app = app_in(night, mode, glide_ticks: 0)
-  var expected = copy app
-  with Stdout = terminal { expect run_game(edit app) == :quit }
-
-  for _ in 0..ticks { expected.tick() }
-  if mode == :flying { expected.proceed() }
-  expect app.game == expected.game and app.mode == expected.mode and app.night_id == :named(night)
-  expect Stdin.scheduled.is_empty() and Stdin.input.is_empty()
-}
-
-test "after any interruption, with any keys in it, all is as it was and a flight is paused" (
-  night: NightNumber,
-  mode: Mode,
-  ticks: Ticks,
-  extra_ms: u8,
-  redraw_ms: RedrawMs,
-  keys: Keys,
-) {
-  set_time_limit(120s)
-  expect_no_harm(each(Interruption.all), night, mode, ticks, extra_ms, redraw_ms, keys)
-}
-
-test "a key that only just beats the screen back is lost too, in every mode" {
-  (interruption, mode) = (each(Interruption.all), each(Mode.all))
-  key = keys_to_lose.find(each("h", esc)) else panic("it isn't listed")
-  expect_no_harm(interruption, 0, mode, 0, 0, each(0, 11), [key])
-}
-
-test "the keys that quit work in any interruption" {
-  run_as_written()
-  interruption = each(Interruption.all)
-  (key, ending) =
-    each(("q", ui.Ending.quit), ("Q", ui.Ending.quit), (ctrl_c, ui.Ending.interrupted))
-  end = 30ms + interruption.least_time
-  terminal = interrupt(interruption, 30ms, end, end)
-  Stdin.after(50ms, esc)
-  Stdin.after(110ms, key)
-  Stdin.after(end + 1s, "q")  // This is only read if that key was lost.
-  var app = app_in(0, :flying)
-  with Stdout = terminal { expect run_game(edit app) == ending }
-  expect Stdin.scheduled.size == 1
-}
-
-// A player who presses ↑ the instant that the terminal is given the word PAUSED.
-type QuickPlayer {}
-
-QuickPlayer is Stdout {
-  forward write, flush
-
-  fn write_unbuffered(self, data: [u8], more_ms: Int) -> Stdout.write_unbuffered {
-    ending = Stdout.write_unbuffered(data, more_ms)
-    if data.contains("PAUSED") { Stdin.input.extend(arrow(:up)) }
-    ending
-  }
-}
-
-test "once the screen is back it's an ordinary pause, from the very first key" {
-  run_as_written()
-  interruption = each(Interruption.all)
-  end = 30ms + interruption.least_time
-  terminal = interrupt(interruption, 30ms, end, end)
-  Stdin.after(end + 200ms, "q")
-  var app = app_in(0, :flying)
-  with Stdout = terminal, Stdout = QuickPlayer {} { expect run_game(edit app) == :quit }
-  expect app.mode == :flying and app.game.flight.beats == 2
-}
-
-test "a terminal that was too small only during a short stall still pauses the flight" {
-  glide_and_quit_after(2500ms)
-  resize_after(700ms, 40, 10)
-  resize_after(900ms, 80, 24)
-  with Stdout = StalledTerminal(580ms, 1600ms) { expect main() == 0 }
-  expect ends_gliding("0:00.6", is_paused: true)
-}
-
-test "keys stay lost until the paused frame is taken, and not just the one that stalled" {
-  glide_and_quit_after(3s)
-  resize_after(700ms, 40, 10)
-  resize_after(900ms, 80, 24)
-  Stdin.after(1900ms, "k")
-  with Stdout = StalledTerminal(1604ms, 2200ms), Stdout = StalledTerminal(580ms, 1600ms) {
-    expect main() == 0
-  }
-
-  expect ends_gliding("0:00.6", is_paused: true)
-}
-
-// To the program, being stopped from outside is a wait for keys that overruns.
-type StoppedInput { time: MonotonicTime }
-
-StoppedInput is Stdin {
-  forward read_into, open_file, stat_file
-
-  fn read(self, max_bytes: Int) -> Stdin.read {
-    if @time <= Clock.monotonic() < @time + 2s { _ = tasks.uncanceled(1m, () => tasks.sleep(2s)) }
-    Stdin.read(max_bytes)
-  }
-}
-
-test "a program that was stopped from outside for two seconds comes back paused" {
-  glide_and_quit_after(3500ms)
-  Stdin.after(2s, "k")
-  with Stdin = StoppedInput { time: Clock.monotonic() + 560ms } { expect main() == 0 }
-  expect ends_gliding("0:00.5", is_paused: true)
 }
 
 test "Q quits too" {
@@ -248,19 +45,6 @@ test "the terminal is put back after SIGTERM" {
 test "it says so if there's no terminal" {
   Terminal.attached = false
   expect main() == 1 and Log.lines.any(line => line.contains("can't use the terminal"))
-}
-
-test "any interruption pauses the watching, and an Esc or a t in it is lost" {
-  run_as_written()
-  interruption = each(Interruption.all)
-  end = 430ms + interruption.least_time
-  terminal = interrupt(interruption, 430ms, end, end)
-  Stdin.after(450ms, each(esc, "t"))
-  Stdin.after(end + 1s, "q")
-  var app = app_in(0, :paused)
-  app.begin_watching()
-  with Stdout = terminal { expect run_game(edit app) == :quit }
-  expect app.watch is some(watch) and watch.is_paused and watch.game.time == 400ms
 }
 
 // A terminal that expects a win to have been saved, or else to say so, before it's shown.

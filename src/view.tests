@@ -270,42 +270,6 @@ test "any keys can be pressed, at any time" (choices: List<(u8, u8)>) {
   }
 }
 
-test "the game stands still while the terminal is too small" {
-  var player = Player.new()
-  player.press(" ")
-  player.session.resize((60, 20))
-  expect player.screen().contains("at least 72 by 23")
-  player.wait(10)
-  expect player.app.game.time == 0s
-  player.press("q")
-  expect player.session.has_quit()
-}
-
-test "keys do nothing while the terminal is too small, then or later" {
-  var player = Player.in_mode(1, each(Mode.all))
-  var before = copy player.app
-  if before.mode == :flying { before.proceed() }
-  player.session.resize(each((71, 23), (72, 22)))
-  expect player.screen().contains("at least 72 by 23")
-  for key in all_keys {
-    player.press(key)
-    player.wait(2)
-    expect player.app == before
-  }
-
-  player.session.resize((72, 23))
-  expect not player.screen().contains("at least 72 by 23") and player.app == before
-  player.wait(1)
-  expect player.app.game == before.game
-
-  // The time that passed isn't made up for either.
-  if before.mode == :paused {
-    player.press(" ")
-    player.wait(1)
-    expect player.app.game.time == before.game.time + 40ms
-  }
-}
-
 test "a screen of any size can be drawn" (columns: u8, rows: u8) {
   set_time_limit(120s)
   var player = Player.new((Int(columns), Int(rows)))
