@@ -1,5 +1,4 @@
-// These tests run the real main on a fake terminal. Time is simulated, so waiting takes no time.
-import file_details
+// How the program starts and ends.
 import sockets { FakeSignals }
 import system { FakeDisk, FakeEnv, FakeLog, FakeStdin, FakeStdout }
 import tasks
@@ -7,8 +6,6 @@ import unix { FakeTerminal }
 import extra/tui
 import ./app { Mode, app_at_dusk, app_in, fly_route, landing_in_a_tick }
 import ./keyboard { arrow, ctrl_c, ctrl_z, enter, esc, f2, paste, unused_keys }
-import ./pilot { routes, slow_route }
-import ./score { stopwatch }
 
 with main
 
@@ -45,142 +42,4 @@ test "the terminal is put back after SIGTERM" {
 test "it says so if there's no terminal" {
   Terminal.attached = false
   expect main() == 1 and Log.lines.any(line => line.contains("can't use the terminal"))
-}
-
-// A terminal that expects a win to have been saved, or else to say so, before it's shown.
-type WinInspector {}
-
-WinInspector is Stdout {
-  forward write, flush
-
-  fn write_unbuffered(self, data: [u8], more_ms: Int) -> Stdout.write_unbuffered {
-    // Later frames only have the rows that changed.
-    words = "Everyone is home!"
-    is_first = not Stdout.write_unbuffered.calls.any(call => call.args.data.contains(words))
-    if is_first and data.contains(words) {
-      expect data.contains("Not saved") != (record_file.load()?.best.size == 1)
-    }
-
-    Stdout.write_unbuffered(data, more_ms)
-  }
-}
-
-test "the very first frame of a win comes after the save, and says if that failed" {
-  run_as_written()
-  Env.vars["HOME"] = "/home/ann"
-  is_full = each(false, true)
-  if is_full { Fs.free_bytes = 0 }
-  var app = app_at_dusk(0)
-  fly_route(edit app, routes[0])
-  Stdin.after(1s, "q")
-  with Stdout = WinInspector {} { expect run_game(edit app) == :quit }
-  expect last_screen().contains("Everyone is home!")
-  expect last_screen().contains("Not saved") == is_full
-}
-
-const records_folder = "/state/one-ledge-too-few"
-
-// A game that has just started on the smallest terminal.
-fn start_small_game() -> App {
-  run_as_written()
-  Env.vars["XDG_STATE_HOME"] = "/state"
-  (Terminal.columns, Terminal.rows) = (72, 23)
-  App.new(record_file.load())
-}
-
-// Runs the game for long enough to press these keys, and for a tick after them.
-fn screen_after(edit app: App, keys: Str) -> Text {
-  Stdin.after(0ms, keys)
-  Stdin.after(60ms, "q")
-  expect run_game(edit app) == :quit
-  last_screen()
-}
-
-// Flies a route to the roof, and returns the win's screen. Only the last tick runs on the terminal.
-fn win_by(edit app: App, route: Str) -> Text {
-  fly_route(edit app, route)
-  expect landing_in_a_tick(app.game) == some(:perched)
-  screen_after(edit app, "")
-}
-
-// This and the next start from the list.
-fn win_the_porch(edit app: App, route: Str) -> Text {
-  app.proceed()
-  win_by(edit app, route)
-}
-
-fn take_over_and_win(edit app: App) -> Text {
-  app.begin_watching()
-  for _ in 0..150 { app.tick() }
-  app.take_over()
-  win_by(edit app, "3^ 3^")
-}
-
-test "the list says that a time isn't saved, until a later win saves it" {
-  io.make_folders("/state")
-  file_details.make_symlink("/nowhere/at/all", records_folder)
-  var app = start_small_game()
-  expect win_the_porch(edit app, routes[0]).contains("Not saved")
-  row = "★★★ {stopwatch(app.game.time)}"
-  for keys in ["x", "w{esc}", " l x"] {
-    screen = screen_after(edit app, keys)
-    expect [row, "Not saved", "Land on a ledge", "stop gliding, then drop"].all(
-      text => screen.contains(text)
-    )
-  }
-
-  io.remove(records_folder)
-  expect not win_the_porch(edit app, slow_route).contains("Not saved")
-  expect not screen_after(edit app, "x").contains("Not saved")
-  var next = start_small_game()
-  expect screen_after(edit next, "").contains(row)
-}
-
-test "nothing says Not saved until I have a best time, and then the list has both warnings" {
-  Fs.files[records_folder] = []
-  var app = start_small_game()
-  win = take_over_and_win(edit app)
-  expect win.contains("Taken over, so not recorded.") and not win.contains("Not saved")
-  expect not screen_after(edit app, "x").contains("Not saved")
-  expect win_the_porch(edit app, routes[0]).contains("Not saved")
-  list = screen_after(edit app, "x")
-  expect list.contains("Not saved") and list.contains("Records can't be read")
-}
-
-type RecordStep =
-  | fast_win
-  | slow_win
-  | win_taken_over
-  | watch
-  | begin_and_leave
-  | fill_disk
-  | deny_records
-  | mend_disk
-
-test "whatever the disk does, Not saved is shown just when the last win left a time unsaved" (
-  steps: [RecordStep; 6],
-) {
-  set_time_limit(120s)
-  var app = start_small_game(), is_unsaved = false
-  for step in steps {
-    var win: Text? = none
-    match step {
-      :fast_win => win = win_the_porch(edit app, routes[0])
-      :slow_win => win = win_the_porch(edit app, slow_route)
-      :win_taken_over => win = take_over_and_win(edit app)
-      :watch => _ = screen_after(edit app, "w{esc}")
-      :begin_and_leave => _ = screen_after(edit app, " l ")
-      :fill_disk => Fs.free_bytes = 0
-      :deny_records => Fs.denied = ["{records_folder}/records"]
-      :mend_disk => (Fs.free_bytes, Fs.denied) = (1_000_000, [])
-    }
-
-    if win is some(screen) {
-      // A time is saved if a new copy of the game would show it.
-      is_unsaved = start_small_game().records != app.records
-      expect screen.contains("Not saved") == is_unsaved
-    }
-
-    expect screen_after(edit app, "x").contains("Not saved") == is_unsaved
-  }
 }

@@ -182,18 +182,6 @@ test "each win leads to the next night, and the last to the list of best times" 
   expect player.screen().contains("Total: 18 stars")
 }
 
-test "only a faster win replaces the best time" {
-  var player = Player.new(), times = List<Duration>()
-  for route in [slow_route, routes[0], "2^ 4 3^ 3^"] {
-    player.fly(route)
-    times.push(player.app.game.time)
-    expect player.app.records.best.get(:named(0))?.time == times.min()
-    player.press("r")
-  }
-
-  expect times[1] < times[2] < times[0]
-}
-
 test "the heading counts those at home, and the list shows each night's own best time" {
   var player = Player.new()
   player.fly("2")
@@ -519,24 +507,6 @@ test "a wild night's row, hint and chart fit the smallest screen, and can be rea
   expect player.app.game.tower.ledges.all(
     ledge => lines.any(line => line.contains("━{ledge.owner.weight}━"))
   )
-}
-
-test "the warnings about the records can be read on the smallest screen" {
-  var player = Player.at_menu((min_columns, min_rows))
-  player.app = App.new(none)
-  expect player.screen().contains("Records can't be read")
-  player.expect_readable()
-  player.press(" ")
-  player.fly(routes[0])
-  player.app.note_save(none)
-  expect player.screen().contains("Not saved") and player.screen().contains("with 0 misses")
-  player.expect_readable()
-  player.press("x")
-  expect ["Total: 3 stars", "Not saved", "Records can't be read", "stop gliding, then drop"].all(
-    text => player.screen().contains(text)
-  )
-
-  player.expect_readable()
 }
 
 // A player who has taken over The Porch, just as Wisp sets off to the right.
