@@ -114,7 +114,7 @@ fn draw_heading(edit frame: Frame, app: App, game: Game) {
   frame.put(left + 23, 0, "par {stopwatch(app.night.par)}", ink(plain))
 }
 
-fn key_help(app: App) -> Str {
+pub fn key_help(app: App) -> Str {
   if app.watch is some(watch) {
     if watch.game.is_won { return "WATCHING   space or esc: back   q: quit" }
     if watch.is_paused {
