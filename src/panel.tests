@@ -1,9 +1,11 @@
 // These compare the panel's words with what really happens in the game.
 import random
 import ./app { app_at_dusk }
-import ./flight { Steer }
+import ./flight { Steer, windup_ticks }
+import ./keyboard { arrow }
 import ./nights { nights }
 import ./pilot { Aim, keys_for, read_route, routes }
+import ./player { Player }
 
 fn lines_of(app: App) -> List<Text> {
   draw_panel(app, 22).text().lines().map(line => Text(line.trim()))
@@ -167,4 +169,72 @@ test "a drop is gold at home, and never in the color of a crash" {
   app.press_arrow(:right)
   for _ in 0..ticks { app.tick() }
   expect draw_panel(app, 22).runs()[1].all(run => run.text.is_blank() or run.style == ink(color))
+}
+
+test "if the screen says where ↓ lands, that key lands there, with the launch shown" (seed: u64) {
+  var rng = random.new(seed)
+  var player = Player.at_menu()
+  for _ in 0..rng.below(nights.size) { player.app.press_arrow(:down) }
+  player.app.proceed()
+  for step in 0..200 {
+    player.app.press_arrow(Steer.all[rng.below(Steer.all.size)])
+    for _ in 0..rng.below(30) { player.app.tick() }
+    if step >= 5 and draw_panel(player.app, 22).text().contains("↓ now") { break }
+  }
+
+  expect player.screen().contains("↓ now")
+  if rng.below(2) == 0 { player.press(" ") }
+  (screen, lander) = (player.screen(), player.app.game.flight.flyer)
+  player.press(arrow(:down))
+  player.app.tick()
+  while player.app.game.flight.windup < windup_ticks { player.app.tick() }
+
+  game = player.app.game
+  owner = game.tower.ledges[game.sitters.find(lander) else panic("it missed")].owner
+  place = if owner == lander { "at home" } else { "on ledge {owner.weight}" }
+  storeys = (F64(game.flight.rise()) / 10_000.0).to_fixed(1)
+  expect screen.contains("↓ now lands {place}")
+  expect screen.contains("to send {game.flight.flyer.title} up {storeys} storeys")
+}
+
+test "the panel counts the wingbeats that are left" {
+  var player = Player.new()
+  player.press(arrow(:up))
+  expect player.screen().contains("2 Wisp") and player.screen().contains("◆ ◆ ◆ ◇")
+}
+
+test "the panel says where the flyer is heading, and what came of it" {
+  var player = Player.new()
+  expect player.screen().contains("Heading for ledge 4")
+  expect player.screen().contains("to send Fenn up 0.4 storeys")
+  player.press(arrow(:right))
+  player.wait(17)
+  expect player.screen().contains("Heading for the ground")
+  player.wait(53)
+  expect player.screen().contains("Missed!")
+  player.fly("2")
+  expect player.screen().contains("Wisp is home.")
+  player.fly("2")
+  expect player.screen().contains("Wisp was home!")
+  player.fly("2 4 3^")
+  expect player.screen().contains("The roof is open")
+}
+
+test "misses can cost a star" {
+  var player = Player.new()
+  for _ in 0..2 {
+    player.press(arrow(:right))
+    player.wait(70)
+  }
+
+  player.fly(routes[0])
+  expect player.screen().contains("★★☆") and player.screen().contains("with 2 misses")
+}
+
+test "the verdict counts a single miss" {
+  var player = Player.new()
+  player.press(arrow(:right))
+  player.wait(70)
+  player.fly(routes[0])
+  expect player.screen().contains("with 1 miss.")
 }
