@@ -1,9 +1,6 @@
-import random
 import ./flight { Steer }
 import ./game { Game }
-import ./patient_player { play_to_the_end }
 import ./pilot { Aim, fly, read_route, routes }
-import ./wild { WildNumber, wild_night }
 
 test "each night can be won without a miss, with a quarter of its par to spare" {
   night = each(0..nights.size)
@@ -48,32 +45,4 @@ test "on the second night, Brute's fall alone takes Pip from the lowest ledge to
   expect game.flight.flyer == :pip and game.flight.height == flight.storey_height
   while game.tick() is none {}
   expect game.is_won
-}
-
-test "a night can still be won after any keys" (keys: List<(Steer, u8)>, wild: WildNumber) {
-  for night in nights + [wild_night(wild)] {
-    var game = Game.new(night.tower)
-    for (key, wait) in keys {
-      game.steer(key)
-      for _ in 0..wait { _ = game.tick() }
-    }
-
-    play_to_the_end(edit game)
-    expect game.is_won
-  }
-}
-
-// Random keys mostly miss, and leave the upper ledges alone. These leaps shuffle the whole tower.
-test "a night can still be won after a long muddle" (seed: u64, wild: WildNumber) {
-  var rng = random.new(seed)
-  for night in nights + [wild_night(wild)] {
-    var game = Game.new(night.tower)
-    for _ in 0..100 {
-      if game.is_won { break }
-      _ = fly(edit game, Aim { ledge: rng.below(game.sitters.size), climbs: true })
-    }
-
-    play_to_the_end(edit game)
-    expect game.is_won
-  }
 }

@@ -15,7 +15,7 @@ fn expect_a_fair_tower(number: Int, tower: Tower) {
   expect Set.of(ledges.map(ledge => ledge.storey)).size >= 3
   expect ledges[0].bay == 0 and ledges[0].storey == 1
 
-  // game.tests shows that everyone can use such stairs, with Husk to lift the heavy ones.
+  // never_stuck.tests shows that everyone can use such stairs, with Husk to lift the heavy ones.
   expect ledges.any(ledge => ledge.owner == :husk) or ledges.all(ledge => ledge.owner.weight < 7)
   for i in 1..ledges.size {
     expect ledges[i].storey - ledges[i - 1].storey is 0 | 1
