@@ -1,6 +1,5 @@
 // Single landings. never_stuck.tests shows that a whole night can always be won.
 import ./flight { bay_width, storey_height }
-import ./gargoyle { max_launch }
 import ./nights { nights }
 
 // Clink is above Moss's ledge, and Moss above Clink's, one bay to the right.

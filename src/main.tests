@@ -1,11 +1,5 @@
 // How the program starts and ends.
-import sockets { FakeSignals }
-import system { FakeDisk, FakeEnv, FakeLog, FakeStdin, FakeStdout }
-import tasks
-import unix { FakeTerminal }
-import extra/tui
-import ./app { Mode, app_at_dusk, app_in, fly_route, landing_in_a_tick }
-import ./keyboard { arrow, ctrl_c, ctrl_z, enter, esc, f2, paste, unused_keys }
+import ./keyboard { ctrl_c }
 
 with main
 

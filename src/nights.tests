@@ -1,6 +1,6 @@
-import ./flight { Steer }
+import ./flight
 import ./game { Game }
-import ./pilot { Aim, fly, read_route, routes }
+import ./pilot { fly, read_route, routes }
 
 test "each night can be won without a miss, with a quarter of its par to spare" {
   night = each(0..nights.size)

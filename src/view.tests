@@ -1,10 +1,10 @@
 // What each key does.
-import ./app { Mode, landing_in_a_tick }
-import ./flight { Steer, windup_ticks }
+import ./app { Mode }
+import ./flight { Steer }
 import ./game { Game }
 import ./keyboard { all_keys, arrow, enter, esc, letter }
 import ./nights { nights }
-import ./pilot { routes, slow_route }
+import ./pilot { routes }
 import ./player { Player }
 
 test "each key does its own job and no other, in every mode" {
