@@ -4,7 +4,7 @@ import system { FakeStdin, FakeStdout }
 import extra/term_ui as ui
 import ./app { App, Mode, app_in }
 import ./flight { Glide, Steer }
-import ./keyboard { arrow, ctrl_c, ctrl_z, enter, esc, unused_keys }
+import ./keyboard { arrow, ctrl_c, ctrl_z, enter, esc, f2, unused_keys }
 import ./main { StalledTerminal, ends_gliding, glide_and_quit_after, last_screen, run_game }
 import ./night_id { NightId, NightNumber }
 import ./pilot { routes }
@@ -75,6 +75,19 @@ test "a whole ↑ climbs once, and F1, F5 and Home change nothing" {
   if not unused_keys.has(key) { expected.press_arrow(:up) }
   for _ in 0..2 { expected.tick() }
   expect run_game(edit app) == :quit and app == expected
+}
+
+test "F2 is no Esc, but its first two bytes alone are, and so are an arrow's" {
+  run_as_written()
+  (Terminal.columns, Terminal.rows) = (72, 23)
+  key = each(f2, "{esc}O", "{esc}[")
+  Stdin.after(100ms, " {arrow(:right)}")
+  Stdin.after(580ms, key)
+  Stdin.after(1060ms, "q")
+  expect main.main() == 0 and Stdin.scheduled.is_empty()
+
+  // The flight only waits for an Esc that's the latest byte, so the pause comes a tick later.
+  expect ends_gliding(if key == f2 { "0:01.0" } else { "0:00.6" }, is_paused: key != f2)
 }
 
 test "an arrow whose bytes arrive 20 ms apart climbs, and the flight waits only for those" {

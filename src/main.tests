@@ -1,9 +1,8 @@
 // How the program starts and ends.
+import server/scenarios { CommandResult, run_command }
 import ./keyboard { ctrl_c }
 
-with main
-
-test "q quits, and the terminal is put back" {
+test "q quits, and the terminal is put back" with main {
   // If the q were lost, the program would rightly keep running.
   run_as_written()
   Stdin.after(1s, " ")
@@ -12,7 +11,7 @@ test "q quits, and the terminal is put back" {
   expect Stdout.out.contains("The Porch")
 }
 
-test "Q quits too" {
+test "Q quits too" with main {
   run_as_written()
   Stdin.after(100ms, " ")
   Stdin.after(200ms, "Q")
@@ -20,20 +19,30 @@ test "Q quits too" {
   expect main() == 0
 }
 
-test "Ctrl-C isn't a success" {
+test "Ctrl-C isn't a success" with main {
   run_as_written()
   Stdin.after(1s, ctrl_c)
   expect main() == 130
 }
 
-test "the terminal is put back after SIGTERM" {
+test "the terminal is put back after SIGTERM" with main {
   run_as_written()  // If the signal were lost, the program would rightly keep running.
   Signals.after(1s, :term)
   _ = main()
   expect Terminal.mode is :normal and Signals.exit_signal == :term
 }
 
-test "it says so if there's no terminal" {
+test "it says so if there's no terminal" with main {
   Terminal.attached = false
   expect main() == 1 and Log.lines.any(line => line.contains("can't use the terminal"))
+}
+
+test "the only option is --help, and there are no operands" with scenarios {
+  scenarios.run(main, autostart: false, () => {
+    help = run_command("--help")
+    expect help.exit_code == 0 and help.stdout.starts_with("usage: ledge")
+    expect run_command("--fast")
+      == CommandResult { exit_code: 2, stderr: "ledge: unknown option --fast (see --help)\n" }
+    expect run_command("3").exit_code == 2
+  })
 }

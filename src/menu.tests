@@ -94,6 +94,12 @@ test "only digits in a row make a number, and a leading 0 never counts" {
   player.expect_wild_row(number)
 }
 
+test "a number ends at w, and digits while I watch are no part of the next" {
+  var player = Player.at_menu((72, 23))
+  for key in [arrow(:up), "1", "w", "2", esc, "3"] { player.press(key) }
+  player.expect_wild_row(3)
+}
+
 test "digits do nothing once a wild night has begun, or while it's watched" {
   var player = Player.at_wild_row(4)
   player.press(each(" ", "  ", "w"))

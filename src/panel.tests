@@ -1,4 +1,4 @@
-// These compare the panel's words with what really happens in the game.
+// What the panel says. Most of these compare its words with what really happens in the game.
 import random
 import ./app { app_at_dusk }
 import ./flight { Steer, windup_ticks }
@@ -237,4 +237,18 @@ test "the verdict counts a single miss" {
   player.wait(70)
   player.fly(routes[0])
   expect player.screen().contains("with 1 miss.")
+}
+
+test "the first leap goes as README.md says" {
+  var player = Player.at_menu((72, 23))
+  player.press(" " + arrow(:right))
+  while not player.screen().contains("↓ now lands at home") { player.wait(1) }
+  player.press(arrow(:down))
+  while player.app.last_landing is none { player.wait(1) }
+  expect ["Wisp is home.", "home 1/3", "4 Moss"].all(text => player.screen().contains(text))
+  player.press(" ")
+  expect player.news_text().starts_with("Each gargoyle's home is the ledge")
+  expect not player.screen().contains("Wisp is home.")
+  player.press(" ")
+  expect player.news_text() == "Wisp is home."
 }

@@ -1,5 +1,6 @@
 // Which wins become best times, and what the screen says about saving them. record_file.tests has
 // the file itself, and whole_games.tests has what outlasts a copy of the game.
+import codec
 import file_details
 import io
 import ./app { App, app_at_dusk, fly_route, landing_in_a_tick }
@@ -14,6 +15,7 @@ import ./score { stopwatch }
 with main
 
 const records_folder = "/state/one-ledge-too-few"
+const records_file = "/state/one-ledge-too-few/records"
 
 // A game that has just started on the smallest terminal.
 fn start_small_game() -> App {
@@ -29,6 +31,12 @@ fn screen_after(edit app: App, keys: Str) -> Text {
   Stdin.after(60ms, "q")
   expect run_game(edit app) == :quit
   last_screen()
+}
+
+// The warnings that were on the last screen.
+fn warnings() -> List<Text> {
+  all: List<Text> = ["Not saved", "Records can't be read"]
+  all.filter(warning => last_screen().contains(warning))
 }
 
 // Flies a route to the roof, and returns the win's screen. Only the last tick runs on the terminal.
@@ -147,6 +155,25 @@ test "the warnings about the records can be read on the smallest screen" {
   player.expect_readable()
 }
 
+test "records that are damaged during play are noticed at the next win, and so is their removal" {
+  var app = start_small_game()
+  _ = win_the_porch(edit app, routes[0])
+  row = "★★★ {stopwatch(app.game.time)}"
+  stump = copy Fs.files[records_file][..5]
+  Fs.files[records_file] = stump
+  expect screen_after(edit app, "x").contains(row) and warnings().is_empty()
+
+  expect win_the_porch(edit app, routes[0]).contains("Not saved")
+  _ = screen_after(edit app, "x")
+  expect warnings() == ["Not saved", "Records can't be read"] and Fs.files[records_file] == stump
+
+  io.remove(records_file)
+  expect win_the_porch(edit app, routes[0]).contains("Everyone is home!") and warnings().is_empty()
+  expect screen_after(edit app, "x").contains(row) and warnings().is_empty()
+  var next = start_small_game()
+  expect screen_after(edit next, "").contains(row)
+}
+
 type RecordStep =
   | fast_win
   | slow_win
@@ -171,7 +198,7 @@ test "whatever the disk does, Not saved is shown just when the last win left a t
       :watch => _ = screen_after(edit app, "w{esc}")
       :begin_and_leave => _ = screen_after(edit app, " l ")
       :fill_disk => Fs.free_bytes = 0
-      :deny_records => Fs.denied = ["{records_folder}/records"]
+      :deny_records => Fs.denied = [records_file]
       :mend_disk => (Fs.free_bytes, Fs.denied) = (1_000_000, [])
     }
 
@@ -183,4 +210,15 @@ test "whatever the disk does, Not saved is shown just when the last win left a t
 
     expect screen_after(edit app, "x").contains("Not saved") == is_unsaved
   }
+}
+
+// Where the records are kept
+
+// Players have files like this one. If this fails, mend the code and not the bytes.
+test "records that an earlier version wrote still open" {
+  Fs.files[records_file] = try codec.from_hex("81381462c1438000820d62d8c6031a005e978f0490f2")
+  var app = start_small_game()
+  list = screen_after(edit app, "")
+  expect list.contains("{"The Porch".pad_end(20)}★★★ 0:10.0") and list.contains("Total: 3 stars")
+  expect warnings().is_empty()
 }

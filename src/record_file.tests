@@ -45,6 +45,12 @@ test "the records are under the home folder if XDG_STATE_HOME is unset or empty"
   expect Fs.files.keys() == ["/home/ann/.local/state/one-ledge-too-few/records"]
 }
 
+test "a relative XDG_STATE_HOME is taken from the working folder" {
+  Env.vars["XDG_STATE_HOME"] = "state"
+  expect save(records_of([(1, 12)])) == records_of([(1, 12)])
+  expect Fs.files.keys() == ["state/one-ledge-too-few/records"]
+}
+
 test "with no folder to use, nothing is read or written" {
   with Env = FakeEnv.new() {
     expect load() is none and save(records_of([(1, 12)])) is none

@@ -1,4 +1,6 @@
 // These tests run whole copies of the game, on a simulated machine with one disk.
+import file_details
+import io
 import sim
 import extra/tui
 import server/scenarios { HostProcess, main_host, read_file_bytes, start_command, write_file }
@@ -12,6 +14,7 @@ import ./route { Script, watched_script }
 import ./score { stopwatch }
 
 const folder = "/state/one-ledge-too-few"
+const file = "/state/one-ledge-too-few/records"
 
 fn on_a_machine(scene: fn()) {
   // The keys are typed blind, each for its own tick, so the fakes mustn't make the game late.
@@ -162,8 +165,8 @@ test "damaged records are reported and left untouched, and a win lasts meanwhile
     first = start_game()
     _ = win(first, :named(0))
     quit(first)
-    whole = read_file_bytes("{folder}/records") else panic("nothing was saved")
-    write_file("{folder}/records", whole[..whole.size / 2])
+    whole = read_file_bytes(file) else panic("nothing was saved")
+    write_file(file, whole[..whole.size / 2])
 
     second = start_game()
     expect shows(second, ["Records can't be read", "Total: 0 stars"])
@@ -172,7 +175,7 @@ test "damaged records are reported and left untouched, and a win lasts meanwhile
     press(second, esc)
     expect shows(second, [porch, "Records can't be read"])
     quit(second)
-    expect read_file_bytes("{folder}/records") == whole[..whole.size / 2]
+    expect read_file_bytes(file) == whole[..whole.size / 2]
   })
 }
 
@@ -223,5 +226,41 @@ test "a faster win that I took over isn't saved, but saves my own slower time" w
     second = start_game()
     expect shows(second, ["The Porch ★★★ 0:12.0", "Total: 3 stars"])
     quit(second)
+  })
+}
+
+// It's the limits in package.stet that refuse the second link, and only a machine applies those.
+test "the records' folder can be a link, but their file can't be a link out of it" with scenarios {
+  set_time_limit(120s)
+  on_a_machine(() => {
+    main_host().run_function(() => {
+      io.make_folders("/state")
+      io.make_folders("/elsewhere")
+      file_details.make_symlink("/elsewhere", folder)
+    })
+
+    first = start_game()
+    porch = win(first, :named(0))
+    quit(first)
+    saved = read_file_bytes("/elsewhere/records") else panic("nothing was saved")
+    second = start_game()
+    expect shows(second, [porch])
+    quit(second)
+
+    main_host().run_function(() => {
+      io.remove(folder)
+      io.make_folders(folder)
+      file_details.make_symlink("/elsewhere/records", file)
+    })
+
+    third = start_game()
+    expect shows(third, ["Records can't be read", "Total: 0 stars"])
+    press(third, "k")
+    _ = win(third, :wild(1))
+    expect shows(third, ["Not saved"])
+    quit(third)
+    expect read_file_bytes("/elsewhere/records") == saved
+    target = main_host().run_function(() => file_details.link_target(file))
+    expect target == "/elsewhere/records"
   })
 }
