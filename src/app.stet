@@ -72,28 +72,10 @@ spec fn App.is_at_dusk(self, night_id: NightId, mode: Mode) -> Bool {
     and @watch is none
 }
 
-spec fn after_key(game: Game, arrow: Steer) -> Game {
-  var steered = game
-  steered.steer(arrow)
-  steered
-}
-
-spec fn one_tick_later(game: Game) -> Game {
-  var later = game
-  _ = later.tick()
-  later
-}
-
 spec fn is_within_a_move(before: Game, after: Game) -> Bool {
   after == before
-    or after == one_tick_later(before)
-    or Steer.all.any(arrow => after == after_key(before, arrow))
-}
-
-spec fn watched_a_tick_longer(watch: Watch?) -> Watch? {
-  var later = try watch
-  later.tick()
-  later
+    or after == before.after_tick()
+    or Steer.all.any(arrow => after == before.after_key(arrow))
 }
 
 // `saved` is none if the saved records can't be read.
@@ -299,7 +281,7 @@ pub fn App.press_arrow(edit self, arrow: Steer) {
     _ if (old @watch) is not none => identical(self, old self)
     :choosing => @mode == :choosing
     :paused | :flying =>
-      identical(self, App { ..old self, mode: :flying, game: after_key(old @game, arrow) })
+      identical(self, App { ..old self, mode: :flying, game: (old @game).after_key(arrow) })
     :won => identical(self, old self)
   }
 
@@ -317,9 +299,9 @@ pub fn App.press_arrow(edit self, arrow: Steer) {
 
 pub fn App.tick(edit self) {
   claim @night_id == old @night_id and @has_head_start == old @has_head_start
-  claim @game == if old @mode == :flying { one_tick_later(old @game) } else { old @game }
+  claim @game == if old @mode == :flying { (old @game).after_tick() } else { old @game }
   claim @mode == old @mode or @game.is_won
-  claim @watch == watched_a_tick_longer(old @watch)
+  claim @watch == (old @watch)?.after_tick()
 
   // Every win calls for a save, and no other tick does.
   claim @saving == if @mode == :won and old @mode != :won { :due } else { old @saving }

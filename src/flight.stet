@@ -68,6 +68,18 @@ pub fn Flight.new(flyer: Gargoyle, bearing: Bearing, height: Int, speed: LaunchS
   Flight { flyer, bearing, height, climb: speed }
 }
 
+pub spec fn Flight.after_key(self, key: Steer) -> Flight {
+  var steered = self
+  steered.steer(key)
+  steered
+}
+
+pub spec fn Flight.after_tick(self) -> Flight {
+  var later = self
+  later.tick()
+  later
+}
+
 // A height that the flyer can't pass, whatever keys are pressed.
 pub spec fn Flight.ceiling(self) -> Int {
   claim result >= @height

@@ -42,16 +42,16 @@ spec fn comes_down_on(ledge: Ledge, before: Flight, after: Flight) -> Bool {
   after.height < ledge.storey * flight.storey_height <= before.height and ledge.spans(after.bearing)
 }
 
-spec fn one_tick_later(flight: Flight) -> Flight {
-  var later = flight
-  later.tick()
-  later
+pub spec fn Game.after_key(self, key: Steer) -> Game {
+  var steered = self
+  steered.steer(key)
+  steered
 }
 
-spec fn after_key(flight: Flight, steer: Steer) -> Flight {
-  var steered = flight
-  steered.steer(steer)
-  steered
+pub spec fn Game.after_tick(self) -> Game {
+  var later = self
+  _ = later.tick()
+  later
 }
 
 pub fn Game.new(tower: Tower) -> Game {
@@ -93,7 +93,7 @@ pub fn Game.steer(edit self, steer: Steer) {
   claim @sitters == old @sitters and @flight.flyer == old @flight.flyer
   claim @is_won == old @is_won and @time == old @time
   claim @tower == old @tower and @misses == old @misses
-  claim @flight == if @is_won { old @flight } else { after_key(old @flight, steer) }
+  claim @flight == if @is_won { old @flight } else { (old @flight).after_key(steer) }
 
   if not @is_won { @flight.steer(steer) }
 }
@@ -101,7 +101,7 @@ pub fn Game.steer(edit self, steer: Steer) {
 // Moves time on by one tick, and says how the flight ended if it did.
 pub fn Game.tick(edit self) -> Landing? {
   spec before = old @flight
-  spec after = one_tick_later(before)
+  spec after = before.after_tick()
   spec ledges = (old @tower).ledges
   spec is_playing = not old @is_won
   claim @tower == old @tower

@@ -17,10 +17,9 @@ pub type Watch {
   ticks_flown: Size = 0,
 }
 
-spec fn after_key_and_tick(game: Game, key: Steer?) -> Game {
-  var later = game
-  if key is some(arrow) { later.steer(arrow) }
-  _ = later.tick()
+pub spec fn Watch.after_tick(self) -> Watch {
+  var later = self
+  later.tick()
   later
 }
 
@@ -45,8 +44,8 @@ pub fn Watch.tick(edit self) {
   claim if @is_paused or (old @game).is_won {
     @game == old @game
   } else {
-    @game == after_key_and_tick(old @game, none)
-      or @game == after_key_and_tick(old @game, @keys.last())
+    @game == (old @game).after_tick()
+      or (@keys.last() is some(key) and @game == (old @game).after_key(key).after_tick())
   }
 
   if @game.is_won { return @camera.circle(@game.tower.roof_height()) }

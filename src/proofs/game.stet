@@ -36,29 +36,23 @@ pub fn record_leap(start: Game, moves: [Move]) -> LeapRecord {
   LeapRecord { boosts, top }
 }
 
-spec fn after_tick(game: Game) -> Game {
-  var later = game
-  _ = later.tick()
-  later
-}
-
 // Two games differ only in how the flyer came to be landing on this ledge.
 pub proof fn a_higher_fall_never_launches_slower(low: Game, high: Game, index: Size) {
   require not low.is_won and not high.is_won and index < low.sitters.size
   require low.tower == high.tower and low.sitters == high.sitters
   require low.flight.flyer == high.flight.flyer
-  require comes_down_on(low.tower.ledges[index], low.flight, one_tick_later(low.flight))
-  require comes_down_on(high.tower.ledges[index], high.flight, one_tick_later(high.flight))
+  require comes_down_on(low.tower.ledges[index], low.flight, low.flight.after_tick())
+  require comes_down_on(high.tower.ledges[index], high.flight, high.flight.after_tick())
   require low.flight.squared_speed_at(0) <= high.flight.squared_speed_at(0)
-  claim after_tick(low).flight.climb <= after_tick(high).flight.climb
+  claim low.after_tick().flight.climb <= high.after_tick().flight.climb
 
   spec height = low.tower.ledges[index].height()
   spec (slow, fast) = (low.flight.speed_at(height), high.flight.speed_at(height))
   spec (lander, sitter) = (low.flight.flyer.weight, low.sitters[index].weight)
 
   // Each launch is the formula's, which never falls as the arrival speed grows.
-  prove after_tick(low).flight.climb == launch_speed(slow, lander, sitter)
-  prove after_tick(high).flight.climb == launch_speed(fast, lander, sitter)
+  prove low.after_tick().flight.climb == launch_speed(slow, lander, sitter)
+  prove high.after_tick().flight.climb == launch_speed(fast, lander, sitter)
   gargoyle.arriving_faster_never_launches_slower(slow, fast, lander, sitter)
 }
 
