@@ -1,9 +1,9 @@
 // The state of the interface, and what the player can do to it. It knows nothing about the screen.
-import ./camera { Camera }
 import ./flight { Steer }
-import ./game { Game, Landing }
+import ./game { Game }
 import ./night_id { NightId, NightNumber }
 import ./nights { Night, nights }
+import ./play { Play }
 import ./records { Records, Win, better }
 import ./watch { Watch }
 import ./wild { WildNumber, wild_night_count }
@@ -19,12 +19,9 @@ pub type Digit = Int where 0 <= it <= 9
 pub type App {
   pub readonly night_id: NightId,
   pub readonly night: Night,
-  pub readonly game: Game,  // While the player is choosing, this is the night that's on show.
-  pub readonly camera: Camera,
+  pub readonly play: Play,  // While the player is choosing, this is the night that's on show.
   pub readonly mode: Mode = :choosing,
-  pub readonly last_landing: Landing? = none,
-  pub readonly is_landing_watched: Bool = false,  // That one came before the player took over.
-  pub readonly has_head_start: Bool = false,      // Part of this game was watched, and not flown.
+  pub readonly has_head_start: Bool = false,  // Part of this game was watched, and not flown.
   pub readonly records: Records,
   pub readonly can_read_records: Bool,
   pub readonly saving: Saving = :saved,
@@ -32,15 +29,19 @@ pub type App {
   is_typing_number: Bool = false,        // The next digit goes on the end of that.
   pub readonly watch: Watch? = none,     // While there is one, the rest waits behind it.
 }
-  claim @night == @night_id.night() and @game.tower == @night.tower
+  claim @night == @night_id.night() and @play.game.tower == @night.tower
   claim if @night_id is :wild(number) { number == @wild_number }
-  claim (@mode == :won) == @game.is_won
+  claim (@mode == :won) == @play.game.is_won
 
   // While the player is choosing, the night on show hasn't begun.
-  claim if @mode == :choosing { @game == Game.new(@game.tower) and not @has_head_start }
+  claim if @mode == :choosing {
+    @play.game == Game.new(@play.game.tower) and not @has_head_start
+  }
 
   // What's watched is the player's own night, and nothing in that changes unless they take over.
-  claim if @watch is some(watch) { watch.game.tower == @game.tower and @mode != :flying }
+  claim if @watch is some(watch) {
+    watch.play.game.tower == @play.game.tower and @mode != :flying
+  }
   claim every method except [note_save, take_over] {
     (old @watch) is none or identical(self, App { ..old self, watch: @watch })
   }
@@ -48,8 +49,8 @@ pub type App {
   // A game that can set a best time has come from dusk by the player's own keys and ticks alone.
   claim every method {
     @has_head_start
-      or @game == Game.new(@game.tower)
-      or (not old @has_head_start and is_within_a_move(old @game, @game))
+      or @play.game == Game.new(@play.game.tower)
+      or (not old @has_head_start and is_within_a_move(old @play.game, @play.game))
   }
 
   // What came of a save stands until the next win, whichever screens come between.
@@ -58,16 +59,17 @@ pub type App {
   // A night that isn't won yet stays the player's, unless they ask for one of these three by name.
   claim every pub method except [restart, leave_night, take_over] {
     if (old @mode) is :paused | :flying {
-      @mode != :choosing and @night_id == old @night_id and is_within_a_move(old @game, @game)
+      @mode != :choosing
+        and @night_id == old @night_id
+        and is_within_a_move(old @play.game, @play.game)
     }
   }
 
 spec fn App.is_at_dusk(self, night_id: NightId, mode: Mode) -> Bool {
   @night_id == night_id
     and @mode == mode
-    and @game == Game.new(@game.tower)
-    and @last_landing is none
-    and not @is_landing_watched
+    and @play.game == Game.new(@play.game.tower)
+    and @play.news is none
     and not @has_head_start
     and @watch is none
 }
@@ -84,12 +86,10 @@ pub fn App.new(saved: Records? = Records.new()) -> App {
   claim result.records == (saved else Records.new())
 
   records = saved else Records.new()
-  game = Game.new(nights[0].tower)
   App {
     night_id: :named(0),
     night: nights[0],
-    camera: Camera.on(game.flight),
-    game,
+    play: Play.new(nights[0].tower),
     wild_number: records.next_wild_number(),
     records,
     can_read_records: saved is not none,
@@ -102,10 +102,10 @@ fn App.set_up(edit self, night_id: NightId, mode: Mode) {
   @night_id = night_id
   if night_id is :wild(number) { @wild_number = number }
   @night = night_id.night()
-  @game = Game.new(@night.tower)
   @mode = mode
-  @last_landing = none
-  @is_landing_watched = false
+
+  // The camera stays where it was, so that it turns smoothly to the new night.
+  @play = Play { game: Game.new(@night.tower), camera: @play.camera }
   @has_head_start = false
 }
 
@@ -137,22 +137,19 @@ pub fn App.begin_watching(edit self) {
   claim if @mode == :flying or (old @watch) is not none {
     @watch == old @watch
   } else {
-    @watch is some(watch) and watch.game == Game.new(@game.tower) and not watch.is_paused
+    @watch is some(watch) and watch.play.game == Game.new(@play.game.tower) and not watch.is_paused
   }
 
-  if @mode != :flying and @watch is none { @watch = Watch.new(@game.tower) }
+  if @mode != :flying and @watch is none { @watch = Watch.new(@play.game.tower) }
 }
 
 // Gives up the player's own night for the watched one, as it is now.
 pub fn App.take_over(edit self) {
-  claim if (old @watch) is some(watched) and not watched.game.is_won {
+  claim if (old @watch) is some(watched) and not watched.play.game.is_won {
     identical(self, App {
       ..old self,
-      game: watched.game,
-      camera: watched.camera,
-      last_landing: watched.last_landing,
-      is_landing_watched: watched.last_landing is not none,
-      has_head_start: watched.game != Game.new(watched.game.tower),
+      play: watched.play,
+      has_head_start: watched.play.game != Game.new(watched.play.game.tower),
       mode: :paused,
       watch: none,
     })
@@ -161,19 +158,16 @@ pub fn App.take_over(edit self) {
   }
 
   watch = @watch else return
-  if watch.game.is_won { return }
-  @game = watch.game
-  @camera = watch.camera
-  @last_landing = watch.last_landing
-  @is_landing_watched = watch.last_landing is not none
-  @has_head_start = @game != Game.new(@game.tower)
+  if watch.play.game.is_won { return }
+  @play = watch.play
+  @has_head_start = @play.game != Game.new(@play.game.tower)
   @mode = :paused
   @watch = none
 }
 
 pub fn App.pause(edit self) {
   claim if (old @watch) is some(before) {
-    @watch is some(watch) and watch.is_paused and watch.game == before.game
+    @watch is some(watch) and watch.is_paused and watch.play.game == before.play.game
   } else if old @mode == :flying {
     identical(self, App { ..old self, mode: :paused })
   } else {
@@ -211,10 +205,12 @@ pub fn App.go_back(edit self) {
 pub fn App.proceed(edit self) {
   claim identical(@records, old @records)
   claim match old @mode {
-    _ if (old @watch) is some(before) => if before.game.is_won {
+    _ if (old @watch) is some(before) => if before.play.game.is_won {
       @watch is none
     } else {
-      @watch is some(watch) and watch.is_paused != before.is_paused and watch.game == before.game
+      @watch is some(watch)
+        and watch.is_paused != before.is_paused
+        and watch.play.game == before.play.game
     }
     :choosing | :flying => identical(self, App { ..old self, mode: :paused })
     :paused => identical(self, App { ..old self, mode: :flying })
@@ -223,7 +219,7 @@ pub fn App.proceed(edit self) {
   }
 
   if edit @watch is some(watch) {
-    if watch.game.is_won { @watch = none } else { watch.set_paused(not watch.is_paused) }
+    if watch.play.game.is_won { @watch = none } else { watch.set_paused(not watch.is_paused) }
     return
   }
 
@@ -280,8 +276,11 @@ pub fn App.press_arrow(edit self, arrow: Steer) {
   claim match old @mode {
     _ if (old @watch) is not none => identical(self, old self)
     :choosing => @mode == :choosing
-    :paused | :flying =>
-      identical(self, App { ..old self, mode: :flying, game: (old @game).after_key(arrow) })
+    :paused | :flying => identical(self, App {
+      ..old self,
+      mode: :flying,
+      play: Play { ..old @play, game: (old @play.game).after_key(arrow) },
+    })
     :won => identical(self, old self)
   }
 
@@ -291,7 +290,7 @@ pub fn App.press_arrow(edit self, arrow: Steer) {
     // Steering also ends a pause, so that no time is lost between two keys.
     :paused | :flying => {
       @mode = :flying
-      @game.steer(arrow)
+      @play.game.steer(arrow)
     }
     :won => {}
   }
@@ -299,8 +298,9 @@ pub fn App.press_arrow(edit self, arrow: Steer) {
 
 pub fn App.tick(edit self) {
   claim @night_id == old @night_id and @has_head_start == old @has_head_start
-  claim @game == if old @mode == :flying { (old @game).after_tick() } else { old @game }
-  claim @mode == old @mode or @game.is_won
+  claim @play.game
+    == if old @mode == :flying { (old @play.game).after_tick() } else { old @play.game }
+  claim @mode == old @mode or @play.game.is_won
   claim @watch == (old @watch)?.after_tick()
 
   // Every win calls for a save, and no other tick does.
@@ -311,29 +311,25 @@ pub fn App.tick(edit self) {
     spec best = (old @records).best.get(night)
     if night == @night_id and @mode == :won and old @mode != :won and not old @has_head_start {
       @records.best.get(night)
-        == better(best, Win { time: @game.time, stars: @night.stars(@game.time) })
+        == better(best, Win { time: @play.game.time, stars: @night.stars(@play.game.time) })
     } else {
       @records.best.get(night) == best
     }
   }
 
   if edit @watch is some(watch) { return watch.tick() }
-  if @mode == :flying and @game.tick() is some(landing) {
-    @last_landing = landing
-    @is_landing_watched = false
-    if landing == :perched {
-      @mode = :won
-      @saving = :due
-      if not @has_head_start {
-        @records.add(@night_id, Win { time: @game.time, stars: @night.stars(@game.time) })
-      }
+  if @mode == :flying and @play.tick(is_watched: false) == some(:perched) {
+    @mode = :won
+    @saving = :due
+    if not @has_head_start {
+      @records.add(@night_id, Win { time: @play.game.time, stars: @night.stars(@play.game.time) })
     }
   }
 
   match @mode {
-    :choosing => @camera.circle(@game.tower.roof_height() * 3 / 4)
-    :won => @camera.circle(@game.tower.roof_height())
-    :paused | :flying => @camera.follow(@game.flight)
+    :choosing => @play.circle_tower()
+    :won => @play.circle_roof()
+    :paused | :flying => @play.follow_flyer()
   }
 }
 

@@ -1,4 +1,5 @@
 // Helpers that set up a night and fly it, for the tests of everything that shows an App.
+import ./game { Landing }
 import ./pilot { keys_for, read_route, routes }
 
 // A night that has just been begun from the list, and so is paused.
@@ -48,11 +49,11 @@ pub fn fly_route(edit app: App, route: Str) {
 // The same, with the caller's own way of pressing an arrow.
 pub fn fly_route_by(edit app: App, route: Str, press: fn(edit App, Steer)) {
   if app.mode == :paused { app.proceed() }
-  for aim in read_route(app.game, route) {
-    flyer = app.game.flight.flyer
-    while app.game.flight.flyer == flyer {
-      for key in keys_for(app.game, aim) { press(edit app, key) }
-      if landing_in_a_tick(app.game) == some(:perched) { return }
+  for aim in read_route(app.play.game, route) {
+    flyer = app.play.game.flight.flyer
+    while app.play.game.flight.flyer == flyer {
+      for key in keys_for(app.play.game, aim) { press(edit app, key) }
+      if landing_in_a_tick(app.play.game) == some(:perched) { return }
       expect app.mode == :flying
       app.tick()
     }

@@ -16,7 +16,7 @@ test "the game stands still while the terminal is too small" {
   player.session.resize((60, 20))
   expect player.screen().contains("at least 72 by 23")
   player.wait(10)
-  expect player.app.game.time == 0s
+  expect player.app.play.game.time == 0s
   player.press("q")
   expect player.session.has_quit()
 }
@@ -36,13 +36,13 @@ test "keys do nothing while the terminal is too small, then or later" {
   player.session.resize((72, 23))
   expect not player.screen().contains("at least 72 by 23") and player.app == before
   player.wait(1)
-  expect player.app.game == before.game
+  expect player.app.play.game == before.play.game
 
   // The time that passed isn't made up for either.
   if before.mode == :paused {
     player.press(" ")
     player.wait(1)
-    expect player.app.game.time == before.game.time + 40ms
+    expect player.app.play.game.time == before.play.game.time + 40ms
   }
 }
 
@@ -186,7 +186,9 @@ fn expect_no_harm(
 
   for _ in 0..ticks { expected.tick() }
   if mode == :flying { expected.proceed() }
-  expect app.game == expected.game and app.mode == expected.mode and app.night_id == :named(night)
+  expect app.play.game == expected.play.game
+    and app.mode == expected.mode
+    and app.night_id == :named(night)
   expect Stdin.scheduled.is_empty() and Stdin.input.is_empty()
 }
 
@@ -218,7 +220,7 @@ test "any interruption pauses the watching, and an Esc or a t in it is lost" {
   var app = app_in(0, :paused)
   app.begin_watching()
   with Stdout = terminal { expect run_game(edit app) == :quit }
-  expect app.watch is some(watch) and watch.is_paused and watch.game.time == 400ms
+  expect app.watch is some(watch) and watch.is_paused and watch.play.game.time == 400ms
 }
 
 test "the keys that quit work in any interruption" {
@@ -257,5 +259,5 @@ test "once the screen is back it's an ordinary pause, from the very first key" {
   Stdin.after(end + 200ms, "q")
   var app = app_in(0, :flying)
   with Stdout = terminal, Stdout = QuickPlayer {} { expect run_game(edit app) == :quit }
-  expect app.mode == :flying and app.game.flight.beats == 2
+  expect app.mode == :flying and app.play.game.flight.beats == 2
 }

@@ -61,7 +61,9 @@ test "Esc stops the clock as it's pressed, wherever that falls between two ticks
   Stdin.after(delay, esc)
   Stdin.after(1s, "q")
   var app = app_in(0, :flying)
-  expect run_game(edit app) == :quit and app.mode == :paused and app.game == app_in(0, :flying).game
+  expect run_game(edit app) == :quit
+    and app.mode == :paused
+    and app.play.game == app_in(0, :flying).play.game
 }
 
 // Telling Esc from other keys
@@ -97,7 +99,7 @@ test "an arrow whose bytes arrive 20 ms apart climbs, and the flight waits only 
   Stdin.after(420ms, "q")
   var app = app_in(0, :flying)
   expect run_game(edit app) == :quit and app.mode == :flying
-  expect app.game.flight.beats == 2 and app.game.time == 880ms
+  expect app.play.game.flight.beats == 2 and app.play.game.time == 880ms
 }
 
 // Rule 15: Esc never gives up a night
@@ -124,7 +126,7 @@ test "a pause outlasts a held Esc, an arrow in pieces, and more Escs than watchi
   if stage < 3 {
     expect ends_gliding("0:00.5", is_paused: true)
   } else {
-    expect app.mode == :flying and app.game.flight.beats == 2
+    expect app.mode == :flying and app.play.game.flight.beats == 2
   }
 }
 
@@ -155,10 +157,12 @@ test "Esc and the arrows, however they arrive, never give up a night that I have
 
   Stdin.after(time + 100ms, "q")
   var app = app_in(night, if is_paused { :paused } else { :flying })
-  start = app.game.time
+  start = app.play.game.time
   if is_watching { app.begin_watching() }
   expect run_game(edit app) == :quit
-  expect app.mode is :paused | :flying and app.night_id == :named(night) and app.game.time >= start
+  expect app.mode is :paused | :flying
+    and app.night_id == :named(night)
+    and app.play.game.time >= start
 }
 
 // Rule 16: Esc never swallows the next key
@@ -176,7 +180,9 @@ test "Esc and then ↑ or q both act, 30 ms apart or in one write" {
   Stdin.after(200ms, ctrl_c)  // This is only read if q didn't quit.
   var app = app_in(0, :flying)
   expect (run_game(edit app) == :quit) == (key == "q")
-  if key != "q" { expect app.mode == :flying and app.game.flight.beats == 2 }
+  if key != "q" {
+    expect app.mode == :flying and app.play.game.flight.beats == 2
+  }
 }
 
 // Presses Esc and then a key in a stall, which begins with the first frame.
@@ -274,8 +280,8 @@ fn after_escape_and_key(start: App, key: Str, gap: Duration, is_stalled: Bool) -
       mode: app.mode,
       night_id: app.night_id,
       is_watching: app.watch is not none,
-      beats: app.game.flight.beats,
-      glide: app.game.flight.glide,
+      beats: app.play.game.flight.beats,
+      glide: app.play.game.flight.glide,
     }
   }
 }

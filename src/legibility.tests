@@ -35,7 +35,7 @@ test "a wild night's row, hint and chart fit the smallest screen, and can be rea
   player.expect_readable()
   lines = draw_panel(player.app, min_rows - 2).text().lines().map(line => Text(line.trim()))
   expect lines.join(" ").contains(player.app.night.hint)
-  expect player.app.game.tower.ledges.all(
+  expect player.app.play.game.tower.ledges.all(
     ledge => lines.any(line => line.contains("━{ledge.owner.weight}━"))
   )
 }
@@ -62,7 +62,7 @@ test "all text can be read against its background, all through each night" {
 test "each forecast of a glide can be read, and so can the news of a miss or a mistake" {
   var player = Player.new()
   player.press(arrow(each(Steer.left, :right)))
-  while player.app.game.misses == 0 {
+  while player.app.play.game.misses == 0 {
     player.expect_readable()
     for _ in 0..6 { player.app.tick() }
   }

@@ -38,11 +38,11 @@ test "the heading counts those at home, and the list shows each night's own best
     player.press(arrow(:right))
     player.wait(17)
     player.press(arrow(:down))
-    while player.app.game.flight.windup == 0 { player.app.tick() }
+    while player.app.play.game.flight.windup == 0 { player.app.tick() }
   }
 
   player.fly(routes[2])
-  time = player.app.game.time
+  time = player.app.play.game.time
   expect 40s < time <= 70s and player.screen().contains("{stopwatch(time)}, with 4 misses")
   expect player.screen().contains("★★☆") and player.screen().contains("par 0:35.0")
   player.press(esc)
@@ -129,7 +129,7 @@ test "a wild night's win leads to the next number, and 999's to the list" {
   var player = Player.at_wild_row(number)
   player.press(" ")
   player.copy_the_watched_flight()
-  time = player.app.game.time
+  time = player.app.play.game.time
   expect player.screen().contains("Everyone is home!  ★★★")
   player.press(" ")
   if number == 5 {

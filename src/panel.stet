@@ -6,6 +6,7 @@ import ./flight { Flight, Steer, beats_per_flight, storey_height }
 import ./forecast { forecast, forecast_drop }
 import ./game { Game, Landing, miss_penalty }
 import ./palette { Rgb, alarm, badge, blank_panel, bright, color_of, faint, gold, ink, plain }
+import ./play { News, Play }
 import ./score { star_row, stopwatch }
 import ./watch { Watch }
 
@@ -14,52 +15,59 @@ pub const panel_columns = chart_columns + 2
 const status_rows = 3
 const note_rows = 4
 
-pub fn draw_panel(app: App, rows: Size) -> Frame {
-  var frame = blank_panel(panel_columns, rows)
-  draw_flyer(edit frame, app.game.flight)
-  draw_forecast(edit frame, app.game)
-  frame.put_frame(1, status_rows, draw_chart(app.game, rows - status_rows - note_rows))
-  match app.mode {
-    :choosing | :paused => put_paragraph(edit frame, rows - note_rows, app.night.hint, plain)
-    :flying => if app.last_landing is some(landing) {
-      (text, color) = news(app.game, landing, is_watched: app.is_landing_watched)
-      put_paragraph(edit frame, rows - note_rows, text, color)
-    }
-    :won => {
-      put_paragraph(edit frame, rows - note_rows, verdict(app), gold)
-      if app.has_head_start {
-        frame.put(1, rows - 2, "Taken over, so not recorded.", ink(plain))
-      }
+// How the flight will end, and what the `next` one will be. With `is_drop`, that's after one ↓.
+data Outlook { landing: Landing, next: Flight, is_drop: Bool }
 
-      if app.saving == :not_saved { frame.put(1, rows - 1, "Not saved", ink(alarm, bold: true)) }
+// The words under the chart.
+data Note { text: Text, color: Rgb }
+
+pub fn draw_panel(app: App, rows: Size) -> Frame {
+  note: Note? = match app.mode {
+    :choosing | :paused => Note { text: app.night.hint, color: plain }
+    :flying => news(app.play)
+    :won => Note { text: verdict(app), color: gold }
+  }
+
+  var frame = lay_out(app.play.game, own_outlook(app.play.game), note, rows)
+  if app.mode == :won {
+    if app.has_head_start {
+      frame.put(1, rows - 2, "Taken over, so not recorded.", ink(plain))
     }
+
+    if app.saving == :not_saved { frame.put(1, rows - 1, "Not saved", ink(alarm, bold: true)) }
   }
 
   frame
 }
 
 pub fn draw_watch_panel(watch: Watch, rows: Size) -> Frame {
-  var frame = blank_panel(panel_columns, rows)
-  draw_flyer(edit frame, watch.game.flight)
-
-  // The player's ↓ does nothing here, so this never says where it would land.
-  if watch.next_landing() is some((landing, next)) {
-    draw_landing(edit frame, watch.game, landing, next, is_drop: false)
+  game = watch.play.game
+  note: Note? = if game.is_won {
+    Note { text: "Everyone is home!\nThat flight took {stopwatch(game.time)}.", color: gold }
+  } else {
+    news(watch.play)
   }
 
-  frame.put_frame(1, status_rows, draw_chart(watch.game, rows - status_rows - note_rows))
-  if watch.game.is_won {
-    text = "Everyone is home!\nThat flight took {stopwatch(watch.game.time)}."
-    put_paragraph(edit frame, rows - note_rows, text, gold)
-  } else if watch.last_landing is some(landing) {
-    (text, color) = news(watch.game, landing, is_watched: true)
-    put_paragraph(edit frame, rows - note_rows, text, color)
-  }
-
+  var frame = lay_out(game, watched_outlook(watch), note, rows)
   frame.put(1, rows - 1, "Keys:", ink(plain))
   for index, key in watch.keys {
     style = if index == watch.keys.size - 1 { badge(bright) } else { ink(bright) }
     frame.put(7 + 3 * index, rows - 1, " {key_cap(key)} ", style)
+  }
+
+  frame
+}
+
+// What the two panels have in common.
+fn lay_out(game: Game, outlook: Outlook?, note: Note?, rows: Size) -> Frame {
+  var frame = blank_panel(panel_columns, rows)
+  draw_flyer(edit frame, game.flight)
+  if outlook is some(ahead) { draw_outlook(edit frame, game, ahead) }
+  frame.put_frame(1, status_rows, draw_chart(game, rows - status_rows - note_rows))
+  if note is some(Note { text, color }) {
+    for offset, line in tui.wrap([Run { text, style: ink(color) }], chart_columns) {
+      frame.put_row(1, rows - note_rows + offset, line)
+    }
   }
 
   frame
@@ -80,14 +88,20 @@ fn draw_flyer(edit frame: Frame, flight: Flight) {
   frame.put(27, 0, "◆ ".repeat(flight.beats), ink(bright))
 }
 
-fn draw_forecast(edit frame: Frame, game: Game) {
+fn own_outlook(game: Game) -> Outlook? {
   drop = forecast_drop(game)
-  ahead = (drop else forecast(game)) else return
-  draw_landing(edit frame, game, ahead.landing, ahead.next, is_drop: drop is not none)
+  ahead = try (drop else forecast(game))
+  Outlook { landing: ahead.landing, next: ahead.next, is_drop: drop is not none }
 }
 
-// Says how the flight will end, and what the `next` one will be.
-fn draw_landing(edit frame: Frame, game: Game, landing: Landing, next: Flight, is_drop: Bool) {
+// The player's ↓ does nothing while they watch, so this never says where it would land.
+fn watched_outlook(watch: Watch) -> Outlook? {
+  (landing, next) = try watch.next_landing()
+  Outlook { landing, next, is_drop: false }
+}
+
+fn draw_outlook(edit frame: Frame, game: Game, outlook: Outlook) {
+  Outlook { landing, next, is_drop } = outlook
   match landing {
     :bumped(index) => {
       owner = game.tower.ledges[index].owner
@@ -111,30 +125,33 @@ fn draw_landing(edit frame: Frame, game: Game, landing: Landing, next: Flight, i
 }
 
 // What to say about the landing that began this flight.
-fn news(game: Game, landing: Landing, is_watched: Bool) -> (Text, Rgb) {
-  :bumped(index) = landing
-    else return ("Missed! Back to the lowest ledge, and {miss_penalty} on the clock.", alarm)
-
-  lander = game.sitters[index]
-  if game.is_roof_open() { return ("The roof is open. Get Pip above it!", gold) }
-  if game.is_home(index) { return ("{lander.title} is home.", color_of(lander)) }
-
-  // A watched flight only bumps someone out of their home on purpose.
-  if not is_watched and game.flight.flyer == game.tower.ledges[index].owner {
-    return ("{game.flight.flyer.title} was home! Drop straight back to undo that.", alarm)
+fn news(play: Play) -> Note? {
+  News { landing, is_watched } = try play.news
+  :bumped(index) = landing else {
+    text = "Missed! Back to the lowest ledge, and {miss_penalty} on the clock."
+    return Note { text, color: alarm }
   }
 
-  ("{lander.title} bumped {game.flight.flyer.title}.", plain)
+  game = play.game
+  (lander, flyer) = (game.sitters[index], game.flight.flyer)
+  if game.is_roof_open() {
+    return Note { text: "The roof is open. Get Pip above it!", color: gold }
+  }
+
+  if game.is_home(index) {
+    return Note { text: "{lander.title} is home.", color: color_of(lander) }
+  }
+
+  // A watched flight only bumps someone out of their home on purpose.
+  if not is_watched and flyer == game.tower.ledges[index].owner {
+    return Note { text: "{flyer.title} was home! Drop straight back to undo that.", color: alarm }
+  }
+
+  Note { text: "{lander.title} bumped {flyer.title}.", color: plain }
 }
 
 fn verdict(app: App) -> Text {
-  stars = star_row(app.night.stars(app.game.time))
-  misses = app.game.misses.with_noun("miss", "misses")
-  "Everyone is home!  {stars}\n{stopwatch(app.game.time)}, with {misses}."
-}
-
-fn put_paragraph(edit frame: Frame, row: Int, text: Str, color: Rgb) {
-  for offset, line in tui.wrap([Run { text, style: ink(color) }], chart_columns) {
-    frame.put_row(1, row + offset, line)
-  }
+  stars = star_row(app.night.stars(app.play.game.time))
+  misses = app.play.game.misses.with_noun("miss", "misses")
+  "Everyone is home!  {stars}\n{stopwatch(app.play.game.time)}, with {misses}."
 }

@@ -69,7 +69,7 @@ pub fn Player.fly(edit self, route: Str) {
   fly_route_by(edit @app, route, (edit app, key) => send_keys(edit @session, edit app, arrow(key)))
 
   // The view saves a win, so the last tick has to be its own.
-  if landing_in_a_tick(@app.game) == some(:perched) { @wait(1) }
+  if landing_in_a_tick(@app.play.game) == some(:perched) { @wait(1) }
 }
 
 // Wins a night that's paused at dusk, by pressing the keys that the watched flight does.
@@ -93,7 +93,7 @@ pub fn Player.watch_to_the_end(edit self) {
 // Keeps up with a watched flight that's one tick ahead, by whichever key that takes.
 pub fn Player.catch_up_with(edit self, watched: Game) {
   for key in [none, some(Steer.left), some(:right), some(:up), some(:down)] {
-    var game = copy @app.game
+    var game = copy @app.play.game
     if key is some(steer) { game.steer(steer) }
     _ = game.tick()
     if game == watched {
@@ -113,7 +113,9 @@ pub fn Player.screen(edit self) -> Text { @frame().text() }
 
 pub fn Player.line_of_keys(edit self) -> Text { @screen().lines().last()?.trim() else "" }
 
-pub fn Player.watched_game(self) -> Game { @app.watch?.game else panic("nothing is being watched") }
+pub fn Player.watched_game(self) -> Game {
+  @app.watch?.play.game else panic("nothing is being watched")
+}
 
 // The lines of news at the foot of the panel, with their colors.
 pub fn Player.news(self) -> List<(Text, tui.Style)> {
@@ -142,7 +144,7 @@ pub fn Player.expect_x_offered(edit self) {
 
 pub fn Player.expect_wild_row(edit self, number: Int) {
   expect @screen().contains(" Wild night {number} ") and @app.night_id == :wild(number)
-  expect @app.mode == :choosing and @app.game == Game.new(NightId.wild(number).night().tower)
+  expect @app.mode == :choosing and @app.play.game == Game.new(NightId.wild(number).night().tower)
 }
 
 // Looks at every character of the heading, the panel and the line of keys.

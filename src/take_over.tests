@@ -81,27 +81,27 @@ test "t is lost while the terminal is too small, and the paused watching still o
 
 test "t hands me the watched flight, which waits for me, and I can land it" {
   var player = after_taking_over()
-  game = player.app.game
+  game = player.app.play.game
   expect game.flight.glide == :right
   for ticks in [0, 125] {
     player.wait(ticks)
     player.expect_paused(["0:00.4", "2 Wisp", "◆ ◆ ◆ ◇"])
-    expect player.app.game == game
+    expect player.app.play.game == game
   }
 
   player.press(" ")
   player.wait(15)
   expect player.screen().contains("↓ now lands at home")
   player.press(arrow(:down))
-  while player.app.last_landing is none { player.wait(1) }
+  while player.app.play.news is none { player.wait(1) }
   expect ["Wisp is home.", "4 Moss", "home 1/3"].all(text => player.screen().contains(text))
 }
 
 test "after t the game presses no more keys, so Wisp glides past its home and misses" {
   var player = after_taking_over()
   player.press(" ")
-  while player.app.last_landing is none { player.wait(1) }
-  expect player.app.game.flight == Game.new(nights[0].tower).flight
+  while player.app.play.news is none { player.wait(1) }
+  expect player.app.play.game.flight == Game.new(nights[0].tower).flight
   expect ["Missed!", "2 Wisp", "◆ ◆ ◆ ◆", "0:07.8", "home 0/3"].all(
     text => player.screen().contains(text)
   )
@@ -133,7 +133,7 @@ test "t gives up my own paused night, and x then shows the list" {
   player.wait(75)
   player.press("t")
   player.expect_paused(["0:03.0", "home 1/3", "4 Moss", "◆ ◆ ◆ ◇"])
-  expect player.app.game.flight.glide == :left
+  expect player.app.play.game.flight.glide == :left
   player.press("x")
   expect player.screen().contains("choose a night")
 }
@@ -160,11 +160,16 @@ test "on any night and at any moment, t leaves me as if I'd flown there myself" 
   taker.press("t")
   flier.press(" ")
   for _ in 0..5 {
-    expect taker.app.game == flier.app.game and taker.app.mode == flier.app.mode
+    expect taker.app.play.game == flier.app.play.game and taker.app.mode == flier.app.mode
     if taker.app.mode == :won { break }
 
     // The news of a watched landing has its own test.
-    rows = if taker.app.mode == :flying and taker.app.is_landing_watched { 18 } else { 22 }
+    rows = if taker.app.mode == :flying and taker.app.play.news?.is_watched == true {
+      18
+    } else {
+      22
+    }
+
     expect draw_panel(taker.app, 22).runs()[..rows] == draw_panel(flier.app, 22).runs()[..rows]
     expect key_help(taker.app) == key_help(flier.app)
     key = all_keys[rng.below(all_keys.size)]
@@ -217,7 +222,7 @@ test "the news of any watched landing keeps its words and color after t, until I
       own.app.press_arrow(:left)
     }
 
-    while landing_in_a_tick(taker.app.game) is none {
+    while landing_in_a_tick(taker.app.play.game) is none {
       taker.app.tick()
       own.app.tick()
     }
@@ -242,19 +247,19 @@ test "a win that I took over is no best time, however little was watched, until 
   // Nor does watching again make it my own.
   player.press("w")
   player.press(esc)
-  player.fly(if player.app.game.is_roof_open() { "3" } else { routes[0] })
+  player.fly(if player.app.play.game.is_roof_open() { "3" } else { routes[0] })
   expect player.app.mode == :won and player.app.records == before
-  expect before.best.all((_, best) => player.app.game.time < best.time)
+  expect before.best.all((_, best) => player.app.play.game.time < best.time)
   player.press("r")
   player.fly(routes[0])
-  expect player.app.records.best.get(:named(0))?.time == player.app.game.time
+  expect player.app.records.best.get(:named(0))?.time == player.app.play.game.time
 }
 
 test "a flight that I take over before its clock has moved is all my own" {
   var player = after_taking_over()
   player.press("wt")
   player.fly(routes[0])
-  expect player.app.records.best.get(:named(0))?.time == player.app.game.time
+  expect player.app.records.best.get(:named(0))?.time == player.app.play.game.time
 }
 
 test "only a win that I took over says that it isn't recorded, and that fits the smallest screen" {

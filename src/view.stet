@@ -8,6 +8,7 @@ import ./game { Game }
 import ./menu { draw_menu }
 import ./palette { blank_panel, bright, gold, ink, plain }
 import ./panel { draw_panel, draw_watch_panel, panel_columns }
+import ./play { Play }
 import ./records { Records }
 import ./scene { draw_scene }
 import ./score { stopwatch }
@@ -84,12 +85,7 @@ fn is_letter_pressed(letter: Char) -> Bool {
 
 fn draw(edit frame: Frame, app: App, columns: Size, rows: Size) {
   frame.put_frame(0, 0, blank_panel(columns, rows))
-  (game, camera) = if app.watch is some(watch) {
-    (watch.game, watch.camera)
-  } else {
-    (app.game, app.camera)
-  }
-
+  Play { game, camera, .. } = if app.watch is some(watch) { watch.play } else { app.play }
   frame.put_frame(0, 1, draw_scene(game, camera, columns - panel_columns, rows - 2))
   if app.watch is some(watch) {
     draw_heading(edit frame, app, game)
@@ -116,7 +112,7 @@ fn draw_heading(edit frame: Frame, app: App, game: Game) {
 
 pub fn key_help(app: App) -> Str {
   if app.watch is some(watch) {
-    if watch.game.is_won { return "WATCHING   space or esc: back   q: quit" }
+    if watch.play.game.is_won { return "WATCHING   space or esc: back   q: quit" }
     if watch.is_paused {
       return "WATCHING   PAUSED   space: go on   t: take over   esc: back   q: quit"
     }

@@ -71,14 +71,14 @@ test "the first night can be won with the arrow keys, and r begins it again" {
   player.fly(routes[0])
   expect player.screen().contains("home 3/3") and player.screen().contains("Everyone is home!  ★★★")
   player.press("r")
-  expect player.screen().contains("home 0/3") and player.app.game.time == 0s
+  expect player.screen().contains("home 0/3") and player.app.play.game.time == 0s
 }
 
 test "r restarts the night that's being played, in flight, in a pause or after the win" {
   number = each(0..nights.size)
   var player = Player.in_mode(number, each(Mode.flying, :paused, :won))
   player.press("r")
-  expect player.app.game == Game.new(nights[number].tower) and player.app.mode == :paused
+  expect player.app.play.game == Game.new(nights[number].tower) and player.app.mode == :paused
   expect player.screen().contains("Night {number + 1}: {nights[number].title}")
 }
 
@@ -88,7 +88,8 @@ test "in flight, no one key but r loses what's been played" {
   for key in all_keys.filter(key => key != "r") {
     player.app = start
     player.press(key)
-    expect player.app.mode is :flying | :paused and player.app.game.time == start.game.time
+    expect player.app.mode is :flying | :paused
+      and player.app.play.game.time == start.play.game.time
   }
 }
 
@@ -99,6 +100,6 @@ test "any keys can be pressed, at any time" (choices: List<(u8, u8)>) {
     player.session.send_event(events[choice % events.size])
     _ = player.screen()
     for _ in 0..wait { player.app.tick() }
-    expect (player.app.mode == :won) == player.app.game.is_won
+    expect (player.app.mode == :won) == player.app.play.game.is_won
   }
 }

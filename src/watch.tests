@@ -10,12 +10,12 @@ import ./score { stopwatch }
 test "a player who copies the keys that are shown flies the same flight, and wins within par" {
   night = nights[each(0..nights.size)]
   var watch = Watch.new(night.tower), copied = Game.new(night.tower)
-  while not watch.game.is_won {
+  while not watch.play.game.is_won {
     shown = if watch.ticks_flown == ticks_per_key { 0 } else { watch.keys.size }
     watch.tick()
     for key in watch.keys[shown..] { copied.steer(key) }
     _ = copied.tick()
-    expect copied == watch.game
+    expect copied == watch.play.game
   }
 
   expect copied.misses == 0 and copied.time <= night.par
@@ -27,13 +27,13 @@ test "each leap ends as it said that it would, from its first tick to its last" 
   while watch.next_landing() is some(promised) {
     watch.tick()
     if watch.ticks_flown == 0 {
-      expect watch.last_landing == promised.0 and watch.game.flight == promised.1
+      expect watch.play.news?.landing == promised.0 and watch.play.game.flight == promised.1
     } else {
       expect watch.next_landing() == promised
     }
   }
 
-  expect watch.game.is_won
+  expect watch.play.game.is_won
 }
 
 test "a pause at any moment makes no difference to the flight" (moment: u8) {
@@ -48,7 +48,7 @@ test "a pause at any moment makes no difference to the flight" (moment: u8) {
 
     plain.tick()
     paused.tick()
-    expect paused.game == plain.game and paused.keys == plain.keys
+    expect paused.play.game == plain.play.game and paused.keys == plain.keys
   }
 }
 
@@ -187,5 +187,6 @@ test "a glide that's paused to watch goes on afterward, despite an interruption"
   player.press(" ")
   player.wait(9)
   undisturbed.wait(9)
-  expect player.app.game == undisturbed.app.game and player.app.game.flight.glide == :right
+  expect player.app.play.game == undisturbed.app.play.game
+    and player.app.play.game.flight.glide == :right
 }

@@ -34,9 +34,9 @@ fn expect_a_fair_tower(number: Int, tower: Tower) {
 
 fn expect_a_flight_that_fits_the_par(night: Night) {
   var watch = Watch.new(night.tower)
-  while not watch.game.is_won { watch.tick() }
-  expect watch.game.misses == 0 and night.par <= 2m and night.par.ms() % 5000 == 0
-  expect night.par - 5s < watch.game.time * 3 / 2 <= night.par
+  while not watch.play.game.is_won { watch.tick() }
+  expect watch.play.game.misses == 0 and night.par <= 2m and night.par.ms() % 5000 == 0
+  expect night.par - 5s < watch.play.game.time * 3 / 2 <= night.par
 }
 
 fn describe(night: Night) -> Text {
