@@ -4,17 +4,14 @@ import ./game { Game }
 import ./night_id { NightId, NightNumber }
 import ./nights { Night, nights }
 import ./play { Play }
+import ./record_book { RecordBook }
 import ./records { Records, Win, better }
 import ./watch { Watch }
-import ./wild { WildNumber, wild_night_count }
+import ./wild { wild_night_count }
+import ./wild_row { Digit, WildRow }
 
 // A night begins paused, so that the player can study the tower.
 pub type Mode = choosing | paused | flying | won
-
-// What came of saving the records at the latest win.
-pub type Saving = due | saved | not_saved
-
-pub type Digit = Int where 0 <= it <= 9
 
 pub type App {
   pub readonly night_id: NightId,
@@ -22,15 +19,12 @@ pub type App {
   pub readonly play: Play,  // While the player is choosing, this is the night that's on show.
   pub readonly mode: Mode = :choosing,
   pub readonly has_head_start: Bool = false,  // Part of this game was watched, and not flown.
-  pub readonly records: Records,
-  pub readonly can_read_records: Bool,
-  pub readonly saving: Saving = :saved,
-  pub readonly wild_number: WildNumber,  // The one on the list's last row.
-  is_typing_number: Bool = false,        // The next digit goes on the end of that.
-  pub readonly watch: Watch? = none,     // While there is one, the rest waits behind it.
+  pub readonly wild_row: WildRow,
+  pub readonly book: RecordBook,
+  pub readonly watch: Watch? = none,  // While there is one, the rest waits behind it.
 }
   claim @night == @night_id.night() and @play.game.tower == @night.tower
-  claim if @night_id is :wild(number) { number == @wild_number }
+  claim if @night_id is :wild(number) { number == @wild_row.number }
   claim (@mode == :won) == @play.game.is_won
 
   // While the player is choosing, the night on show hasn't begun.
@@ -53,8 +47,8 @@ pub type App {
       or (not old @has_head_start and is_within_a_move(old @play.game, @play.game))
   }
 
-  // What came of a save stands until the next win, whichever screens come between.
-  claim every method except [tick, note_save] { @saving == old @saving }
+  // The records, and what came of saving them, stand until the next win or save.
+  claim every method except [tick, note_save] { identical(@book, old @book) }
 
   // A night that isn't won yet stays the player's, unless they ask for one of these three by name.
   claim every pub method except [restart, leave_night, take_over] {
@@ -82,17 +76,16 @@ spec fn is_within_a_move(before: Game, after: Game) -> Bool {
 
 // `saved` is none if the saved records can't be read.
 pub fn App.new(saved: Records? = Records.new()) -> App {
-  claim result.is_at_dusk(:named(0), :choosing) and result.saving != :due
-  claim result.records == (saved else Records.new())
+  claim result.is_at_dusk(:named(0), :choosing) and result.book.saving != :due
+  claim result.book.records == (saved else Records.new())
 
-  records = saved else Records.new()
+  book = RecordBook.new(saved)
   App {
     night_id: :named(0),
     night: nights[0],
     play: Play.new(nights[0].tower),
-    wild_number: records.next_wild_number(),
-    records,
-    can_read_records: saved is not none,
+    wild_row: WildRow.new(book.records.next_wild_number()),
+    book,
   }
 }
 
@@ -100,7 +93,7 @@ fn App.set_up(edit self, night_id: NightId, mode: Mode) {
   proved require mode != :won and @watch is none
 
   @night_id = night_id
-  if night_id is :wild(number) { @wild_number = number }
+  if night_id is :wild(number) { @wild_row.set_number(number) }
   @night = night_id.night()
   @mode = mode
 
@@ -110,7 +103,6 @@ fn App.set_up(edit self, night_id: NightId, mode: Mode) {
 }
 
 pub fn App.restart(edit self) {
-  claim identical(@records, old @records)
   claim if old @mode == :choosing or (old @watch) is not none {
     identical(self, old self)
   } else {
@@ -122,7 +114,6 @@ pub fn App.restart(edit self) {
 
 // Goes to the list of nights, but never from a flight, where one stray key would cost the night.
 pub fn App.leave_night(edit self) {
-  claim identical(@records, old @records)
   claim if (old @mode) is :paused | :won and (old @watch) is none {
     @is_at_dusk(old @night_id, :choosing)
   } else {
@@ -181,7 +172,6 @@ pub fn App.pause(edit self) {
 // Takes one step back: out of watching, from a flight to a pause, or from a win to the list. It
 // stops at a pause, since a held Esc repeats, and an arrow that arrives in pieces looks like one.
 pub fn App.go_back(edit self) {
-  claim identical(@records, old @records)
   claim if (old @watch) is not none {
     @watch is none
   } else if old @mode == :flying {
@@ -203,7 +193,6 @@ pub fn App.go_back(edit self) {
 
 // Goes on to whatever comes next: a night, a pause, or the end of one.
 pub fn App.proceed(edit self) {
-  claim identical(@records, old @records)
   claim match old @mode {
     _ if (old @watch) is some(before) => if before.play.game.is_won {
       @watch is none
@@ -241,12 +230,11 @@ fn App.night_beside(self, arrow: Steer) -> NightId {
   row = if @night_id is :named(number) { Int(number) } else { nights.size }
   match NightNumber.of((row + step).floor_mod(nights.size + 1)) {
     some(number) => :named(number)
-    none => :wild(@wild_number)
+    none => :wild(@wild_row.number)
   }
 }
 
 pub fn App.type_digit(edit self, digit: Digit) {
-  claim identical(@records, old @records)
   claim if old @mode == :choosing and (old @night_id) is :wild(_) {
     @mode == :choosing
   } else {
@@ -254,25 +242,18 @@ pub fn App.type_digit(edit self, digit: Digit) {
   }
 
   if @mode != :choosing or @watch is not none or @night_id is :named(_) { return }
-  typed = if @is_typing_number and @wild_number < 100 {
-    @wild_number * 10 + digit
-  } else {
-    Int(digit)
-  }
-
-  @is_typing_number = typed > 0
-  if typed > 0 { @set_up(:wild(typed), :choosing) }
+  if @wild_row.type_digit(digit) { @set_up(:wild(@wild_row.number), :choosing) }
 }
 
 // The next digit will start a new number.
 pub fn App.end_number(edit self) {
-  claim identical(self, App { ..old self, is_typing_number: @is_typing_number })
+  claim identical(self, App { ..old self, wild_row: @wild_row })
+  claim @wild_row.number == old @wild_row.number
 
-  if @watch is none { @is_typing_number = false }
+  if @watch is none { @wild_row.end_number() }
 }
 
 pub fn App.press_arrow(edit self, arrow: Steer) {
-  claim identical(@records, old @records)
   claim match old @mode {
     _ if (old @watch) is not none => identical(self, old self)
     :choosing => @mode == :choosing
@@ -304,26 +285,24 @@ pub fn App.tick(edit self) {
   claim @watch == (old @watch)?.after_tick()
 
   // Every win calls for a save, and no other tick does.
-  claim @saving == if @mode == :won and old @mode != :won { :due } else { old @saving }
+  claim @book.saving == if @mode == :won and old @mode != :won { :due } else { old @book.saving }
 
   // Only a win with no head start changes a best time: its own night's, and never for the worse.
   claim every night: NightId {
-    spec best = (old @records).best.get(night)
+    spec best = (old @book.records).best.get(night)
     if night == @night_id and @mode == :won and old @mode != :won and not old @has_head_start {
-      @records.best.get(night)
+      @book.records.best.get(night)
         == better(best, Win { time: @play.game.time, stars: @night.stars(@play.game.time) })
     } else {
-      @records.best.get(night) == best
+      @book.records.best.get(night) == best
     }
   }
 
   if edit @watch is some(watch) { return watch.tick() }
   if @mode == :flying and @play.tick(is_watched: false) == some(:perched) {
     @mode = :won
-    @saving = :due
-    if not @has_head_start {
-      @records.add(@night_id, Win { time: @play.game.time, stars: @night.stars(@play.game.time) })
-    }
+    win = Win { time: @play.game.time, stars: @night.stars(@play.game.time) }
+    @book.note_win(@night_id, if @has_head_start { none } else { win })
   }
 
   match @mode {
@@ -335,25 +314,19 @@ pub fn App.tick(edit self) {
 
 // Takes in the records that the file holds after a save, or none if it can't be read.
 pub fn App.note_save(edit self, saved: Records?) {
-  claim identical(self, App {
-    ..old self,
-    records: @records,
-    can_read_records: saved is not none,
-    saving: @saving,
-  })
+  claim identical(self, App { ..old self, book: @book })
+  claim @book.can_read_file == (saved is not none)
 
   claim every night: NightId {
-    @records.best.get(night) == better((old @records).best.get(night), saved?.best.get(night))
+    @book.records.best.get(night)
+      == better((old @book.records).best.get(night), saved?.best.get(night))
   }
 
   // It passes for saved exactly when no best time is missing from the file.
-  claim @saving != :due
-  claim (@saving == :saved) == every night: NightId {
-    saved?.best.get(night)?.time == @records.best.get(night)?.time
+  claim @book.saving != :due
+  claim (@book.saving == :saved) == every night: NightId {
+    saved?.best.get(night)?.time == @book.records.best.get(night)?.time
   }
 
-  @can_read_records = saved is not none
-  file = saved else Records.new()
-  @saving = if file.covers(@records) { :saved } else { :not_saved }
-  @records.merge(file)
+  @book.note_save(saved)
 }

@@ -26,7 +26,7 @@ pub fn app_in(night: NightNumber, mode: Mode, glide_ticks: Size = 12) -> App {
     :won => {
       fly_route(edit app, routes[night])
       app.tick()
-      app.note_save(app.records)
+      app.note_save(app.book.records)
     }
   }
 

@@ -21,25 +21,25 @@ const instructions: List<Text> = [
 pub fn draw_menu(app: App, rows: Size) -> Frame {
   var frame = blank_panel(panel_columns, rows)
   var listed = List.filled_by(nights.size, number => NightId.named(number))
-  listed.push(:wild(app.wild_number))
+  listed.push(:wild(app.wild_row.number))
   for index, night in listed {
     row = 1 + index
     style = if night == app.night_id { badge(bright) } else { ink(plain) }
     frame.put(1, row, " {night.title().pad_end(19)}", style)
-    if app.records.best.get(night) is some(best) {
+    if app.book.records.best.get(night) is some(best) {
       frame.put(22, row, "{star_row(best.stars)} {stopwatch(best.time)}", ink(gold))
     } else {
       frame.put(22, row, star_row(0), ink(faint))
     }
   }
 
-  total = app.records.total_stars().with_noun("star", "stars")
+  total = app.book.records.total_stars().with_noun("star", "stars")
   frame.put(2, listed.size + 2, "Total: {total}", ink(gold))
-  if app.saving == :not_saved {
+  if app.book.saving == :not_saved {
     frame.put(22, listed.size + 2, "Not saved", ink(alarm, bold: true))
   }
 
-  if not app.can_read_records {
+  if not app.book.can_read_file {
     frame.put(2, listed.size + 3, "Records can't be read", ink(alarm))
   }
 

@@ -34,7 +34,7 @@ pub fn draw_panel(app: App, rows: Size) -> Frame {
       frame.put(1, rows - 2, "Taken over, so not recorded.", ink(plain))
     }
 
-    if app.saving == :not_saved { frame.put(1, rows - 1, "Not saved", ink(alarm, bold: true)) }
+    if app.book.saving == :not_saved { frame.put(1, rows - 1, "Not saved", ink(alarm, bold: true)) }
   }
 
   frame

@@ -66,7 +66,7 @@ test "only a faster win replaces the best time" {
   for route in [slow_route, routes[0], "2^ 4 3^ 3^"] {
     player.fly(route)
     times.push(player.app.play.game.time)
-    expect player.app.records.best.get(:named(0))?.time == times.min()
+    expect player.app.book.records.best.get(:named(0))?.time == times.min()
     player.press("r")
   }
 
@@ -204,7 +204,7 @@ test "whatever the disk does, Not saved is shown just when the last win left a t
 
     if win is some(screen) {
       // A time is saved if a new copy of the game would show it.
-      is_unsaved = start_small_game().records != app.records
+      is_unsaved = start_small_game().book.records != app.book.records
       expect screen.contains("Not saved") == is_unsaved
     }
 

@@ -239,7 +239,7 @@ test "the news of any watched landing keeps its words and color after t, until I
 test "a win that I took over is no best time, however little was watched, until I restart" {
   var player = Player.new()
   if each(false, true) { player.fly(slow_route) }  // This leaves a slow time to beat.
-  before = player.app.records
+  before = player.app.book.records
   player.watch_for(each(1, 247))  // The watched Pip perches on tick 248.
   player.press("t")
   player.expect_paused([])
@@ -248,18 +248,18 @@ test "a win that I took over is no best time, however little was watched, until 
   player.press("w")
   player.press(esc)
   player.fly(if player.app.play.game.is_roof_open() { "3" } else { routes[0] })
-  expect player.app.mode == :won and player.app.records == before
+  expect player.app.mode == :won and player.app.book.records == before
   expect before.best.all((_, best) => player.app.play.game.time < best.time)
   player.press("r")
   player.fly(routes[0])
-  expect player.app.records.best.get(:named(0))?.time == player.app.play.game.time
+  expect player.app.book.records.best.get(:named(0))?.time == player.app.play.game.time
 }
 
 test "a flight that I take over before its clock has moved is all my own" {
   var player = after_taking_over()
   player.press("wt")
   player.fly(routes[0])
-  expect player.app.records.best.get(:named(0))?.time == player.app.play.game.time
+  expect player.app.book.records.best.get(:named(0))?.time == player.app.play.game.time
 }
 
 test "only a win that I took over says that it isn't recorded, and that fits the smallest screen" {

@@ -34,7 +34,7 @@ pub fn show(edit app: App, sight: Sight, save: fn(Records) -> Records?) {
         app.tick()
 
         // This comes before the drawing, so a win that's on the screen has already been saved.
-        if app.saving == :due { app.note_save(save(app.records)) }
+        if app.book.saving == :due { app.note_save(save(app.book.records)) }
       }
 
       ui.canvas((edit frame) => draw(edit frame, app, columns, rows))
