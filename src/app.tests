@@ -30,7 +30,7 @@ pub fn app_in(night: NightNumber, mode: Mode, glide_ticks: Size = 12) -> App {
     }
   }
 
-  expect app.night_id == :named(night) and app.mode == mode
+  expect app.own.id == :named(night) and app.own.mode == mode
   app
 }
 
@@ -48,13 +48,13 @@ pub fn fly_route(edit app: App, route: Str) {
 
 // The same, with the caller's own way of pressing an arrow.
 pub fn fly_route_by(edit app: App, route: Str, press: fn(edit App, Steer)) {
-  if app.mode == :paused { app.proceed() }
-  for aim in read_route(app.play.game, route) {
-    flyer = app.play.game.flight.flyer
-    while app.play.game.flight.flyer == flyer {
-      for key in keys_for(app.play.game, aim) { press(edit app, key) }
-      if landing_in_a_tick(app.play.game) == some(:perched) { return }
-      expect app.mode == :flying
+  if app.own.mode == :paused { app.proceed() }
+  for aim in read_route(app.own.play.game, route) {
+    flyer = app.own.play.game.flight.flyer
+    while app.own.play.game.flight.flyer == flyer {
+      for key in keys_for(app.own.play.game, aim) { press(edit app, key) }
+      if landing_in_a_tick(app.own.play.game) == some(:perched) { return }
+      expect app.own.mode == :flying
       app.tick()
     }
   }

@@ -14,7 +14,7 @@ with main
 test "a night waits for the player, and shows its hint" {
   var player = Player.new()
   player.wait(5)
-  expect player.app.play.game.time == 0s
+  expect player.game().time == 0s
   expect player.screen().contains("PAUSED") and player.screen().contains("press down")
 }
 
@@ -35,7 +35,7 @@ test "the clock keeps real time, whether or not a key is held" {
     // This isn't `wait`, which takes the length of a tick on trust.
     player.session.advance(10ms)
     player.press(held)
-    expect player.app.play.game.time.ms() == step / 4 * 40
+    expect player.game().time.ms() == step / 4 * 40
   }
 }
 
@@ -44,7 +44,7 @@ test "the clock runs at the same rate on every night" {
   var player = Player.at_menu()
   player.press(arrow(:down).repeat(number) + " " + arrow(:right))
   player.wait(12)
-  expect player.app.night_id == :named(number) and player.app.play.game.time == 480ms
+  expect player.app.own.id == :named(number) and player.game().time == 480ms
 }
 
 test "the clock counts the real time that's spent flying, and not a pause or a small terminal" {
@@ -161,7 +161,7 @@ test "a terminal that takes seconds over each frame, but never stops, pauses not
   run_as_written()
   Stdin.after(20s, "q")
   var app = app_in(0, :flying)
-  start = app.play.game.time
+  start = app.own.play.game.time
   with Stdout = TricklingTerminal {} { expect run_game(edit app) == :quit }
-  expect app.mode == :flying and app.play.game.time > start
+  expect app.own.mode == :flying and app.own.play.game.time > start
 }

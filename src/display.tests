@@ -1,9 +1,10 @@
 // Rule 8: an interruption pauses a flight as it was, and keys in it can only quit or suspend.
 import extra/term_ui as ui
-import ./app { Mode, app_in }
+import ./app { app_in }
 import ./keyboard { all_keys, arrow, ctrl_c, ctrl_z, esc, f2, paste }
 import ./main { StalledTerminal, ends_gliding, glide_and_quit_after, resize_after, run_game }
 import ./night_id { NightNumber }
+import ./own_night { Mode }
 import ./player { Player }
 
 with main
@@ -16,7 +17,7 @@ test "the game stands still while the terminal is too small" {
   player.session.resize((60, 20))
   expect player.screen().contains("at least 72 by 23")
   player.wait(10)
-  expect player.app.play.game.time == 0s
+  expect player.game().time == 0s
   player.press("q")
   expect player.session.has_quit()
 }
@@ -24,7 +25,7 @@ test "the game stands still while the terminal is too small" {
 test "keys do nothing while the terminal is too small, then or later" {
   var player = Player.in_mode(1, each(Mode.all))
   var before = copy player.app
-  if before.mode == :flying { before.proceed() }
+  if before.own.mode == :flying { before.proceed() }
   player.session.resize(each((71, 23), (72, 22)))
   expect player.screen().contains("at least 72 by 23")
   for key in all_keys {
@@ -36,13 +37,13 @@ test "keys do nothing while the terminal is too small, then or later" {
   player.session.resize((72, 23))
   expect not player.screen().contains("at least 72 by 23") and player.app == before
   player.wait(1)
-  expect player.app.play.game == before.play.game
+  expect player.game() == before.own.play.game
 
   // The time that passed isn't made up for either.
-  if before.mode == :paused {
+  if before.own.mode == :paused {
     player.press(" ")
     player.wait(1)
-    expect player.app.play.game.time == before.play.game.time + 40ms
+    expect player.game().time == before.own.play.game.time + 40ms
   }
 }
 
@@ -186,9 +187,9 @@ fn expect_no_harm(
 
   for _ in 0..ticks { expected.tick() }
   if mode == :flying { expected.proceed() }
-  expect app.play.game == expected.play.game
-    and app.mode == expected.mode
-    and app.night_id == :named(night)
+  expect app.own.play.game == expected.own.play.game
+    and app.own.mode == expected.own.mode
+    and app.own.id == :named(night)
   expect Stdin.scheduled.is_empty() and Stdin.input.is_empty()
 }
 
@@ -259,5 +260,5 @@ test "once the screen is back it's an ordinary pause, from the very first key" {
   Stdin.after(end + 200ms, "q")
   var app = app_in(0, :flying)
   with Stdout = terminal, Stdout = QuickPlayer {} { expect run_game(edit app) == :quit }
-  expect app.mode == :flying and app.play.game.flight.beats == 2
+  expect app.own.mode == :flying and app.own.play.game.flight.beats == 2
 }

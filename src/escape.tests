@@ -2,11 +2,12 @@
 import sockets { FakeSignals }
 import system { FakeStdin, FakeStdout }
 import extra/term_ui as ui
-import ./app { App, Mode, app_in }
+import ./app { App, app_in }
 import ./flight { Glide, Steer }
 import ./keyboard { arrow, ctrl_c, ctrl_z, enter, esc, f2, unused_keys }
 import ./main { StalledTerminal, ends_gliding, glide_and_quit_after, last_screen, run_game }
 import ./night_id { NightId, NightNumber }
+import ./own_night { Mode }
 import ./pilot { routes }
 import ./player { Player }
 
@@ -62,8 +63,8 @@ test "Esc stops the clock as it's pressed, wherever that falls between two ticks
   Stdin.after(1s, "q")
   var app = app_in(0, :flying)
   expect run_game(edit app) == :quit
-    and app.mode == :paused
-    and app.play.game == app_in(0, :flying).play.game
+    and app.own.mode == :paused
+    and app.own.play.game == app_in(0, :flying).own.play.game
 }
 
 // Telling Esc from other keys
@@ -98,8 +99,8 @@ test "an arrow whose bytes arrive 20 ms apart climbs, and the flight waits only 
   Stdin.after(30ms, arrow(:up)[1..])
   Stdin.after(420ms, "q")
   var app = app_in(0, :flying)
-  expect run_game(edit app) == :quit and app.mode == :flying
-  expect app.play.game.flight.beats == 2 and app.play.game.time == 880ms
+  expect run_game(edit app) == :quit and app.own.mode == :flying
+  expect app.own.play.game.flight.beats == 2 and app.own.play.game.time == 880ms
 }
 
 // Rule 15: Esc never gives up a night
@@ -126,7 +127,7 @@ test "a pause outlasts a held Esc, an arrow in pieces, and more Escs than watchi
   if stage < 3 {
     expect ends_gliding("0:00.5", is_paused: true)
   } else {
-    expect app.mode == :flying and app.play.game.flight.beats == 2
+    expect app.own.mode == :flying and app.own.play.game.flight.beats == 2
   }
 }
 
@@ -157,12 +158,12 @@ test "Esc and the arrows, however they arrive, never give up a night that I have
 
   Stdin.after(time + 100ms, "q")
   var app = app_in(night, if is_paused { :paused } else { :flying })
-  start = app.play.game.time
+  start = app.own.play.game.time
   if is_watching { app.begin_watching() }
   expect run_game(edit app) == :quit
-  expect app.mode is :paused | :flying
-    and app.night_id == :named(night)
-    and app.play.game.time >= start
+  expect app.own.mode is :paused | :flying
+    and app.own.id == :named(night)
+    and app.own.play.game.time >= start
 }
 
 // Rule 16: Esc never swallows the next key
@@ -181,7 +182,7 @@ test "Esc and then ↑ or q both act, 30 ms apart or in one write" {
   var app = app_in(0, :flying)
   expect (run_game(edit app) == :quit) == (key == "q")
   if key != "q" {
-    expect app.mode == :flying and app.play.game.flight.beats == 2
+    expect app.own.mode == :flying and app.own.play.game.flight.beats == 2
   }
 }
 
@@ -277,11 +278,11 @@ fn after_escape_and_key(start: App, key: Str, gap: Duration, is_stalled: Bool) -
       ending,
       has_read_all: Stdin.scheduled.is_empty(),
       suspensions: (Stdout.out.utf8() else "").count("\x1b[?1049l") - 1,
-      mode: app.mode,
-      night_id: app.night_id,
+      mode: app.own.mode,
+      night_id: app.own.id,
       is_watching: app.watch is not none,
-      beats: app.play.game.flight.beats,
-      glide: app.play.game.flight.glide,
+      beats: app.own.play.game.flight.beats,
+      glide: app.own.play.game.flight.glide,
     }
   }
 }

@@ -1,9 +1,9 @@
 // Everything fits the smallest screen, and stands out from its background.
-import ./app { Mode }
 import ./display { min_columns, min_rows }
 import ./flight { Steer }
 import ./keyboard { arrow, esc }
 import ./nights { nights }
+import ./own_night { Mode }
 import ./panel { draw_panel }
 import ./pilot { routes }
 import ./player { Player }
@@ -34,10 +34,9 @@ test "a wild night's row, hint and chart fit the smallest screen, and can be rea
   player.press(" ")
   player.expect_readable()
   lines = draw_panel(player.app, min_rows - 2).text().lines().map(line => Text(line.trim()))
-  expect lines.join(" ").contains(player.app.night.hint)
-  expect player.app.play.game.tower.ledges.all(
-    ledge => lines.any(line => line.contains("━{ledge.owner.weight}━"))
-  )
+  expect lines.join(" ").contains(player.app.own.night.hint)
+  expect player.game().tower.ledges
+    .all(ledge => lines.any(line => line.contains("━{ledge.owner.weight}━")))
 }
 
 test "all text can be read against its background, all through each night" {
@@ -52,7 +51,7 @@ test "all text can be read against its background, all through each night" {
   }
 
   // The list now has a best time, which is looked at both chosen and not.
-  expect player.app.mode == :won
+  expect player.mode() == :won
   for key in [esc, "j"] {
     player.press(key)
     player.expect_readable()
@@ -62,7 +61,7 @@ test "all text can be read against its background, all through each night" {
 test "each forecast of a glide can be read, and so can the news of a miss or a mistake" {
   var player = Player.new()
   player.press(arrow(each(Steer.left, :right)))
-  while player.app.play.game.misses == 0 {
+  while player.game().misses == 0 {
     player.expect_readable()
     for _ in 0..6 { player.app.tick() }
   }

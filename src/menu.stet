@@ -24,7 +24,7 @@ pub fn draw_menu(app: App, rows: Size) -> Frame {
   listed.push(:wild(app.wild_row.number))
   for index, night in listed {
     row = 1 + index
-    style = if night == app.night_id { badge(bright) } else { ink(plain) }
+    style = if night == app.own.id { badge(bright) } else { ink(plain) }
     frame.put(1, row, " {night.title().pad_end(19)}", style)
     if app.book.records.best.get(night) is some(best) {
       frame.put(22, row, "{star_row(best.stars)} {stopwatch(best.time)}", ink(gold))

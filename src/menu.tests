@@ -22,7 +22,7 @@ test "each win leads to the next night, and the last to the list of best times" 
     player.press(" ")
   }
 
-  expect player.app.mode == :choosing and player.screen().count("★★★") == nights.size
+  expect player.mode() == :choosing and player.screen().count("★★★") == nights.size
   expect player.screen().contains("Total: 18 stars")
 }
 
@@ -38,11 +38,11 @@ test "the heading counts those at home, and the list shows each night's own best
     player.press(arrow(:right))
     player.wait(17)
     player.press(arrow(:down))
-    while player.app.play.game.flight.windup == 0 { player.app.tick() }
+    while player.game().flight.windup == 0 { player.app.tick() }
   }
 
   player.fly(routes[2])
-  time = player.app.play.game.time
+  time = player.game().time
   expect 40s < time <= 70s and player.screen().contains("{stopwatch(time)}, with 4 misses")
   expect player.screen().contains("★★☆") and player.screen().contains("par 0:35.0")
   player.press(esc)
@@ -129,11 +129,11 @@ test "a wild night's win leads to the next number, and 999's to the list" {
   var player = Player.at_wild_row(number)
   player.press(" ")
   player.copy_the_watched_flight()
-  time = player.app.play.game.time
+  time = player.game().time
   expect player.screen().contains("Everyone is home!  ★★★")
   player.press(" ")
   if number == 5 {
-    expect player.app.night_id == :wild(6) and player.app.mode == :paused
+    expect player.app.own.id == :wild(6) and player.mode() == :paused
     player.press("x")
     player.expect_wild_row(6)
     player.press("h")

@@ -22,15 +22,15 @@ data Outlook { landing: Landing, next: Flight, is_drop: Bool }
 data Note { text: Text, color: Rgb }
 
 pub fn draw_panel(app: App, rows: Size) -> Frame {
-  note: Note? = match app.mode {
-    :choosing | :paused => Note { text: app.night.hint, color: plain }
-    :flying => news(app.play)
+  note: Note? = match app.own.mode {
+    :choosing | :paused => Note { text: app.own.night.hint, color: plain }
+    :flying => news(app.own.play)
     :won => Note { text: verdict(app), color: gold }
   }
 
-  var frame = lay_out(app.play.game, own_outlook(app.play.game), note, rows)
-  if app.mode == :won {
-    if app.has_head_start {
+  var frame = lay_out(app.own.play.game, own_outlook(app.own.play.game), note, rows)
+  if app.own.mode == :won {
+    if app.own.has_head_start {
       frame.put(1, rows - 2, "Taken over, so not recorded.", ink(plain))
     }
 
@@ -151,7 +151,7 @@ fn news(play: Play) -> Note? {
 }
 
 fn verdict(app: App) -> Text {
-  stars = star_row(app.night.stars(app.play.game.time))
-  misses = app.play.game.misses.with_noun("miss", "misses")
-  "Everyone is home!  {stars}\n{stopwatch(app.play.game.time)}, with {misses}."
+  stars = star_row(app.own.night.stars(app.own.play.game.time))
+  misses = app.own.play.game.misses.with_noun("miss", "misses")
+  "Everyone is home!  {stars}\n{stopwatch(app.own.play.game.time)}, with {misses}."
 }

@@ -73,30 +73,30 @@ fn true_news(before: Game, after: Game) -> Text {
 }
 
 fn expect_true_status(app: App) {
-  flight = app.play.game.flight
+  flight = app.own.play.game.flight
   lines = lines_of(app)
   expect lines[0].starts_with("{flight.flyer.weight} {flight.flyer.title} ")
   expect lines[0].count("◆") == flight.beats and lines[0].count("◇") == 4 - flight.beats
-  expect lines[1..3] == true_forecast(app.play.game)
+  expect lines[1..3] == true_forecast(app.own.play.game)
 }
 
 // Flies a leap, and reads the panel every second, before each key, and after the landing.
 fn fly_and_read(edit app: App, aim: Aim) {
-  if app.mode == :paused { app.proceed() }
+  if app.own.mode == :paused { app.proceed() }
   var ticks = 0
   loop {
-    for key in keys_for(app.play.game, aim) {
+    for key in keys_for(app.own.play.game, aim) {
       expect_true_status(app)
       app.press_arrow(key)
     }
 
     if ticks % 25 == 0 { expect_true_status(app) }
-    before = app.play.game
+    before = app.own.play.game
     app.tick()
     ticks += 1
-    if app.play.game.is_won { return }
-    if app.play.game.sitters != before.sitters or app.play.game.misses > before.misses {
-      expect lines_of(app)[18..].join(" ").trim() == true_news(before, app.play.game)
+    if app.own.play.game.is_won { return }
+    if app.own.play.game.sitters != before.sitters or app.own.play.game.misses > before.misses {
+      expect lines_of(app)[18..].join(" ").trim() == true_news(before, app.own.play.game)
       return
     }
   }
@@ -105,17 +105,17 @@ fn fly_and_read(edit app: App, aim: Aim) {
 test "the panel tells the truth all along each night's route" {
   number = each(0..nights.size)
   var app = app_at_dusk(number)
-  for aim in read_route(app.play.game, routes[number]) { fly_and_read(edit app, aim) }
-  expect app.play.game.is_won and not lines_of(app).any(line => line.contains("Heading"))
+  for aim in read_route(app.own.play.game, routes[number]) { fly_and_read(edit app, aim) }
+  expect app.own.play.game.is_won and not lines_of(app).any(line => line.contains("Heading"))
 }
 
 test "the panel tells the truth in a muddle" (seed: u64) {
   var rng = random.new(seed)
   var app = app_at_dusk(rng.below(nights.size))
   for _ in 0..6 {
-    if app.play.game.is_won { break }
+    if app.own.play.game.is_won { break }
     fly_and_read(edit app, Aim {
-      ledge: rng.below(app.play.game.sitters.size),
+      ledge: rng.below(app.own.play.game.sitters.size),
       climbs: rng.below(2) == 0,
     })
   }
@@ -127,7 +127,7 @@ test "the panel tells the truth after any keys, at any times" (seed: u64) {
   for _ in 0..20 {
     app.press_arrow(Steer.all[rng.below(Steer.all.size)])
     for _ in 0..rng.below(30) { app.tick() }
-    if app.play.game.is_won { break }
+    if app.own.play.game.is_won { break }
     expect_true_status(app)
   }
 }
@@ -140,7 +140,7 @@ test "home means the flyer's own ledge, and not the sitter's" {
   expect lines_of(app)[1] == "Heading for home"
 
   // Wisp lands at home, and Moss is about to bump it out again.
-  while app.play.news is none { app.tick() }
+  while app.own.play.news is none { app.tick() }
   expect lines_of(app)[1..3] == ["Heading for ledge 2", "to send Wisp up 0.6 storeys"]
 }
 
@@ -184,12 +184,12 @@ test "if the screen says where ↓ lands, that key lands there, with the launch 
 
   expect player.screen().contains("↓ now")
   if rng.below(2) == 0 { player.press(" ") }
-  (screen, lander) = (player.screen(), player.app.play.game.flight.flyer)
+  (screen, lander) = (player.screen(), player.game().flight.flyer)
   player.press(arrow(:down))
   player.app.tick()
-  while player.app.play.game.flight.windup < windup_ticks { player.app.tick() }
+  while player.game().flight.windup < windup_ticks { player.app.tick() }
 
-  game = player.app.play.game
+  game = player.game()
   owner = game.tower.ledges[game.sitters.find(lander) else panic("it missed")].owner
   place = if owner == lander { "at home" } else { "on ledge {owner.weight}" }
   storeys = (F64(game.flight.rise()) / 10_000.0).to_fixed(1)
@@ -244,7 +244,7 @@ test "the first leap goes as README.md says" {
   player.press(" " + arrow(:right))
   while not player.screen().contains("↓ now lands at home") { player.wait(1) }
   player.press(arrow(:down))
-  while player.app.play.news is none { player.wait(1) }
+  while player.app.own.play.news is none { player.wait(1) }
   expect ["Wisp is home.", "home 1/3", "4 Moss"].all(text => player.screen().contains(text))
   player.press(" ")
   expect player.news_text().starts_with("Each gargoyle's home is the ledge")

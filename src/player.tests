@@ -1,11 +1,12 @@
 // A player for tests, who runs the view in a Session with no terminal.
 import extra/term_ui as ui
 import extra/tui { Frame }
-import ./app { App, Mode, app_in, fly_route_by, landing_in_a_tick }
+import ./app { App, app_in, fly_route_by, landing_in_a_tick }
 import ./flight { Steer, tick_time }
 import ./game { Game }
 import ./keyboard { arrow }
 import ./night_id { NightId, NightNumber }
+import ./own_night { Mode }
 import ./panel { draw_panel, draw_watch_panel, panel_columns }
 import ./route { watched_script }
 import ./view { show }
@@ -69,13 +70,13 @@ pub fn Player.fly(edit self, route: Str) {
   fly_route_by(edit @app, route, (edit app, key) => send_keys(edit @session, edit app, arrow(key)))
 
   // The view saves a win, so the last tick has to be its own.
-  if landing_in_a_tick(@app.play.game) == some(:perched) { @wait(1) }
+  if landing_in_a_tick(@game()) == some(:perched) { @wait(1) }
 }
 
 // Wins a night that's paused at dusk, by pressing the keys that the watched flight does.
 pub fn Player.copy_the_watched_flight(edit self) {
   @press(" ")
-  for step in watched_script(@app.night.tower) {
+  for step in watched_script(@app.own.night.tower) {
     if step is some(key) { @press(arrow(key)) }
     @app.tick()
   }
@@ -93,7 +94,7 @@ pub fn Player.watch_to_the_end(edit self) {
 // Keeps up with a watched flight that's one tick ahead, by whichever key that takes.
 pub fn Player.catch_up_with(edit self, watched: Game) {
   for key in [none, some(Steer.left), some(:right), some(:up), some(:down)] {
-    var game = copy @app.play.game
+    var game = @game()
     if key is some(steer) { game.steer(steer) }
     _ = game.tick()
     if game == watched {
@@ -112,6 +113,10 @@ pub fn Player.frame(edit self) -> Frame { render(edit @session, edit @app) }
 pub fn Player.screen(edit self) -> Text { @frame().text() }
 
 pub fn Player.line_of_keys(edit self) -> Text { @screen().lines().last()?.trim() else "" }
+
+pub fn Player.game(self) -> Game { @app.own.play.game }
+
+pub fn Player.mode(self) -> Mode { @app.own.mode }
 
 pub fn Player.watched_game(self) -> Game {
   @app.watch?.play.game else panic("nothing is being watched")
@@ -143,8 +148,8 @@ pub fn Player.expect_x_offered(edit self) {
 }
 
 pub fn Player.expect_wild_row(edit self, number: Int) {
-  expect @screen().contains(" Wild night {number} ") and @app.night_id == :wild(number)
-  expect @app.mode == :choosing and @app.play.game == Game.new(NightId.wild(number).night().tower)
+  expect @screen().contains(" Wild night {number} ") and @app.own.id == :wild(number)
+  expect @app.own.mode == :choosing and @game() == Game.new(NightId.wild(number).night().tower)
 }
 
 // Looks at every character of the heading, the panel and the line of keys.

@@ -42,7 +42,7 @@ fn warnings() -> List<Text> {
 // Flies a route to the roof, and returns the win's screen. Only the last tick runs on the terminal.
 fn win_by(edit app: App, route: Str) -> Text {
   fly_route(edit app, route)
-  expect landing_in_a_tick(app.play.game) == some(:perched)
+  expect landing_in_a_tick(app.own.play.game) == some(:perched)
   screen_after(edit app, "")
 }
 
@@ -65,7 +65,7 @@ test "only a faster win replaces the best time" {
   var player = Player.new(), times = List<Duration>()
   for route in [slow_route, routes[0], "2^ 4 3^ 3^"] {
     player.fly(route)
-    times.push(player.app.play.game.time)
+    times.push(player.game().time)
     expect player.app.book.records.best.get(:named(0))?.time == times.min()
     player.press("r")
   }
@@ -111,7 +111,7 @@ test "the list says that a time isn't saved, until a later win saves it" {
   file_details.make_symlink("/nowhere/at/all", records_folder)
   var app = start_small_game()
   expect win_the_porch(edit app, routes[0]).contains("Not saved")
-  row = "★★★ {stopwatch(app.play.game.time)}"
+  row = "★★★ {stopwatch(app.own.play.game.time)}"
   for keys in ["x", "w{esc}", " l x"] {
     screen = screen_after(edit app, keys)
     expect [row, "Not saved", "Land on a ledge", "stop gliding, then drop"].all(
@@ -158,7 +158,7 @@ test "the warnings about the records can be read on the smallest screen" {
 test "records that are damaged during play are noticed at the next win, and so is their removal" {
   var app = start_small_game()
   _ = win_the_porch(edit app, routes[0])
-  row = "★★★ {stopwatch(app.play.game.time)}"
+  row = "★★★ {stopwatch(app.own.play.game.time)}"
   stump = copy Fs.files[records_file][..5]
   Fs.files[records_file] = stump
   expect screen_after(edit app, "x").contains(row) and warnings().is_empty()

@@ -1,10 +1,11 @@
 // Taking over a watched flight with t.
 import random
-import ./app { Mode, landing_in_a_tick }
+import ./app { landing_in_a_tick }
 import ./display { min_columns, min_rows }
 import ./game { Game }
 import ./keyboard { all_keys, arrow, esc }
 import ./nights { nights }
+import ./own_night { Mode }
 import ./panel { draw_panel }
 import ./pilot { routes, slow_route }
 import ./player { Player }
@@ -81,27 +82,27 @@ test "t is lost while the terminal is too small, and the paused watching still o
 
 test "t hands me the watched flight, which waits for me, and I can land it" {
   var player = after_taking_over()
-  game = player.app.play.game
+  game = player.game()
   expect game.flight.glide == :right
   for ticks in [0, 125] {
     player.wait(ticks)
     player.expect_paused(["0:00.4", "2 Wisp", "◆ ◆ ◆ ◇"])
-    expect player.app.play.game == game
+    expect player.game() == game
   }
 
   player.press(" ")
   player.wait(15)
   expect player.screen().contains("↓ now lands at home")
   player.press(arrow(:down))
-  while player.app.play.news is none { player.wait(1) }
+  while player.app.own.play.news is none { player.wait(1) }
   expect ["Wisp is home.", "4 Moss", "home 1/3"].all(text => player.screen().contains(text))
 }
 
 test "after t the game presses no more keys, so Wisp glides past its home and misses" {
   var player = after_taking_over()
   player.press(" ")
-  while player.app.play.news is none { player.wait(1) }
-  expect player.app.play.game.flight == Game.new(nights[0].tower).flight
+  while player.app.own.play.news is none { player.wait(1) }
+  expect player.game().flight == Game.new(nights[0].tower).flight
   expect ["Missed!", "2 Wisp", "◆ ◆ ◆ ◆", "0:07.8", "home 0/3"].all(
     text => player.screen().contains(text)
   )
@@ -111,7 +112,7 @@ test "T takes over a wild night whose watching is paused, and an arrow goes on" 
   var player = halfway_through_wild_night_21()
   player.expect_paused(["0:30.0", "home 5/8", "par 1:30.0", "6 Husk", "◆ ◆ ◆ ◇"])
   player.press(arrow(:up))
-  expect player.app.mode == :flying and player.screen().contains("◆ ◆ ◇ ◇")
+  expect player.mode() == :flying and player.screen().contains("◆ ◆ ◇ ◇")
 }
 
 test "w returns me to the flight that I took over, and r restarts it from dusk" {
@@ -133,7 +134,7 @@ test "t gives up my own paused night, and x then shows the list" {
   player.wait(75)
   player.press("t")
   player.expect_paused(["0:03.0", "home 1/3", "4 Moss", "◆ ◆ ◆ ◇"])
-  expect player.app.play.game.flight.glide == :left
+  expect player.game().flight.glide == :left
   player.press("x")
   expect player.screen().contains("choose a night")
 }
@@ -150,7 +151,7 @@ test "on any night and at any moment, t leaves me as if I'd flown there myself" 
   var flier = copy taker
   flier.press("  ")
   taker.press("w")
-  route = find_route(taker.app.night.tower) else panic("it has no route")
+  route = find_route(taker.app.own.night.tower) else panic("it has no route")
   for _ in 0..rng.below(route.time.ms() / 40) {
     taker.app.tick()
     flier.catch_up_with(taker.watched_game())
@@ -160,11 +161,11 @@ test "on any night and at any moment, t leaves me as if I'd flown there myself" 
   taker.press("t")
   flier.press(" ")
   for _ in 0..5 {
-    expect taker.app.play.game == flier.app.play.game and taker.app.mode == flier.app.mode
-    if taker.app.mode == :won { break }
+    expect taker.game() == flier.game() and taker.mode() == flier.mode()
+    if taker.mode() == :won { break }
 
     // The news of a watched landing has its own test.
-    rows = if taker.app.mode == :flying and taker.app.play.news?.is_watched == true {
+    rows = if taker.mode() == :flying and taker.app.own.play.news?.is_watched == true {
       18
     } else {
       22
@@ -222,7 +223,7 @@ test "the news of any watched landing keeps its words and color after t, until I
       own.app.press_arrow(:left)
     }
 
-    while landing_in_a_tick(taker.app.play.game) is none {
+    while landing_in_a_tick(taker.game()) is none {
       taker.app.tick()
       own.app.tick()
     }
@@ -230,7 +231,7 @@ test "the news of any watched landing keeps its words and color after t, until I
     expect taker.news() == watcher.news()
     taker.app.tick()
     own.app.tick()
-    if taker.app.mode != :won { expect taker.news() == own.news() }
+    if taker.mode() != :won { expect taker.news() == own.news() }
   }
 }
 
@@ -247,19 +248,19 @@ test "a win that I took over is no best time, however little was watched, until 
   // Nor does watching again make it my own.
   player.press("w")
   player.press(esc)
-  player.fly(if player.app.play.game.is_roof_open() { "3" } else { routes[0] })
-  expect player.app.mode == :won and player.app.book.records == before
-  expect before.best.all((_, best) => player.app.play.game.time < best.time)
+  player.fly(if player.game().is_roof_open() { "3" } else { routes[0] })
+  expect player.mode() == :won and player.app.book.records == before
+  expect before.best.all((_, best) => player.game().time < best.time)
   player.press("r")
   player.fly(routes[0])
-  expect player.app.book.records.best.get(:named(0))?.time == player.app.play.game.time
+  expect player.app.book.records.best.get(:named(0))?.time == player.game().time
 }
 
 test "a flight that I take over before its clock has moved is all my own" {
   var player = after_taking_over()
   player.press("wt")
   player.fly(routes[0])
-  expect player.app.book.records.best.get(:named(0))?.time == player.app.play.game.time
+  expect player.app.book.records.best.get(:named(0))?.time == player.game().time
 }
 
 test "only a win that I took over says that it isn't recorded, and that fits the smallest screen" {
@@ -274,5 +275,5 @@ test "only a win that I took over says that it isn't recorded, and that fits the
   player.expect_readable()
   player.press(" ")
   player.fly(routes[1])
-  expect player.app.mode == :won and not player.screen().contains("not recorded")
+  expect player.mode() == :won and not player.screen().contains("not recorded")
 }

@@ -45,7 +45,7 @@ pub fn show(edit app: App, sight: Sight, save: fn(Records) -> Records?) {
 // The game waits for a slow terminal, so that nobody flies on behind a frozen screen. A flight also
 // waits for an Esc, so that it pauses where that was pressed.
 fn may_tick(app: App, sight: Sight) -> Bool {
-  sight == :clear or (sight == :escape_held and app.mode != :flying)
+  sight == :clear or (sight == :escape_held and app.own.mode != :flying)
 }
 
 fn handle_keys(edit app: App) {
@@ -85,12 +85,12 @@ fn is_letter_pressed(letter: Char) -> Bool {
 
 fn draw(edit frame: Frame, app: App, columns: Size, rows: Size) {
   frame.put_frame(0, 0, blank_panel(columns, rows))
-  Play { game, camera, .. } = if app.watch is some(watch) { watch.play } else { app.play }
+  Play { game, camera, .. } = if app.watch is some(watch) { watch.play } else { app.own.play }
   frame.put_frame(0, 1, draw_scene(game, camera, columns - panel_columns, rows - 2))
   if app.watch is some(watch) {
     draw_heading(edit frame, app, game)
     frame.put_frame(columns - panel_columns, 1, draw_watch_panel(watch, rows - 2))
-  } else if app.mode == :choosing {
+  } else if app.own.mode == :choosing {
     frame.put(1, 0, "One Ledge Too Few", ink(gold, bold: true))
     frame.put_frame(columns - panel_columns, 1, draw_menu(app, rows - 2))
   } else {
@@ -102,12 +102,12 @@ fn draw(edit frame: Frame, app: App, columns: Size, rows: Size) {
 }
 
 fn draw_heading(edit frame: Frame, app: App, game: Game) {
-  lead = if app.night_id is :named(number) { "Night {number + 1}: " } else { "" }
-  frame.put(1, 0, lead + app.night.title, ink(gold, bold: true))
+  lead = if app.own.id is :named(number) { "Night {number + 1}: " } else { "" }
+  frame.put(1, 0, lead + app.own.night.title, ink(gold, bold: true))
   left = frame.columns - panel_columns + 1
   frame.put(left, 0, "home {game.home_count()}/{game.sitters.size}", ink(bright))
   frame.put(left + 11, 0, stopwatch(game.time), ink(bright, bold: true))
-  frame.put(left + 23, 0, "par {stopwatch(app.night.par)}", ink(plain))
+  frame.put(left + 23, 0, "par {stopwatch(app.own.night.par)}", ink(plain))
 }
 
 pub fn key_help(app: App) -> Str {
@@ -120,8 +120,8 @@ pub fn key_help(app: App) -> Str {
     return "WATCHING   space: pause   t: take over   esc: back   q: quit"
   }
 
-  match app.mode {
-    :choosing if app.night_id is :wild(_) =>
+  match app.own.mode {
+    :choosing if app.own.id is :wild(_) =>
       "↑↓: row  ←→ or 0-9: choose a number  space: begin  w: watch  q: quit"
     :choosing => "↑↓: choose a night   space: begin   w: watch   q: quit"
     :paused => "PAUSED  space or arrow: fly  w: watch  r: restart  x: nights  q: quit"

@@ -1,9 +1,9 @@
 // What each key does.
-import ./app { Mode }
 import ./flight { Steer }
 import ./game { Game }
 import ./keyboard { all_keys, arrow, enter, esc, letter }
 import ./nights { nights }
+import ./own_night { Mode }
 import ./pilot { routes }
 import ./player { Player }
 
@@ -39,7 +39,7 @@ test "h, j, k and l do what the arrows do" {
   var by_letter = Player.new(), by_arrow = Player.new()
   by_letter.press("h{letter(steer)}")
   by_arrow.press("h{arrow(steer)}")
-  expect by_letter.app == by_arrow.app and by_letter.app.mode == :flying
+  expect by_letter.app == by_arrow.app and by_letter.mode() == :flying
 }
 
 test "with Caps Lock on, K climbs and R restarts" {
@@ -71,14 +71,14 @@ test "the first night can be won with the arrow keys, and r begins it again" {
   player.fly(routes[0])
   expect player.screen().contains("home 3/3") and player.screen().contains("Everyone is home!  ★★★")
   player.press("r")
-  expect player.screen().contains("home 0/3") and player.app.play.game.time == 0s
+  expect player.screen().contains("home 0/3") and player.game().time == 0s
 }
 
 test "r restarts the night that's being played, in flight, in a pause or after the win" {
   number = each(0..nights.size)
   var player = Player.in_mode(number, each(Mode.flying, :paused, :won))
   player.press("r")
-  expect player.app.play.game == Game.new(nights[number].tower) and player.app.mode == :paused
+  expect player.game() == Game.new(nights[number].tower) and player.mode() == :paused
   expect player.screen().contains("Night {number + 1}: {nights[number].title}")
 }
 
@@ -88,8 +88,7 @@ test "in flight, no one key but r loses what's been played" {
   for key in all_keys.filter(key => key != "r") {
     player.app = start
     player.press(key)
-    expect player.app.mode is :flying | :paused
-      and player.app.play.game.time == start.play.game.time
+    expect player.mode() is :flying | :paused and player.game().time == start.own.play.game.time
   }
 }
 
@@ -100,6 +99,6 @@ test "any keys can be pressed, at any time" (choices: List<(u8, u8)>) {
     player.session.send_event(events[choice % events.size])
     _ = player.screen()
     for _ in 0..wait { player.app.tick() }
-    expect (player.app.mode == :won) == player.app.play.game.is_won
+    expect (player.mode() == :won) == player.game().is_won
   }
 }

@@ -1,7 +1,7 @@
-import ./app { Mode }
 import ./display { min_columns, min_rows }
 import ./keyboard { all_keys, arrow, enter, esc }
 import ./nights { nights }
+import ./own_night { Mode }
 import ./player { Player }
 import ./score { stopwatch }
 
@@ -187,6 +187,5 @@ test "a glide that's paused to watch goes on afterward, despite an interruption"
   player.press(" ")
   player.wait(9)
   undisturbed.wait(9)
-  expect player.app.play.game == undisturbed.app.play.game
-    and player.app.play.game.flight.glide == :right
+  expect player.game() == undisturbed.app.own.play.game and player.game().flight.glide == :right
 }

@@ -12,12 +12,11 @@ pub fn WildRow.new(number: WildNumber) -> WildRow { WildRow { number } }
 
 pub fn WildRow.set_number(edit self, number: WildNumber) { @number = number }
 
-// Returns false for a leading 0, which makes no number.
-pub fn WildRow.type_digit(edit self, digit: Digit) -> Bool {
+// Returns the number that the row should then show, or none for a leading 0.
+pub fn WildRow.type_digit(edit self, digit: Digit) -> WildNumber? {
   typed = if @is_typing and @number < 100 { @number * 10 + digit } else { Int(digit) }
   @is_typing = typed > 0
-  if typed > 0 { @number = typed }
-  typed > 0
+  if typed > 0 { typed } else { none }
 }
 
 // The next digit will start a new number.
