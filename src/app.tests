@@ -5,7 +5,7 @@ import ./pilot { keys_for, read_route, routes }
 // A night that has just been begun from the list, and so is paused.
 pub fn app_at_dusk(night: NightNumber) -> App {
   var app = app_in(night, :choosing)
-  app.proceed()
+  app.act(:proceed)
   app
 }
 
@@ -14,14 +14,14 @@ pub fn app_at_dusk(night: NightNumber) -> App {
 // 0:00.5. A win was flown by the night's route, and has been saved.
 pub fn app_in(night: NightNumber, mode: Mode, glide_ticks: Size = 12) -> App {
   var app = App.new()
-  for _ in 0..night { app.press_arrow(:down) }
-  if mode != :choosing { app.proceed() }
+  for _ in 0..night { app.act(:arrow(:down)) }
+  if mode != :choosing { app.act(:proceed) }
   match mode {
     :choosing => {}
     :flying | :paused => {
-      app.press_arrow(:right)
+      app.act(:arrow(:right))
       for _ in 0..glide_ticks { app.tick() }
-      if mode == :paused { app.proceed() }
+      if mode == :paused { app.act(:proceed) }
     }
     :won => {
       fly_route(edit app, routes[night])
@@ -43,12 +43,12 @@ pub fn landing_in_a_tick(game: Game) -> Landing? {
 // Flies a route, ending any pause first. It stops one tick short of a win, so that the caller can
 // choose what runs that tick.
 pub fn fly_route(edit app: App, route: Str) {
-  fly_route_by(edit app, route, (edit steered, key) => steered.press_arrow(key))
+  fly_route_by(edit app, route, (edit steered, key) => steered.act(:arrow(key)))
 }
 
 // The same, with the caller's own way of pressing an arrow.
 pub fn fly_route_by(edit app: App, route: Str, press: fn(edit App, Steer)) {
-  if app.own.mode == :paused { app.proceed() }
+  if app.own.mode == :paused { app.act(:proceed) }
   for aim in read_route(app.own.play.game, route) {
     flyer = app.own.play.game.flight.flyer
     while app.own.play.game.flight.flyer == flyer {

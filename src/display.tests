@@ -25,7 +25,7 @@ test "the game stands still while the terminal is too small" {
 test "keys do nothing while the terminal is too small, then or later" {
   var player = Player.in_mode(1, each(Mode.all))
   var before = copy player.app
-  if before.own.mode == :flying { before.proceed() }
+  if before.own.mode == :flying { before.act(:proceed) }
   player.session.resize(each((71, 23), (72, 22)))
   expect player.screen().contains("at least 72 by 23")
   for key in all_keys {
@@ -186,7 +186,7 @@ fn expect_no_harm(
   with Stdout = terminal { expect run_game(edit app) == :quit }
 
   for _ in 0..ticks { expected.tick() }
-  if mode == :flying { expected.proceed() }
+  if mode == :flying { expected.act(:proceed) }
   expect app.own.play.game == expected.own.play.game
     and app.own.mode == expected.own.mode
     and app.own.id == :named(night)
@@ -219,7 +219,7 @@ test "any interruption pauses the watching, and an Esc or a t in it is lost" {
   Stdin.after(450ms, each(esc, "t"))
   Stdin.after(end + 1s, "q")
   var app = app_in(0, :paused)
-  app.begin_watching()
+  app.act(:watch)
   with Stdout = terminal { expect run_game(edit app) == :quit }
   expect app.watch is some(watch) and watch.is_paused and watch.play.game.time == 400ms
 }

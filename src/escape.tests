@@ -75,7 +75,7 @@ test "a whole ↑ climbs once, and F1, F5 and Home change nothing" {
   Stdin.after(0ms, key)
   Stdin.after(100ms, "q")
   var app = app_in(0, :flying), expected = app_in(0, :flying)
-  if not unused_keys.has(key) { expected.press_arrow(:up) }
+  if not unused_keys.has(key) { expected.act(:arrow(:up)) }
   for _ in 0..2 { expected.tick() }
   expect run_game(edit app) == :quit and app == expected
 }
@@ -159,7 +159,7 @@ test "Esc and the arrows, however they arrive, never give up a night that I have
   Stdin.after(time + 100ms, "q")
   var app = app_in(night, if is_paused { :paused } else { :flying })
   start = app.own.play.game.time
-  if is_watching { app.begin_watching() }
+  if is_watching { app.act(:watch) }
   expect run_game(edit app) == :quit
   expect app.own.mode is :paused | :flying
     and app.own.id == :named(night)
@@ -299,7 +299,7 @@ test "Esc and any key do just the same close together, or in a short stall, as t
   )
 
   var app = app_in(0, mode)
-  if is_watching { app.begin_watching() }
+  if is_watching { app.act(:watch) }
   key = each(keys_after_escape)
   apart = after_escape_and_key(app, key, 60ms, is_stalled: false)
   for (gap, is_stalled) in [(0ms, false), (30ms, false), (600ms, true)] {

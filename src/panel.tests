@@ -82,12 +82,12 @@ fn expect_true_status(app: App) {
 
 // Flies a leap, and reads the panel every second, before each key, and after the landing.
 fn fly_and_read(edit app: App, aim: Aim) {
-  if app.own.mode == :paused { app.proceed() }
+  if app.own.mode == :paused { app.act(:proceed) }
   var ticks = 0
   loop {
     for key in keys_for(app.own.play.game, aim) {
       expect_true_status(app)
-      app.press_arrow(key)
+      app.act(:arrow(key))
     }
 
     if ticks % 25 == 0 { expect_true_status(app) }
@@ -125,7 +125,7 @@ test "the panel tells the truth after any keys, at any times" (seed: u64) {
   var rng = random.new(seed)
   var app = app_at_dusk(rng.below(nights.size))
   for _ in 0..20 {
-    app.press_arrow(Steer.all[rng.below(Steer.all.size)])
+    app.act(:arrow(Steer.all[rng.below(Steer.all.size)]))
     for _ in 0..rng.below(30) { app.tick() }
     if app.own.play.game.is_won { break }
     expect_true_status(app)
@@ -134,9 +134,9 @@ test "the panel tells the truth after any keys, at any times" (seed: u64) {
 
 test "home means the flyer's own ledge, and not the sitter's" {
   var app = app_at_dusk(0)
-  app.press_arrow(:right)
+  app.act(:arrow(:right))
   for _ in 0..25 { app.tick() }
-  app.press_arrow(:down)
+  app.act(:arrow(:down))
   expect lines_of(app)[1] == "Heading for home"
 
   // Wisp lands at home, and Moss is about to bump it out again.
@@ -147,9 +147,9 @@ test "home means the flyer's own ledge, and not the sitter's" {
 test "a glide says when ↓ would land, tick by tick, in flight or in a pause" {
   is_paused = each(false, true)
   var app = app_at_dusk(0)
-  app.press_arrow(:right)
+  app.act(:arrow(:right))
   for ticks in 0..40 {
-    if is_paused { app.proceed() }
+    if is_paused { app.act(:proceed) }
     expect lines_of(app)[1..3] == match ticks {
       0..=16 => ["↓ now lands on ledge 4", "to send Fenn up 0.4 storeys"]
       19..=31 => ["↓ now lands at home", "to send Moss up 0.4 storeys"]
@@ -158,7 +158,7 @@ test "a glide says when ↓ would land, tick by tick, in flight or in a pause" {
 
     // The chart is still about the flight with no key pressed.
     expect lines_of(app).any(line => line.contains("✗"))
-    if is_paused { app.proceed() }
+    if is_paused { app.act(:proceed) }
     app.tick()
   }
 }
@@ -166,7 +166,7 @@ test "a glide says when ↓ would land, tick by tick, in flight or in a pause" {
 test "a drop is gold at home, and never in the color of a crash" {
   (ticks, color) = each((0, bright), (17, alarm), (25, gold))
   var app = app_at_dusk(0)
-  app.press_arrow(:right)
+  app.act(:arrow(:right))
   for _ in 0..ticks { app.tick() }
   expect draw_panel(app, 22).runs()[1].all(run => run.text.is_blank() or run.style == ink(color))
 }
@@ -174,10 +174,10 @@ test "a drop is gold at home, and never in the color of a crash" {
 test "if the screen says where ↓ lands, that key lands there, with the launch shown" (seed: u64) {
   var rng = random.new(seed)
   var player = Player.at_menu()
-  for _ in 0..rng.below(nights.size) { player.app.press_arrow(:down) }
-  player.app.proceed()
+  for _ in 0..rng.below(nights.size) { player.app.act(:arrow(:down)) }
+  player.app.act(:proceed)
   for step in 0..200 {
-    player.app.press_arrow(Steer.all[rng.below(Steer.all.size)])
+    player.app.act(:arrow(Steer.all[rng.below(Steer.all.size)]))
     for _ in 0..rng.below(30) { player.app.tick() }
     if step >= 5 and draw_panel(player.app, 22).text().contains("↓ now") { break }
   }

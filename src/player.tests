@@ -98,7 +98,7 @@ pub fn Player.catch_up_with(edit self, watched: Game) {
     if key is some(steer) { game.steer(steer) }
     _ = game.tick()
     if game == watched {
-      if key is some(steer) { @app.press_arrow(steer) }
+      if key is some(steer) { @app.act(:arrow(steer)) }
       return @app.tick()
     }
   }

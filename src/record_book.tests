@@ -48,14 +48,14 @@ fn win_by(edit app: App, route: Str) -> Text {
 
 // This and the next start from the list.
 fn win_the_porch(edit app: App, route: Str) -> Text {
-  app.proceed()
+  app.act(:proceed)
   win_by(edit app, route)
 }
 
 fn take_over_and_win(edit app: App) -> Text {
-  app.begin_watching()
+  app.act(:watch)
   for _ in 0..150 { app.tick() }
-  app.take_over()
+  app.act(:take_over)
   win_by(edit app, "3^ 3^")
 }
 

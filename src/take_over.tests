@@ -219,8 +219,8 @@ test "the news of any watched landing keeps its words and color after t, until I
 
     // With no key the flyer bumps the lander straight back, and with a glide it often misses.
     if is_gliding {
-      taker.app.press_arrow(:left)
-      own.app.press_arrow(:left)
+      taker.app.act(:arrow(:left))
+      own.app.act(:arrow(:left))
     }
 
     while landing_in_a_tick(taker.game()) is none {

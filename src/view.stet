@@ -19,13 +19,13 @@ import ./score { stopwatch }
 // `save` saves the records, and returns what the file then holds.
 pub fn show(edit app: App, sight: Sight, save: fn(Records) -> Records?) {
   if is_letter_pressed('q') { ui.quit() }
-  if sight == :interrupted { app.pause() }
+  if sight == :interrupted { app.act(:pause) }
 
   // The other handlers stay in place, or the first key after the interruption would miss them.
   ui.intercept_keys(event => sight == :interrupted and not quits_or_suspends(event))
   ui.with_size((columns, rows) => {
     if not has_room(columns, rows) {
-      app.pause()
+      app.act(:pause)
       ui.text("Make the terminal at least {min_columns} by {min_rows}, or press q to quit.")
     } else {
       handle_keys(edit app)
@@ -51,24 +51,24 @@ fn may_tick(app: App, sight: Sight) -> Bool {
 fn handle_keys(edit app: App) {
   ui.intercept_keys(event => {
     if event is :key(:char(key), :plain) and key.to_digit(10) is some(digit) {
-      app.type_digit(digit)
+      app.act(:digit(digit))
       return true
     }
 
-    app.end_number()
+    app.act(:end_number)
     false
   })
 
-  if ui.is_pressed(:left) or is_letter_pressed('h') { app.press_arrow(:left) }
-  if ui.is_pressed(:right) or is_letter_pressed('l') { app.press_arrow(:right) }
-  if ui.is_pressed(:up) or is_letter_pressed('k') { app.press_arrow(:up) }
-  if ui.is_pressed(:down) or is_letter_pressed('j') { app.press_arrow(:down) }
-  if ui.is_pressed(:char(' ')) or ui.is_pressed(:enter) { app.proceed() }
-  if is_escape_pressed() { app.go_back() }
-  if is_letter_pressed('x') { app.leave_night() }
-  if is_letter_pressed('r') { app.restart() }
-  if is_letter_pressed('w') { app.begin_watching() }
-  if is_letter_pressed('t') { app.take_over() }
+  if ui.is_pressed(:left) or is_letter_pressed('h') { app.act(:arrow(:left)) }
+  if ui.is_pressed(:right) or is_letter_pressed('l') { app.act(:arrow(:right)) }
+  if ui.is_pressed(:up) or is_letter_pressed('k') { app.act(:arrow(:up)) }
+  if ui.is_pressed(:down) or is_letter_pressed('j') { app.act(:arrow(:down)) }
+  if ui.is_pressed(:char(' ')) or ui.is_pressed(:enter) { app.act(:proceed) }
+  if is_escape_pressed() { app.act(:go_back) }
+  if is_letter_pressed('x') { app.act(:leave) }
+  if is_letter_pressed('r') { app.act(:restart) }
+  if is_letter_pressed('w') { app.act(:watch) }
+  if is_letter_pressed('t') { app.act(:take_over) }
 }
 
 // Esc and then [ or O could begin an arrow, so if no more follows they still come as one Alt key.

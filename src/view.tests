@@ -13,15 +13,15 @@ test "each key does its own job and no other, in every mode" {
   for key in all_keys {
     var expected = copy start
     for steer in Steer.all {
-      if key == arrow(steer) or key == letter(steer) { expected.press_arrow(steer) }
+      if key == arrow(steer) or key == letter(steer) { expected.act(:arrow(steer)) }
     }
 
     match key {
-      " " | keyboard.enter => expected.proceed()
-      keyboard.esc => expected.go_back()
-      "x" => expected.leave_night()
-      "r" => expected.restart()
-      "w" => expected.begin_watching()
+      " " | keyboard.enter => expected.act(:proceed)
+      keyboard.esc => expected.act(:go_back)
+      "x" => expected.act(:leave)
+      "r" => expected.act(:restart)
+      "w" => expected.act(:watch)
       else => {}
     }
 
