@@ -7,7 +7,7 @@ import ./own_night { Mode }
 import ./panel { draw_panel }
 import ./pilot { routes }
 import ./player { Player }
-import ./view { key_help }
+import ./view { page_for }
 
 test "each hint can be read to its end on the smallest screen" {
   number = each(0..nights.size)
@@ -22,14 +22,14 @@ test "each line of keys can be read to its end on the smallest screen" {
   player.session.resize((min_columns, min_rows))
   for key in ["", "w", " "] {
     player.press(key)
-    expect player.line_of_keys() == key_help(player.app)
+    expect player.line_of_keys() == page_for(player.app, 22).key_help
   }
 }
 
 test "a wild night's row, hint and chart fit the smallest screen, and can be read" {
   var player = Player.at_wild_row(each(1, 6, 21, 999), (min_columns, min_rows))
   player.expect_readable()
-  expect player.line_of_keys() == key_help(player.app)
+  expect player.line_of_keys() == page_for(player.app, 22).key_help
   expect player.screen().contains("stop gliding, then drop")
   player.press(" ")
   player.expect_readable()

@@ -7,9 +7,9 @@ import ./game { Game }
 import ./keyboard { arrow }
 import ./night_id { NightId, NightNumber }
 import ./own_night { Mode }
-import ./panel { draw_panel, draw_watch_panel, panel_columns }
+import ./panel { panel_columns }
 import ./route { watched_script }
-import ./view { show }
+import ./view { page_for, show }
 
 pub data Player { app: App, session: ui.Session }
 
@@ -124,12 +124,13 @@ pub fn Player.watched_game(self) -> Game {
 
 // The lines of news at the foot of the panel, with their colors.
 pub fn Player.news(self) -> List<(Text, tui.Style)> {
-  panel = if @app.watch is some(watch) { draw_watch_panel(watch, 22) } else { draw_panel(@app, 22) }
-  panel.runs()[18..21].flat_map(
-    runs => runs
-      .filter(run => not run.text.is_blank())
-      .map(run => (Text(run.text.trim()), run.style))
-  )
+  page_for(@app, 22).panel
+    .runs()[18..21]
+    .flat_map(
+      runs => runs
+        .filter(run => not run.text.is_blank())
+        .map(run => (Text(run.text.trim()), run.style))
+    )
 }
 
 pub fn Player.news_text(self) -> Text { @news().map(line => line.0).join(" ") }

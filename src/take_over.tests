@@ -10,7 +10,7 @@ import ./panel { draw_panel }
 import ./pilot { routes, slow_route }
 import ./player { Player }
 import ./route { find_route }
-import ./view { key_help }
+import ./view { page_for }
 
 // A player who has taken over The Porch, just as Wisp sets off to the right.
 fn after_taking_over() -> Player {
@@ -172,7 +172,7 @@ test "on any night and at any moment, t leaves me as if I'd flown there myself" 
     }
 
     expect draw_panel(taker.app, 22).runs()[..rows] == draw_panel(flier.app, 22).runs()[..rows]
-    expect key_help(taker.app) == key_help(flier.app)
+    expect page_for(taker.app, 22).key_help == page_for(flier.app, 22).key_help
     key = all_keys[rng.below(all_keys.size)]
     taker.press(key)
     flier.press(key)

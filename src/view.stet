@@ -4,14 +4,15 @@ import extra/tui { Frame }
 import ./app { App }
 import ./display { Sight, has_room, min_columns, min_rows, quits_or_suspends }
 import ./flight { tick_time }
-import ./game { Game }
 import ./menu { draw_menu }
+import ./own_night { OwnNight }
 import ./palette { blank_panel, bright, gold, ink, plain }
 import ./panel { draw_panel, draw_watch_panel, panel_columns }
 import ./play { Play }
 import ./records { Records }
 import ./scene { draw_scene }
 import ./score { stopwatch }
+import ./watch { Watch }
 
 // This runs again after every key or timer, so change the state only inside a handler. A pause is
 // the exception, since a second one changes nothing.
@@ -83,49 +84,74 @@ fn is_letter_pressed(letter: Char) -> Bool {
   ui.is_pressed(:char(letter)) or ui.is_pressed(:char(letter.upper_ascii()))
 }
 
-fn draw(edit frame: Frame, app: App, columns: Size, rows: Size) {
-  frame.put_frame(0, 0, blank_panel(columns, rows))
-  Play { game, camera, .. } = if app.watch is some(watch) { watch.play } else { app.own.play }
-  frame.put_frame(0, 1, draw_scene(game, camera, columns - panel_columns, rows - 2))
-  if app.watch is some(watch) {
-    draw_heading(edit frame, app, game)
-    frame.put_frame(columns - panel_columns, 1, draw_watch_panel(watch, rows - 2))
-  } else if app.own.mode == :choosing {
-    frame.put(1, 0, "One Ledge Too Few", ink(gold, bold: true))
-    frame.put_frame(columns - panel_columns, 1, draw_menu(app, rows - 2))
-  } else {
-    draw_heading(edit frame, app, game)
-    frame.put_frame(columns - panel_columns, 1, draw_panel(app, rows - 2))
-  }
+// What the screen has, apart from the layout. `has_status` adds the count at home and the times.
+pub data Page { title: Text, has_status: Bool, play: read Play, panel: Frame, key_help: Str }
 
-  frame.put(1, rows - 1, key_help(app), ink(plain))
-}
-
-fn draw_heading(edit frame: Frame, app: App, game: Game) {
-  lead = if app.own.id is :named(number) { "Night {number + 1}: " } else { "" }
-  frame.put(1, 0, lead + app.own.night.title, ink(gold, bold: true))
-  left = frame.columns - panel_columns + 1
-  frame.put(left, 0, "home {game.home_count()}/{game.sitters.size}", ink(bright))
-  frame.put(left + 11, 0, stopwatch(game.time), ink(bright, bold: true))
-  frame.put(left + 23, 0, "par {stopwatch(app.own.night.par)}", ink(plain))
-}
-
-pub fn key_help(app: App) -> Str {
-  if app.watch is some(watch) {
-    if watch.play.game.is_won { return "WATCHING   space or esc: back   q: quit" }
-    if watch.is_paused {
-      return "WATCHING   PAUSED   space: go on   t: take over   esc: back   q: quit"
+pub fn page_for(app: App, panel_rows: Size) -> Page {
+  match app.on_show() {
+    :list => Page {
+      title: "One Ledge Too Few",
+      has_status: false,
+      play: app.own.play,
+      panel: draw_menu(app, panel_rows),
+      key_help: key_help(app.own),
     }
+    :own_night => Page {
+      title: night_title(app.own),
+      has_status: true,
+      play: app.own.play,
+      panel: draw_panel(app, panel_rows),
+      key_help: key_help(app.own),
+    }
+    :watching(watch) => Page {
+      title: night_title(app.own),
+      has_status: true,
+      play: watch.play,
+      panel: draw_watch_panel(watch, panel_rows),
+      key_help: watch_key_help(watch),
+    }
+  }
+}
 
-    return "WATCHING   space: pause   t: take over   esc: back   q: quit"
+fn draw(edit frame: Frame, app: App, columns: Size, rows: Size) {
+  page = page_for(app, rows - 2)
+  game = page.play.game
+  panel_left = columns - panel_columns
+  frame.put_frame(0, 0, blank_panel(columns, rows))
+  frame.put(1, 0, page.title, ink(gold, bold: true))
+  if page.has_status {
+    frame.put(panel_left + 1, 0, "home {game.home_count()}/{game.sitters.size}", ink(bright))
+    frame.put(panel_left + 12, 0, stopwatch(game.time), ink(bright, bold: true))
+    frame.put(panel_left + 24, 0, "par {stopwatch(app.own.night.par)}", ink(plain))
   }
 
-  match app.own.mode {
-    :choosing if app.own.id is :wild(_) =>
+  frame.put_frame(0, 1, draw_scene(game, page.play.camera, panel_left, rows - 2))
+  frame.put_frame(panel_left, 1, page.panel)
+  frame.put(1, rows - 1, page.key_help, ink(plain))
+}
+
+fn night_title(own: OwnNight) -> Text {
+  lead = if own.id is :named(number) { "Night {number + 1}: " } else { "" }
+  lead + own.night.title
+}
+
+fn key_help(own: OwnNight) -> Str {
+  match own.mode {
+    :choosing if own.id is :wild(_) =>
       "↑↓: row  ←→ or 0-9: choose a number  space: begin  w: watch  q: quit"
     :choosing => "↑↓: choose a night   space: begin   w: watch   q: quit"
     :paused => "PAUSED  space or arrow: fly  w: watch  r: restart  x: nights  q: quit"
     :flying => "←→: glide   ↑: climb   ↓: stop, then drop   space: pause   r: restart"
     :won => "space: go on   r: again   w: watch   x: nights   q: quit"
+  }
+}
+
+fn watch_key_help(watch: Watch) -> Str {
+  if watch.play.game.is_won {
+    "WATCHING   space or esc: back   q: quit"
+  } else if watch.is_paused {
+    "WATCHING   PAUSED   space: go on   t: take over   esc: back   q: quit"
+  } else {
+    "WATCHING   space: pause   t: take over   esc: back   q: quit"
   }
 }
