@@ -19,9 +19,6 @@ const progress_interval = 20ms
 // This is time enough to read a key that has already been typed.
 const time_to_read = 5ms
 
-// The event loop holds on to an Esc for this long, in case it's the first byte of an arrow.
-const escape_wait = 50ms
-
 const max_key_bytes = 4096
 
 pub fn has_room(columns: Int, rows: Int) -> Bool { columns >= min_columns and rows >= min_rows }
@@ -31,9 +28,8 @@ pub fn quits_or_suspends(event: tui.Event) -> Bool {
   event is :key(:char('q' | 'Q'), :plain) | :key(:char('c' | 'z'), :ctrl)
 }
 
-// `behind` means that the terminal hasn't taken the last frame yet, and `escape_held` that an Esc
-// has arrived which the view can't be given yet.
-pub type Sight = clear | behind | escape_held | interrupted
+// `behind` means that the terminal hasn't taken the last frame yet.
+pub type Sight = clear | behind | interrupted
 
 // An interruption is `begun` until the view has paused the game, and then `ending` until the
 // terminal has room for that frame and has taken it.
@@ -47,7 +43,6 @@ pub shared port Display = DisplayState {
   note_drawing,
   note_progress,
   note_frame_shown,
-  note_keys,
   drop_keys,
   take_kept_key,
 }
@@ -59,7 +54,6 @@ pub type DisplayState {
   interruption: Interruption = :over,
   key_parser: tui.InputParser = tui.InputParser.new(max_key_bytes),
   kept_key: List<u8>? = none,
-  escape_time: MonotonicTime? = none,  // When the latest byte came, if that was an Esc.
 }
 
 pub fn DisplayState.new() -> DisplayState { DisplayState { last_progress: Clock.monotonic() } }
@@ -67,9 +61,7 @@ pub fn DisplayState.new() -> DisplayState { DisplayState { last_progress: Clock.
 // The view has to pause the game if this says `interrupted`.
 pub fn DisplayState.sight_for_view(edit self) -> Sight {
   if @interruption == :over {
-    if @is_drawing { return :behind }
-    is_held = @escape_time is some(time) and Clock.monotonic() - time <= escape_wait
-    return if is_held { :escape_held } else { :clear }
+    return if @is_drawing { :behind } else { :clear }
   }
 
   if not @is_drawing { @interruption = :ending }
@@ -101,10 +93,6 @@ pub fn DisplayState.note_progress(edit self) {
 
 pub fn DisplayState.note_frame_shown(edit self) {
   if @interruption == :ending and not @is_too_small { @interruption = :over }
-}
-
-pub fn DisplayState.note_keys(edit self, bytes: [u8]) {
-  @escape_time = if bytes.ends_with("\x1b") { Clock.monotonic() } else { none }
 }
 
 // Keeps only a key that quits or suspends. The rest can't be left for the view to ignore, since the
@@ -156,7 +144,6 @@ pub WatchedScreen is ScreenIo {
       input = ScreenIo.read(max_bytes)
       Display.note_progress()
       :bytes(bytes) = input else return input
-      Display.note_keys(bytes)
       if not Display.is_interrupted() { return input }
       Display.drop_keys(bytes)
     }

@@ -1,13 +1,11 @@
 // What Esc does, and how it's told from the keys whose bytes begin with it.
 import sockets { FakeSignals }
 import system { FakeStdin, FakeStdout }
-import extra/term_ui as ui
 import ./app { App, app_in }
 import ./flight { Glide, Steer }
 import ./keyboard { arrow, ctrl_c, ctrl_z, enter, esc, f2, unused_keys }
 import ./main { StalledTerminal, ends_gliding, glide_and_quit_after, last_screen, run_game }
 import ./night_id { NightId, NightNumber }
-import ./own_night { Mode }
 import ./pilot { routes }
 import ./player { Player }
 

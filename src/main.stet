@@ -8,6 +8,7 @@ import terminal
 import extra/term_ui as ui
 import ./app { App }
 import ./display { Display, DisplayState, WatchedScreen }
+import ./escape { Escape, EscapeListener, EscapeState }
 import ./record_file
 import ./view
 
@@ -21,8 +22,7 @@ data Options is cli.Cli {}
 const time_to_stop = 5s
 
 fn run_view(edit app: App) -> ui.Ending {
-  // With Alt in use, Esc and a key that arrived with it would be read as one key.
-  options = ui.Options { uses_mouse: false, uses_alt: false }
+  options = ui.Options { uses_mouse: false, uses_alt: escape.uses_alt }
   ui.run(edit app, options, (edit draft, edit provider) => with ui.View = edit provider {
     view.show(edit draft, Display.sight_for_view(), records => record_file.save(records))
   })
@@ -31,7 +31,9 @@ fn run_view(edit app: App) -> ui.Ending {
 // Takes over the terminal, runs the view until it ends, and then puts the terminal back.
 fn run_on_screen(edit app: App) -> ui.Ending {
   (ending, received) = terminal.full_screen(time_to_stop, screen => with ScreenIo = screen.io() {
-    with Display = DisplayState.new(), ScreenIo = WatchedScreen {} { run_view(edit app) }
+    with Display = DisplayState.new(), ScreenIo = WatchedScreen {} {
+      with Escape = EscapeState.new(), ScreenIo = EscapeListener {} { run_view(edit app) }
+    }
   })
 
   // If a signal stopped the program, it exits by that signal once main has returned.

@@ -2,6 +2,7 @@
 import extra/term_ui as ui
 import extra/tui { Frame }
 import ./app { App, app_in, fly_route_by, landing_in_a_tick }
+import ./escape { Escape, EscapeState }
 import ./flight { Steer, tick_time }
 import ./game { Game }
 import ./keyboard { arrow }
@@ -46,13 +47,13 @@ pub fn Player.in_mode(number: NightNumber, mode: Mode) -> Player {
 
 // Every save works here. main.tests and whole_games.tests have a disk.
 fn render(edit session: ui.Session, edit app: App) -> Frame {
-  session.render((edit provider) => with ui.View = edit provider {
+  session.render((edit provider) => with ui.View = edit provider, Escape = EscapeState.new() {
     show(edit app, :clear, records => records)
   })
 }
 
 fn send_keys(edit session: ui.Session, edit app: App, keys: Str) {
-  session.send_keys(keys, uses_alt: false)
+  session.send_keys(keys, uses_alt: escape.uses_alt)
   _ = render(edit session, edit app)
 }
 

@@ -3,6 +3,7 @@ import extra/term_ui as ui
 import extra/tui { Frame }
 import ./app { App }
 import ./display { Sight, has_room, min_columns, min_rows, quits_or_suspends }
+import ./escape
 import ./flight { tick_time }
 import ./menu { draw_menu }
 import ./own_night { OwnNight }
@@ -31,7 +32,8 @@ pub fn show(edit app: App, sight: Sight, save: fn(Records) -> Records?) {
     } else {
       handle_keys(edit app)
 
-      if ui.every("tick", tick_time) and may_tick(app, sight) {
+      // The game waits for a slow terminal, so that nobody flies on behind a frozen screen.
+      if ui.every("tick", tick_time) and sight == :clear and not escape.delays_tick(app.own.mode) {
         app.tick()
 
         // This comes before the drawing, so a win that's on the screen has already been saved.
@@ -41,12 +43,6 @@ pub fn show(edit app: App, sight: Sight, save: fn(Records) -> Records?) {
       ui.canvas((edit frame) => draw(edit frame, app, columns, rows))
     }
   })
-}
-
-// The game waits for a slow terminal, so that nobody flies on behind a frozen screen. A flight also
-// waits for an Esc, so that it pauses where that was pressed.
-fn may_tick(app: App, sight: Sight) -> Bool {
-  sight == :clear or (sight == :escape_held and app.own.mode != :flying)
 }
 
 fn handle_keys(edit app: App) {
@@ -65,18 +61,11 @@ fn handle_keys(edit app: App) {
   if ui.is_pressed(:up) or is_letter_pressed('k') { app.act(:arrow(:up)) }
   if ui.is_pressed(:down) or is_letter_pressed('j') { app.act(:arrow(:down)) }
   if ui.is_pressed(:char(' ')) or ui.is_pressed(:enter) { app.act(:proceed) }
-  if is_escape_pressed() { app.act(:go_back) }
+  if escape.is_pressed() { app.act(:go_back) }
   if is_letter_pressed('x') { app.act(:leave) }
   if is_letter_pressed('r') { app.act(:restart) }
   if is_letter_pressed('w') { app.act(:watch) }
   if is_letter_pressed('t') { app.act(:take_over) }
-}
-
-// Esc and then [ or O could begin an arrow, so if no more follows they still come as one Alt key.
-fn is_escape_pressed() -> Bool {
-  ui.is_pressed(:escape)
-    or ui.is_pressed(:char('['), mods: :alt)
-    or ui.is_pressed(:char('O'), mods: :alt)
 }
 
 // A letter works in either case, so that Caps Lock makes no difference.
