@@ -1,11 +1,22 @@
-// Whether the player can see the game, and what becomes of the keys that are typed when they can't.
+// Whether the player can see the game, and what becomes of the flight and the keys when they can't.
+//
+// An interruption begins when the terminal is too small, at Ctrl-Z, or after a long stall. It
+// pauses the game, and lasts until the terminal has taken a frame that shows the pause. Its keys
+// are lost, unless they quit or suspend, and that takes two guards:
+// - `drop_keys` takes those that the event loop hasn't read yet. The view can't, since they might
+//   not reach it until the screen is back: the loop reads nothing in a stall, and holds on to an
+//   Esc.
+// - `guard_interruption` takes those that the loop had read before the interruption began, which
+//   `drop_keys` never sees.
 //
 // The event loop goes round: it asks for the size, runs the view, draws what has changed, and
 // reads keys. While a frame is being drawn it reads nothing, but after half a second it runs the
 // timers again.
 import screen_io { ScreenIo }
 import tasks
+import extra/term_ui as ui
 import extra/tui
+import ./app { App }
 
 pub const min_columns = 72
 pub const min_rows = 23
@@ -24,12 +35,30 @@ const max_key_bytes = 4096
 pub fn has_room(columns: Int, rows: Int) -> Bool { columns >= min_columns and rows >= min_rows }
 
 // These are the only keys that work during an interruption.
-pub fn quits_or_suspends(event: tui.Event) -> Bool {
+fn quits_or_suspends(event: tui.Event) -> Bool {
   event is :key(:char('q' | 'Q'), :plain) | :key(:char('c' | 'z'), :ctrl)
 }
 
 // `behind` means that the terminal hasn't taken the last frame yet.
 pub type Sight = clear | behind | interrupted
+
+// The view calls this before its other handlers. They have to stay in place behind it, or the first
+// key after the interruption would miss them.
+pub fn guard_interruption(edit app: App, sight: Sight) {
+  // This is outside any handler, which is safe since a second pause changes nothing.
+  if sight == :interrupted { app.act(:pause) }
+  ui.intercept_keys(event => sight == :interrupted and not quits_or_suspends(event))
+}
+
+// Shows `view`, or else asks for a larger terminal. It needn't pause the game then, since
+// `note_size` has seen the same size and begun an interruption.
+pub fn with_room(view: fn(Size, Size)) {
+  ui.with_size((columns, rows) => if has_room(columns, rows) {
+    view(columns, rows)
+  } else {
+    ui.text("Make the terminal at least {min_columns} by {min_rows}, or press q to quit.")
+  })
+}
 
 // An interruption is `begun` until the view has paused the game, and then `ending` until the
 // terminal has room for that frame and has taken it.
@@ -58,7 +87,8 @@ pub type DisplayState {
 
 pub fn DisplayState.new() -> DisplayState { DisplayState { last_progress: Clock.monotonic() } }
 
-// The view has to pause the game if this says `interrupted`.
+// The view has to give this to `guard_interruption`, since an interruption counts as paused from
+// here.
 pub fn DisplayState.sight_for_view(edit self) -> Sight {
   if @interruption == :over {
     return if @is_drawing { :behind } else { :clear }
@@ -95,8 +125,7 @@ pub fn DisplayState.note_frame_shown(edit self) {
   if @interruption == :ending and not @is_too_small { @interruption = :over }
 }
 
-// Keeps only a key that quits or suspends. The rest can't be left for the view to ignore, since the
-// event loop holds on to an Esc for 50 ms, and by then the screen may be back.
+// Keeps only the first key that quits or suspends.
 pub fn DisplayState.drop_keys(edit self, bytes: [u8]) {
   @key_parser.push(bytes)
   while @key_parser.next_without_alt() is some(event) {

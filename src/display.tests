@@ -14,7 +14,7 @@ with main
 test "the game stands still while the terminal is too small" {
   var player = Player.new()
   player.press(" ")
-  player.session.resize((60, 20))
+  player.resize((60, 20))
   expect player.screen().contains("at least 72 by 23")
   player.wait(10)
   expect player.game().time == 0s
@@ -26,7 +26,7 @@ test "keys do nothing while the terminal is too small, then or later" {
   var player = Player.in_mode(1, each(Mode.all))
   var before = copy player.app
   if before.own.mode == :flying { before.act(:proceed) }
-  player.session.resize(each((71, 23), (72, 22)))
+  player.resize(each((71, 23), (72, 22)))
   expect player.screen().contains("at least 72 by 23")
   for key in all_keys {
     player.press(key)
@@ -34,7 +34,7 @@ test "keys do nothing while the terminal is too small, then or later" {
     expect player.app == before
   }
 
-  player.session.resize((72, 23))
+  player.resize((72, 23))
   expect not player.screen().contains("at least 72 by 23") and player.app == before
   player.wait(1)
   expect player.game() == before.own.play.game
@@ -124,6 +124,19 @@ test "a program that was stopped from outside for two seconds comes back paused"
   Stdin.after(2s, "k")
   with Stdin = StoppedInput { time: Clock.monotonic() + 560ms } { expect main.main() == 0 }
   expect ends_gliding("0:00.5", is_paused: true)
+}
+
+test "an Esc that the event loop was holding when the program was stopped is lost" {
+  run_as_written()
+  Stdin.after(100ms, esc)
+  Stdin.after(3s, "q")
+  var app = app_in(0, :paused)
+  app.act(:watch)
+  with Stdin = StoppedInput { time: Clock.monotonic() + 110ms } {
+    expect run_game(edit app) == :quit
+  }
+
+  expect app.watch is some(watch) and watch.is_paused
 }
 
 // Every kind of interruption

@@ -19,7 +19,7 @@ test "each hint can be read to its end on the smallest screen" {
 
 test "each line of keys can be read to its end on the smallest screen" {
   var player = Player.in_mode(0, each(Mode.all))
-  player.session.resize((min_columns, min_rows))
+  player.resize((min_columns, min_rows))
   for key in ["", "w", " "] {
     player.press(key)
     expect player.line_of_keys() == page_for(player.app, 22).key_help

@@ -2,6 +2,7 @@
 import extra/term_ui as ui
 import extra/tui { Frame }
 import ./app { App, app_in, fly_route_by, landing_in_a_tick }
+import ./display { Sight, has_room }
 import ./escape { Escape, EscapeState }
 import ./flight { Steer, tick_time }
 import ./game { Game }
@@ -12,13 +13,13 @@ import ./panel { panel_columns }
 import ./route { watched_script }
 import ./view { page_for, show }
 
-pub data Player { app: App, session: ui.Session }
+pub data Player { app: App, session: ui.Session, sight: Sight = :clear }
 
 // Starting
 
 pub fn Player.at_menu(size: (Int, Int) = (80, 24)) -> Player {
   var player = Player { app: App.new(), session: ui.Session.new(size) }
-  _ = player.screen()
+  player.resize(size)
   player
 }
 
@@ -46,18 +47,25 @@ pub fn Player.in_mode(number: NightNumber, mode: Mode) -> Player {
 // Pressing keys and waiting
 
 // Every save works here. main.tests and whole_games.tests have a disk.
-fn render(edit session: ui.Session, edit app: App) -> Frame {
+fn render(edit session: ui.Session, edit app: App, sight: Sight) -> Frame {
   session.render((edit provider) => with ui.View = edit provider, Escape = EscapeState.new() {
-    show(edit app, :clear, records => records)
+    show(edit app, sight, records => records)
   })
 }
 
-fn send_keys(edit session: ui.Session, edit app: App, keys: Str) {
+fn send_keys(edit session: ui.Session, edit app: App, sight: Sight, keys: Str) {
   session.send_keys(keys, uses_alt: escape.uses_alt)
-  _ = render(edit session, edit app)
+  _ = render(edit session, edit app, sight)
 }
 
-pub fn Player.press(edit self, keys: Str) { send_keys(edit @session, edit @app, keys) }
+pub fn Player.press(edit self, keys: Str) { send_keys(edit @session, edit @app, @sight, keys) }
+
+// A terminal that's too small is an interruption, as Display would say.
+pub fn Player.resize(edit self, size: (Int, Int)) {
+  @session.resize(size)
+  @sight = if has_room(size.0, size.1) { :clear } else { :interrupted }
+  _ = @screen()
+}
 
 pub fn Player.wait(edit self, ticks: Int) {
   for _ in 0..ticks {
@@ -68,7 +76,11 @@ pub fn Player.wait(edit self, ticks: Int) {
 
 // Flies a route with the arrow keys. To stay quick, it draws the screen only when it presses one.
 pub fn Player.fly(edit self, route: Str) {
-  fly_route_by(edit @app, route, (edit app, key) => send_keys(edit @session, edit app, arrow(key)))
+  fly_route_by(
+    edit @app,
+    route,
+    (edit app, key) => send_keys(edit @session, edit app, @sight, arrow(key)),
+  )
 
   // The view saves a win, so the last tick has to be its own.
   if landing_in_a_tick(@game()) == some(:perched) { @wait(1) }
@@ -109,7 +121,7 @@ pub fn Player.catch_up_with(edit self, watched: Game) {
 
 // Looking
 
-pub fn Player.frame(edit self) -> Frame { render(edit @session, edit @app) }
+pub fn Player.frame(edit self) -> Frame { render(edit @session, edit @app, @sight) }
 
 pub fn Player.screen(edit self) -> Text { @frame().text() }
 

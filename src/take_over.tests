@@ -68,10 +68,9 @@ test "the line of keys offers t for just as long as it works" {
 test "t is lost while the terminal is too small, and the paused watching still offers it" {
   var player = Player.at_menu()
   player.watch_for(10)
-  player.session.resize((40, 10))
-  _ = player.screen()
+  player.resize((40, 10))
   player.press("t")
-  player.session.resize((72, 23))
+  player.resize((72, 23))
   expect player.line_of_keys()
     == "WATCHING   PAUSED   space: go on   t: take over   esc: back   q: quit"
   player.wait(5)

@@ -2,7 +2,7 @@
 import extra/term_ui as ui
 import extra/tui { Frame }
 import ./app { App }
-import ./display { Sight, has_room, min_columns, min_rows, quits_or_suspends }
+import ./display { Sight }
 import ./escape
 import ./flight { tick_time }
 import ./menu { draw_menu }
@@ -15,33 +15,24 @@ import ./scene { draw_scene }
 import ./score { stopwatch }
 import ./watch { Watch }
 
-// This runs again after every key or timer, so change the state only inside a handler. A pause is
-// the exception, since a second one changes nothing.
+// This runs again after every key or timer, so change the state only inside a handler.
 //
 // `save` saves the records, and returns what the file then holds.
 pub fn show(edit app: App, sight: Sight, save: fn(Records) -> Records?) {
   if is_letter_pressed('q') { ui.quit() }
-  if sight == :interrupted { app.act(:pause) }
+  display.guard_interruption(edit app, sight)
+  display.with_room((columns, rows) => {
+    handle_keys(edit app)
 
-  // The other handlers stay in place, or the first key after the interruption would miss them.
-  ui.intercept_keys(event => sight == :interrupted and not quits_or_suspends(event))
-  ui.with_size((columns, rows) => {
-    if not has_room(columns, rows) {
-      app.act(:pause)
-      ui.text("Make the terminal at least {min_columns} by {min_rows}, or press q to quit.")
-    } else {
-      handle_keys(edit app)
+    // The game waits for a slow terminal, so that nobody flies on behind a frozen screen.
+    if ui.every("tick", tick_time) and sight == :clear and not escape.delays_tick(app.own.mode) {
+      app.tick()
 
-      // The game waits for a slow terminal, so that nobody flies on behind a frozen screen.
-      if ui.every("tick", tick_time) and sight == :clear and not escape.delays_tick(app.own.mode) {
-        app.tick()
-
-        // This comes before the drawing, so a win that's on the screen has already been saved.
-        if app.book.saving == :due { app.note_save(save(app.book.records)) }
-      }
-
-      ui.canvas((edit frame) => draw(edit frame, app, columns, rows))
+      // This comes before the drawing, so a win that's on the screen has already been saved.
+      if app.book.saving == :due { app.note_save(save(app.book.records)) }
     }
+
+    ui.canvas((edit frame) => draw(edit frame, app, columns, rows))
   })
 }
 

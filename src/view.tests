@@ -52,8 +52,7 @@ test "with Caps Lock on, K climbs and R restarts" {
 
 test "every letter does the same in either case, in every mode and on a small terminal" {
   var lower = Player.in_mode(1, each(Mode.all))
-  lower.session.resize(each((80, 24), (40, 10)))
-  _ = lower.screen()
+  lower.resize(each((80, 24), (40, 10)))
   var upper = copy lower
   start = lower.app
 

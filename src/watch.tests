@@ -174,8 +174,7 @@ test "a glide that's paused to watch goes on afterward, despite an interruption"
   player.press(arrow(:left) + "r")
   expect player.app == watching
   for size in [(40, 10), (80, 24)] {
-    player.session.resize(size)
-    _ = player.screen()
+    player.resize(size)
     player.wait(2)
   }
 
