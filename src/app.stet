@@ -40,14 +40,19 @@ pub type App {
 
 pub type OnShow = list | own_night | watching(read Watch)
 
+// What the player can ask for. Most of these do nothing on some screens.
+// - `end_number` comes with any key but a digit, before that key's own action.
+// - `proceed` goes on to whatever comes next: a night, a pause, or the end of one.
+// - `go_back` takes one step: out of watching, from a flight to a pause, or from a win to the list.
+// - `leave` goes to the list.
 pub type Action =
   | arrow(Steer)
   | digit(Digit)
-  | end_number  // Any key but a digit does this, as well as its own job.
-  | proceed     // Goes on to whatever comes next: a night, a pause, or the end of one.
+  | end_number
+  | proceed
   | pause
-  | go_back  // One step: out of watching, from a flight to a pause, or from a win to the list.
-  | leave    // Goes to the list.
+  | go_back
+  | leave
   | restart
   | watch
   | take_over
@@ -70,9 +75,12 @@ pub fn App.act(edit self, action: Action) {
   spec before = old self
   spec night = before.own.id
   spec game = before.own.play.game
+
+  // Only taking over changes what waits behind the watching, and only these three give up a night.
   claim action == :take_over or keeps_what_waits(before, self)
   claim action is :restart | :leave | :take_over or keeps_an_unwon_night(before.own, @own)
 
+  // This is what each action does while the player watches, and then in each of their own modes.
   claim if before.watch is some(watched) {
     spec is_over = watched.play.game.is_won
     match action {

@@ -3,9 +3,8 @@
 // An interruption begins when the terminal is too small, at Ctrl-Z, or after a long stall. It
 // pauses the game, and lasts until the terminal has taken a frame that shows the pause. Its keys
 // are lost, unless they quit or suspend, and that takes two guards:
-// - `drop_keys` takes those that the event loop hasn't read yet. The view can't, since they might
-//   not reach it until the screen is back: the loop reads nothing in a stall, and holds on to an
-//   Esc.
+// - `drop_keys` takes those that the event loop hasn't read yet. They might not reach the view
+//   until the screen is back, since the loop reads nothing in a stall, and holds on to an Esc.
 // - `guard_interruption` takes those that the loop had read before the interruption began, which
 //   `drop_keys` never sees.
 //
@@ -87,8 +86,7 @@ pub type DisplayState {
 
 pub fn DisplayState.new() -> DisplayState { DisplayState { last_progress: Clock.monotonic() } }
 
-// The view has to give this to `guard_interruption`, since an interruption counts as paused from
-// here.
+// The view has to pass this to `guard_interruption`, which pauses the game.
 pub fn DisplayState.sight_for_view(edit self) -> Sight {
   if @interruption == :over {
     return if @is_drawing { :behind } else { :clear }

@@ -46,7 +46,7 @@ pub fn Player.in_mode(number: NightNumber, mode: Mode) -> Player {
 
 // Pressing keys and waiting
 
-// Every save works here. main.tests and whole_games.tests have a disk.
+// Every save works here. record_book.tests and whole_games.tests have a disk.
 fn render(edit session: ui.Session, edit app: App, sight: Sight) -> Frame {
   session.render((edit provider) => with ui.View = edit provider, Escape = EscapeState.new() {
     show(edit app, sight, records => records)
@@ -137,13 +137,12 @@ pub fn Player.watched_game(self) -> Game {
 
 // The lines of news at the foot of the panel, with their colors.
 pub fn Player.news(self) -> List<(Text, tui.Style)> {
-  page_for(@app, 22).panel
-    .runs()[18..21]
-    .flat_map(
-      runs => runs
-        .filter(run => not run.text.is_blank())
-        .map(run => (Text(run.text.trim()), run.style))
-    )
+  panel = page_for(@app, 22).panel
+  panel.runs()[18..21].flat_map(
+    runs => runs
+      .filter(run => not run.text.is_blank())
+      .map(run => (Text(run.text.trim()), run.style))
+  )
 }
 
 pub fn Player.news_text(self) -> Text { @news().map(line => line.0).join(" ") }

@@ -1,7 +1,8 @@
 // Types into the built program, PROGRAM, on a terminal of its own, and checks what it draws.
 //
-// Keep this to starting, a key or two, the whole list and quitting. Test whole screens with a
-// ui.Session.
+// It makes one short trip through the game: a glide and a miss, a held Esc, every wild night on the
+// list, watching, taking over and quitting. Add only what needs a real terminal, and test whole
+// screens with src/player.tests.
 import exec
 import net
 import settings
