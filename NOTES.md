@@ -78,7 +78,8 @@ These are the ones that neither SPEC.md nor README.md gives.
   three storeys, and no two nights have the same ledges.
 - Nights 1 to 5 have none of 7, 8 and 9. From night 6, one of those sits at least a storey below its
   home at dusk, and Husk is there to lift it.
-- No par is over two minutes.
+- The par is the watched flight's time × 1.5, rounded up to a multiple of five seconds. It's never
+  over two minutes.
 - When the game starts, the list's last row has the lowest number that I haven't won, or 1 if I've
   won them all. After that it keeps the number that I last chose or played.
 - On that row ← and → wrap round. On the other rows they move as ↑ and ↓ do, and digits do nothing.

@@ -155,34 +155,37 @@ often a tick comes and all that's drawn are only tested.
 - No file is written except by saving the records.
 
 ## What's only tested
-- That the watched flight wins within par with no miss, on all 1,005 nights.
-- That all 999 wild nights have different towers, with the ledges, storeys and pars that NOTES.md
-  gives, and that none of them ever changes.
-- That a night can still be won however badly you've flown. The tests win the first five nights and
-  wild nights 1 to 10 from every arrangement of their gargoyles, the sixth from about one in a
-  hundred, and each other wild night from 20. They show that you can get to such a start by missing
-  on purpose, and that on every wild tower everyone can get from each ledge to the next, the heavy
-  ones with a lift.
-- That a win is saved before it's shown and nothing is written before one, and that records outlast
-  a kill, a power cut, a failing disk and other copies of the game. The disk in these tests is
-  simulated. That a file which is cut short or has a bit changed is noticed, and left untouched.
-- That the clock keeps real time, and that the game waits for a slow or stalled terminal. The
-  terminal in these tests is simulated.
-- That each kind of interruption pauses a flight, and that keys in one can only quit or suspend.
-- What each key does in each mode, and that Esc and the arrows never give up a night, however their
-  bytes arrive.
-- That Esc and the key after it both act, however close together they arrive.
-- That after taking over, the panel and the line of keys are as if you'd flown there yourself, until
-  the win, except that the news of a watched landing keeps its words and color.
-- The screen. The forecast's words, including where ↓ lands, the news of each landing and the
-  chart's `▸` and `✗` are compared with what then happens in the game. The round tower has only a
-  few checks.
-- That the heading, the panel and the line of keys can be read against their background, in 24-bit
-  color. With fewer colors that isn't tested.
-- The stars and their total, and how times are written.
+Tests check each of these, but nothing proves them.
+
+- The watched flight wins within par with no miss, on all 1,005 nights.
+- All 999 wild nights have different towers, with the ledges, storeys and pars that NOTES.md gives,
+  and none of them ever changes.
+- A night can still be won however badly you've flown. The tests win the first five nights and wild
+  nights 1 to 10 from every arrangement of their gargoyles, the sixth from about one in a hundred,
+  and each other wild night from 20. They show that you can get to such a start by missing on
+  purpose, and that on every wild tower everyone can get from each ledge to the next, the heavy ones
+  with a lift.
+- A win is saved before it's shown, and nothing is written before one. Records outlast a kill, a
+  power cut, a failing disk and other copies of the game. A file that's cut short or has a bit
+  changed is noticed, and left untouched. Links and a relative `XDG_STATE_HOME` work as the limits
+  above say. The disk in these tests is simulated.
+- The clock keeps real time, and the game waits for a slow or stalled terminal. The terminal in
+  these tests is simulated.
+- Each kind of interruption pauses a flight, and keys in one can only quit or suspend.
+- Each key does its own job in each mode, and Esc and the arrows never give up a night, however
+  their bytes arrive.
+- Esc and the key after it both act, however close together they arrive, within the limit above.
+- After taking over, the panel and the line of keys are as if you'd flown there yourself, until the
+  win, except that the news of a watched landing keeps its words and color.
+- The screen tells the truth, and your first leap goes as shown above. The forecast's words,
+  including where ↓ lands, the news of each landing and the chart's `▸` and `✗` are compared with
+  what then happens in the game. The round tower has only a few checks.
+- The heading, the panel and the line of keys can be read against their background, in 24-bit color.
+  With fewer colors that isn't tested.
+- The stars and their total are counted as described, and times are written correctly.
 
 ## What's checked as it runs
-- That no number overflows, and no index is out of range.
-- That a wild night's tower is sound, as it's drawn: each ledge has its own bay and owner, the
-  ledges go from lowest to highest, and nobody starts at home. The six named nights' towers are
-  checked for the same when the program is built.
+- No number overflows, and no index is out of range.
+- A wild night's tower is checked as it's drawn: each ledge has its own bay and owner, the ledges go
+  from lowest to highest, and nobody starts at home. The six named nights' towers are checked for
+  the same when the program is built.
